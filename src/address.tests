@@ -1,0 +1,31 @@
+fn spelling(text: Str) -> Text { parse(text).url }
+
+test spelling {
+  "https://example.org/news?page=2"     => "https://example.org/news?page=2"
+  "HTTPS://Example.ORG.:443"            => "https://example.org/"
+  "http://example.org:8080/a/../b#top"  => "http://example.org:8080/b"
+  "http://www.example.org/Zürich today" => "http://www.example.org/Z%C3%BCrich%20today"
+}
+
+test "every spelling of a host is one site" {
+  text =
+    each("example.org", "WWW.Example.org.", "http://example.org:8080/a", "https://www.example.org")
+  expect parse_site(text) == Site("example.org")
+}
+
+test "a subdomain is a site of its own" {
+  expect parse_site("forum.example.org") == Site("forum.example.org")
+}
+
+test "only a web address is a page" {
+  text = each("", "example.org", "--output=x", "file:///etc/passwd", "http://", "http://a/\nb")
+  expect parse(text) fails :not_a_url
+  expect parse("http://{"a".repeat(254)}/") fails :not_a_url
+  expect parse("https://ann:secret@example.org/") fails :has_login
+  expect parse_site("not a host") fails :not_a_site
+}
+
+test "an address that a report shows names the same page" (host: Text, path: Text) {
+  page = parse("http://a{host}/{path}") catch _ { return }
+  expect parse(page.url) == page
+}
