@@ -31,6 +31,14 @@ pub fn Ledger.pause_left(self, site: Site, pause: Duration, now: Moment) -> Dura
 }
 
 pub fn Ledger.allows(self, site: Site, pause: Duration, budget: Int, now: Moment) -> Bool {
+  // It isn't safe just by refusing everything: a day and a pause after the last end, it says yes.
+  claim if budget > 0
+      and @running.is_empty()
+      and @recent_ends.all(end => now - end >= 24h)
+      and (every _, end in @last_ends { now - end >= pause }) {
+    result
+  }
+
   not @running.has(site) and @pause_left(site, pause, now) <= 0s and @spent(now) < budget
 }
 
