@@ -1,0 +1,67 @@
+// What is known about one watched page.
+import bytes { Bytes }
+import ./address { Site }
+import ./estimate { Comparison }
+import ./fingerprint { Fingerprint }
+
+// Older comparisons are dropped, so that the estimate follows a page whose habits change.
+pub const remembered_comparisons = 20
+
+pub type Outcome = captured(Fingerprint) | failed(reason: Text)
+
+// What the successful captures have shown. `captured` and `fingerprint` are the latest one's.
+pub data Evidence {
+  captured: Moment,
+  fingerprint: Fingerprint,
+  comparisons: List<Comparison> = [],
+  half_life: Duration? = none,
+}
+
+// The failures since the last success. `at` and `reason` are the latest one's.
+pub data Failures { count: Size, at: Moment, reason: Text }
+
+pub type Page {
+  pub readonly site: Site,
+  pub readonly marks: List<Text>,
+  pub readonly added: Moment,
+  pub readonly evidence: Evidence? = none,
+  pub readonly failures: Failures? = none,
+}
+
+pub Page is Bytes
+
+pub fn Page.new(site: Site, marks: [Text], now: Moment) -> Page {
+  Page { site, marks: copy marks, added: now }
+}
+
+pub fn Page.record(edit self, outcome: Outcome, now: Moment) {
+  claim if outcome is :failed(_) { identical(self, Page { ..old self, failures: @failures }) }
+  claim if outcome is :captured(seen) {
+    @evidence is some(after) and after.captured == now and after.fingerprint == seen
+  }
+
+  claim (@failures is none) == (outcome is :captured(_))
+
+  match outcome {
+    :failed(reason) => @failures = Failures {
+      count: (@failures?.count else 0) + 1,
+      at: now,
+      reason,
+    }
+    :captured(seen) => {
+      @failures = none
+      @evidence = if @evidence is some(before) {
+        before.followed_by(seen, now)
+      } else {
+        Evidence { captured: now, fingerprint: seen }
+      }
+    }
+  }
+}
+
+fn Evidence.followed_by(self, seen: Fingerprint, now: Moment) -> Evidence {
+  var comparisons = copy @comparisons.last_items(remembered_comparisons - 1)
+  comparisons.push(Comparison { gap: now - @captured, changed: seen != @fingerprint })
+  half_life = estimate.half_life(comparisons)
+  Evidence { captured: now, fingerprint: seen, comparisons, half_life }
+}
