@@ -7,6 +7,7 @@ import ./page { Outcome, Page }
 pub type State {
   pub readonly pages: Map<Text, Page> = Map(),  // by URL
   pub readonly ledger: Ledger = Ledger.new(),
+  pub readonly last_start: Moment? = none,
 }
 
 pub State is Bytes
@@ -32,7 +33,10 @@ pub fn State.apply(edit self, change: Change, now: Moment) {
   match change {
     :watch(pages, marks) => for new in pages { @pages[new.url] = Page.new(new.site, marks, now) }
     :unwatch(urls) => for url in urls { @pages.swap_remove(url) }
-    :start(target) => @ledger.start(target)
+    :start(target) => {
+      @ledger.start(target)
+      @last_start = now
+    }
     :end(site, outcome) => {
       url = @ledger.end(site, now) else panic("only a capture that's running can end")
 

@@ -1,0 +1,110 @@
+// Chooses the next page to capture, and says what the others are waiting for.
+import ./address { Address, Site }
+import ./cadence { Bounds }
+import ./ledger
+import ./page { Page }
+import ./state { State }
+
+pub type Count = Int where it >= 1
+
+// The operator's settings.
+pub data Policy { budget: Count, jobs: Count, pause: Duration, bounds: Bounds }
+
+// Why a page can't be captured now. A duration says how much longer that will be so.
+pub type Obstacle =
+  | being_captured
+  | not_due(Duration)
+  | retry_delay(Duration)
+  | budget_spent(Duration)
+  | site_busy
+  | site_paused(Duration)
+  | pacing(Duration)
+  | no_free_job
+
+pub type Decision = capture(Address) | wait(Duration)
+
+// The state as it looks at one moment.
+pub type Schedule {
+  pub readonly state: read State,
+  pub readonly policy: Policy,
+  pub readonly now: Moment,
+  // These are the same for every page, and take a pass over the ledger to find.
+  budget_wait: Duration,
+  pacing_wait: Duration,
+}
+
+pub fn Schedule.new(state: State, policy: Policy, now: Moment) -> Schedule {
+  budget_wait = state.ledger.time_until_room(policy.budget, now)
+  Schedule { state, policy, now, budget_wait, pacing_wait: pacing_wait(state, policy.budget, now) }
+}
+
+// Half of the budget may be spent at any speed, and the rest only at an even pace. Otherwise a
+// backlog would spend it all in one burst each day, and busy pages would be seen only then.
+fn pacing_wait(state: State, budget: Count, now: Moment) -> Duration {
+  last_start = state.last_start else return 0s
+  spent = state.ledger.spent(now)
+  if spent < budget - spent { 0s } else { ledger.day / budget - (now - last_start) }
+}
+
+pub fn Schedule.pause(self, _site: Site) -> Duration { @policy.pause }
+pub fn Schedule.interval(self, page: Page) -> Duration { cadence.interval(page, @policy.bounds) }
+pub fn Schedule.due(self, page: Page) -> Moment { cadence.due(page, @policy.bounds) }
+
+pub fn Schedule.obstacle(self, url: Str, page: Page) -> Obstacle? {
+  running = @state.ledger.running.get(page.site)
+  if running == url { return :being_captured }
+
+  due = @due(page)
+  if due > @now { return :not_due(due - @now) }
+  if cadence.retry_at(page, @policy.bounds) is some(retry) and retry > @now {
+    return :retry_delay(retry - @now)
+  }
+
+  if @budget_wait > 0s { return :budget_spent(@budget_wait) }
+  if running is not none { return :site_busy }
+  pause_left = @state.ledger.pause_left(page.site, @pause(page.site), @now)
+  if pause_left > 0s { return :site_paused(pause_left) }
+  if @pacing_wait > 0s { return :pacing(@pacing_wait) }
+  if @state.ledger.running.size >= @policy.jobs { return :no_free_job }
+  none
+}
+
+fn Obstacle.time_left(self) -> Duration {
+  match self {
+    :not_due(time)
+      | :retry_delay(time)
+      | :budget_spent(time)
+      | :site_paused(time)
+      | :pacing(time) => time
+    :being_captured | :site_busy | :no_free_job => forever  // These last until a capture ends.
+  }
+}
+
+// The lowest rank goes first. Pages that have never been tried lead, oldest first, since nothing of
+// them is preserved. The rest go by how many of their own intervals have passed, which is the order
+// of their chances of having changed. That counts from the last try, so a page that fails goes to
+// the back, and it keeps growing, so a slow page gets its turn in the end.
+fn Schedule.rank(self, page: Page) -> (Bool, Int) {
+  last_try = page.failures?.at else page.evidence?.captured else return (false, page.added.micros())
+  (true, (last_try - @now) / (@interval(page) / 1000))
+}
+
+// Returns the best page that can be captured now, or else how long it's safe to wait if no capture
+// ends and no request comes.
+pub fn Schedule.decide(self) -> Decision {
+  var best: (Str, read Page)? = none, wait = forever
+  for url, page in @state.pages {
+    if @obstacle(url, page) is some(obstacle) {
+      wait = min(wait, obstacle.time_left())
+    } else if best is not some((_, rival)) or @rank(page) < @rank(rival) {
+      best = (url, page)
+    }
+  }
+
+  if best is some((url, page)) { :capture(Address { url, site: page.site }) } else { :wait(wait) }
+}
+
+// The URLs of the pages whose time has come, and that haven't been captured since.
+pub fn Schedule.overdue(self) -> List<Text> {
+  @state.pages.filter_map((url, page) => if @due(page) <= @now { copy url } else { none })
+}

@@ -1,0 +1,124 @@
+import ./fingerprint
+import ./page { Outcome }
+
+const usual = Policy {
+  budget: 100,
+  jobs: 2,
+  pause: 1m,
+  bounds: Bounds { shortest: 1h, longest: 24h * 30 },
+}
+
+// A scheduler and its clock, with captures that take no time.
+type World { state: State = State.new(), policy: Policy = usual, now: Moment = Moment.epoch() }
+
+fn page_at(name: Str) -> Address {
+  address.parse("http://{name}") catch _ { panic("it's a URL") }
+}
+
+fn showing(content: Str) -> Outcome { :captured(fingerprint.of(content, [])) }
+fn World.schedule(self) -> Schedule { Schedule.new(@state, @policy, @now) }
+fn World.decide(self) -> Decision { @schedule().decide() }
+fn World.start(edit self, name: Str) { @state.apply(:start(page_at(name)), @now) }
+
+fn World.watch(edit self, names: [Str]) {
+  @state.apply(:watch(names.map(name => page_at(name)), []), @now)
+}
+
+fn World.visit(edit self, name: Str, outcome: Outcome) {
+  @start(name)
+  @state.apply(:end(page_at(name).site, outcome), @now)
+}
+
+fn World.obstacle(self, name: Str) -> Obstacle? {
+  url = page_at(name).url
+  @schedule().obstacle(url, @state.pages[url])
+}
+
+// Does what the scheduler says for that long, and returns the site and time of each capture.
+fn World.run(edit self, time: Duration, content: fn(Text, Moment) -> Text) -> List<(Text, Moment)> {
+  end = @now + time
+  var visits = List<(Text, Moment)>()
+  while @now < end {
+    match @decide() {
+      :wait(delay) => {
+        expect delay > 0s
+        @now = min(@now + delay, end)
+      }
+      :capture(target) => {
+        expect @state.ledger.allows(target.site, @policy.pause, @policy.budget, @now)
+        site = Text(target.site)
+        @visit(target.url.trim_prefix("http://"), showing(content(site, @now)))
+        visits.push((site, @now))
+      }
+    }
+  }
+
+  visits
+}
+
+test "each obstacle is named" {
+  var world = World {}
+  expect world.decide() == :wait(forever)
+  world.watch(["a/1", "a/2", "b", "c"])
+  expect world.decide() == :capture(page_at("a/1"))
+
+  world.start("a/1")
+  expect world.obstacle("a/1") == :being_captured and world.obstacle("a/2") == :site_busy
+  world.start("b")
+  expect world.obstacle("c") == :no_free_job
+
+  world.state.apply(:end(Site("a"), showing("hello")), world.now)
+  world.state.apply(:end(Site("b"), :failed("down")), world.now)
+  expect world.obstacle("a/1") == :not_due(24h) and world.obstacle("a/2") == :site_paused(1m)
+  expect world.obstacle("b") == :retry_delay(1h) and world.obstacle("c") is none
+
+  world.policy.budget = 4
+  expect world.obstacle("c") == :pacing(6h)
+  world.policy.budget = 2
+  expect world.obstacle("c") == :budget_spent(24h)
+  expect world.schedule().overdue() == ["http://a/2", "http://b/", "http://c/"]
+}
+
+test "a new page goes first, then the one most likely to have changed, and then a failed one" {
+  var world = World {}
+  world.watch(["failed", "slow", "fast"])
+  for name in ["slow", "fast"] { world.visit(name, showing("one")) }
+  world.now += 24h
+  world.visit("slow", showing("one"))
+  world.visit("fast", showing("two"))
+  world.now += 100h
+  world.visit("failed", :failed("down"))
+  world.now += 2h
+  world.watch(["new"])
+  expect world.run(1s, (_, _) => "").map(visit => visit.0) == ["new", "fast", "slow", "failed"]
+}
+
+// A site named "every6" changes every 6 hours.
+fn edition(site: Text, now: Moment) -> Text {
+  hours = site.trim_prefix("every").to_int() else panic("the name has the period")
+  "{(now - Moment.epoch()) / (1h * hours)}"
+}
+
+test "a tight budget goes to the pages that change, evenly through the day, and none starves" {
+  var world = World { policy: Policy { ..usual, budget: 24 } }
+  world.watch(["every1/a", "every1/b", "every12"])
+  for n in 0..20 { world.watch(["every99999/{n}"]) }
+  _ = world.run(24h * 30, edition)
+
+  visits = world.run(24h * 10, edition)
+  expect 235 <= visits.size <= 240
+  expect visits.count(visit => visit.0 != "every99999") > 215
+  for i in 1..visits.size { expect visits[i].1 - visits[i - 1].1 <= 2h }
+
+  later = world.run(24h * 120, edition)
+  expect later.count(visit => visit.0 == "every99999") >= 20
+}
+
+test "with budget to spare, no page is left overdue" {
+  var world = World {}
+  world.watch(["every1", "every12", "every200"])
+  _ = world.run(24h * 60 + 1s, edition)
+  expect world.schedule().overdue().is_empty()
+  intervals = world.state.pages.values().map(watched => world.schedule().interval(watched))
+  expect intervals[0] == 1h and 4h < intervals[1] < 12h and 60h < intervals[2] < 200h
+}
