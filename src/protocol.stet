@@ -1,0 +1,16 @@
+// What goes over the socket. A connection carries one request and then its reply, each as a line of
+// JSON, such as {"command":"add","urls":["https://example.org/"]} and {"ok":true,"text":"…"}.
+import json { Json }
+
+pub type Request = add(Add) | remove(Remove) | ignore(Ignore)
+
+pub data Add { urls: List<Text>, patterns: List<Text> = [] }
+pub data Remove { urls: List<Text> }
+pub data Ignore { url: Text, patterns: List<Text> }
+
+pub Request is Json { tag = :member("command") }
+
+// `text` is for a person to read, and has no control characters but line breaks.
+pub data Reply { ok: Bool, text: Text }
+
+pub Reply is Json

@@ -1,0 +1,67 @@
+// Works out what a volunteer's request would change, and what to tell them once that's saved. A
+// request with any mistake in it is refused whole.
+import printf
+import ./address { Address }
+import ./protocol { Request }
+import ./schedule { Schedule }
+import ./state { Change, State }
+
+pub data Answer { text: Text, change: Change? = none }
+pub data Refusal { text: Text }
+
+pub fn answer(request: Request, schedule: Schedule) -> Answer {
+  // Only the daemon itself says that a capture has started or ended.
+  claim if succeeds { result.change is not some(:start(_) | :end(_, _)) }
+
+  match request {
+    :add(given) => add(schedule.state, given.urls, given.patterns)
+    :remove(given) => remove(schedule.state, given.urls)
+    :ignore(given) => ignore(schedule.state, given.url, given.patterns)
+  }
+}
+
+fn add(state: State, urls: [Text], marks: [Text]) -> Answer {
+  var new = List<Address>(), text = ""
+  for page in Set.of(urls.map(url => parse_url(url))) {
+    if state.pages.has(page.url) {
+      text.add("already watching {page.url}, so nothing about it has changed\n")
+    } else {
+      text.add("watching {page.url}\n")
+      new.push(page)
+    }
+  }
+
+  Answer { text, change: if new.is_empty() { none } else { :watch(new, copy marks) } }
+}
+
+fn remove(state: State, urls: [Text]) -> Answer {
+  removed = Set.of(urls.map(url => watched_page(state, url).url)).keys()
+  text = removed.map(url => "no longer watching {url}\n").join("")
+  Answer { text, change: :unwatch(removed) }
+}
+
+// What was learned under other marks can't be trusted under these, so the page starts afresh.
+fn ignore(state: State, url: Str, marks: [Text]) -> Answer {
+  page = watched_page(state, url)
+  if state.pages[page.url].marks == marks {
+    return Answer { text: "{page.url} has those patterns already\n" }
+  }
+
+  text =
+    "{page.url} has {marks.size.with_noun("pattern", "patterns")}, and will be learned afresh\n"
+  Answer { text, change: :watch([page], copy marks) }
+}
+
+fn parse_url(url: Str) -> Address {
+  address.parse(url) catch problem { fail refusal(url, problem.message) }
+}
+
+fn watched_page(state: State, url: Str) -> Address {
+  page = parse_url(url)
+  if not state.pages.has(page.url) { fail refusal(url, "isn't being watched") }
+  page
+}
+
+fn refusal(subject: Str, problem: Str) -> Refusal {
+  Refusal { text: "\"{printf.replace_control_chars(subject)}\" {problem}" }
+}

@@ -1,0 +1,61 @@
+import json
+import ./cadence { Bounds }
+import ./schedule { Policy }
+
+const policy = Policy {
+  budget: 9,
+  jobs: 1,
+  pause: 1m,
+  bounds: Bounds { shortest: 1h, longest: 99h },
+}
+
+const now = Moment.epoch()
+
+fn ask(edit state: State, line: Str) -> Text {
+  request = json.decode_strict<Request>(line) catch e { panic("the test's request is wrong: {e}") }
+  Answer { text, change } = answer(request, Schedule.new(state, policy, now))
+  if change is some(made) { state.apply(made, now) }
+  text
+}
+
+fn with_captured_page() -> State {
+  var state = State.new()
+  page = address.parse("http://a/")
+  for change in [Change.watch([page], ["x*"]), :start(page), :end(page.site, :captured([0; 32]))] {
+    state.apply(change, now)
+  }
+
+  state
+}
+
+test "adding a page again keeps what was learned" {
+  var state = with_captured_page()
+  expect ask(edit state, `{"command":"add","urls":["HTTP://A","http://b","http://b/#top"]}`)
+    == "already watching http://a/, so nothing about it has changed\nwatching http://b/\n"
+  expect state.pages["http://a/"] == with_captured_page().pages["http://a/"]
+}
+
+test "one bad address refuses the whole request" {
+  var state = with_captured_page()
+  expect ask(edit state, `{"command":"add","urls":["http://b","\u001b[2J"]}`) fails Refusal {
+    text: "\"�[2J\" isn't an http or https address with a host name in ASCII",
+  }
+
+  expect ask(edit state, `{"command":"remove","urls":["http://a","http://b"]}`) fails Refusal {
+    text: "\"http://b\" isn't being watched",
+  }
+
+  expect state == with_captured_page()
+  expect ask(edit state, `{"command":"remove","urls":["http://a"]}`)
+    == "no longer watching http://a/\n"
+  expect state.pages.is_empty()
+}
+
+test "new marks start a page afresh, and the same marks don't" {
+  var state = with_captured_page()
+  _ = ask(edit state, `{"command":"ignore","url":"http://a","patterns":["x*"]}`)
+  expect state == with_captured_page()
+  expect ask(edit state, `{"command":"ignore","url":"http://a","patterns":["y*"]}`)
+    == "http://a/ has 1 pattern, and will be learned afresh\n"
+  expect state.pages["http://a/"].marks == ["y*"] and state.pages["http://a/"].evidence is none
+}
