@@ -1,0 +1,26 @@
+// A volunteer's end of the socket.
+import error
+import json
+import net
+import streams
+import system
+import tasks
+import ./protocol { Reply, Request }
+
+const patience = 1m
+
+pub fn ask(socket: Path, request: Request) -> Reply {
+  tasks.limit_waits(patience, () => {
+    connection = net.connect_at(socket) catch e { fail error.other("can't reach the daemon: {e}") }
+    exchange(connection, request) catch e {
+      fail error.other("the daemon didn't answer, but may have done what you asked: {e}")
+    }
+  })
+}
+
+fn exchange(connection: net.Conn, request: Request) -> Reply {
+  connection.add("{json.encode(request)}\n")
+  var lines = streams.LineReader.new(system.no_limit)
+  if not connection.next_line(edit lines) { fail error.other("it closed the connection") }
+  json.decode<Reply>(lines.line())
+}
