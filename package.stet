@@ -6,3 +6,4 @@ limits src/main.stet
   may connect to $--socket, $LOOKAGAIN_SOCKET, ./lookagain.sock
   may listen on $--socket, $LOOKAGAIN_SOCKET, ./lookagain.sock
   may edit $--state
+  may run $--capture *

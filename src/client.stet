@@ -9,9 +9,9 @@ import ./protocol { Reply, Request }
 
 const patience = 1m
 
-pub fn ask(socket: Path, request: Request) -> Reply {
+pub fn ask(socket: net.Host, request: Request) -> Reply {
   tasks.limit_waits(patience, () => {
-    connection = net.connect_at(socket) catch e { fail error.other("can't reach the daemon: {e}") }
+    connection = net.connect(socket, 0) catch e { fail error.other("can't reach the daemon: {e}") }
     exchange(connection, request) catch e {
       fail error.other("the daemon didn't answer, but may have done what you asked: {e}")
     }

@@ -23,7 +23,7 @@ pub type Control {
   accepted: Int = 0,
 }
 
-pub fn Control.listen(socket: Path) -> Control { Control { listener: net.listen_at(socket) } }
+pub fn Control.listen(socket: net.Host) -> Control { Control { listener: net.listen(socket, 0) } }
 
 // Waits for something to happen. Canceling this loses nothing.
 pub fn Control.wait(edit self) { @clients.wait_and_accept([@listener.id()]) }

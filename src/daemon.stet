@@ -1,26 +1,120 @@
 // The event loop. It owns all the state, and handles one thing at a time.
+import net
 import tasks
+import ./captures { Captures }
 import ./control { Control }
+import ./fingerprint
+import ./page { Outcome }
 import ./protocol { Reply, Request }
 import ./requests
 import ./schedule { Policy, Schedule }
 import ./store { Store }
 
-type Daemon { policy: Policy, store: Store, control: Control }
+// A timer stands still while the machine is suspended, so no sleep is longer than this.
+const longest_sleep = 1m
+const lock_poll = 1s
+const disk_retry_delay = 30s
 
-// Runs until the task is canceled.
-pub fn run(folder: Path, socket: Path, policy: Policy) {
+type Daemon {
+  policy: Policy,
+  store: Store,
+  control: Control,
+  captures: Captures,
+  // When to go through the pages again. It's none if something has changed since the last time.
+  next_look: Moment? = none,
+  // After trouble with the disk, no capture is started or finished before this.
+  disk_retry: Moment? = none,
+}
+
+// Runs until the task is canceled. Captures that are cut off then stay in the journal as running,
+// just as after a crash, and the next run records them as failed.
+pub fn run(folder: Path, socket: net.Host, policy: Policy, take options: captures.Options) {
   // The store comes first, since its lock is what keeps a second daemon out.
   store = Store.open(folder)
-  var daemon = Daemon { policy, store, control: Control.listen(socket) }
+  commands = Captures.new(options, interrupted: store.state.ledger.running.keys())
+  var daemon = Daemon { policy, store, captures: commands, control: Control.listen(socket) }
   Log.line("watching {daemon.store.state.pages.size} pages")
   while not tasks.is_canceled() {
-    daemon.control.wait()
+    daemon.wait(daemon.advance())
+    daemon.captures.collect()
     daemon.answer_requests()
+  }
+
+  daemon.captures.stop_all()
+}
+
+fn Daemon.now(self) -> Moment { @store.now().time }
+fn Daemon.schedule(self) -> Schedule { Schedule.new(@store.state, @policy, @now()) }
+
+// Waits for a client, a capture or the time limit.
+fn Daemon.wait(edit self, limit: Duration) {
+  tasks.limit_waits(limit, () => {
+    tasks.cancel_when_with(edit @captures, () => @control.wait(), (edit running) => running.wait())
+  })
+}
+
+// Finishes and starts what it can, and returns how long it may then sleep.
+fn Daemon.advance(edit self) -> Duration {
+  if @disk_retry is some(retry) and retry > @now() { return retry - @now() }
+  {
+    @store.save_clocks_if_stale()
+    @finish_captures()
+    next_look = @start_captures()
+    if @captures.ended.is_empty() { next_look - @now() } else { min(next_look - @now(), lock_poll) }
+  } catch e {
+    Log.line("captures are on hold: {e}")
+    @disk_retry = @now() + disk_retry_delay
+    disk_retry_delay
   }
 }
 
-fn Daemon.schedule(self) -> Schedule { Schedule.new(@store.state, @policy, @store.now().time) }
+fn Daemon.finish_captures(edit self) {
+  for site in @captures.ended.keys() {
+    if @captures.is_lingering(site) { continue }
+    url = copy @store.state.ledger.running[site]
+    outcome = @outcome(url, @captures.ended[site])
+    @store.commit(:end(site, outcome))
+    @captures.forget(site)
+    @next_look = none
+    match outcome {
+      :captured(_) => Log.line("captured {url}")
+      :failed(reason) => Log.line("failed to capture {url}: {reason}")
+    }
+  }
+}
+
+// The fingerprint uses the page's marks as they are now, which may not be as they were at the
+// start.
+fn Daemon.outcome(self, url: Str, ending: captures.Result) -> Outcome {
+  claim (result is :failed(_)) == (ending is :failed(_))
+
+  match ending {
+    :content(content) =>
+      :captured(fingerprint.of(content, @store.state.pages.get(url)?.marks else []))
+    :failed(reason) => :failed(reason)
+  }
+}
+
+// Returns when there may be more to start.
+fn Daemon.start_captures(edit self) -> Moment {
+  if @next_look is some(later) and later > @now() { return later }
+  loop {
+    plan = @schedule()
+    match plan.decide() {
+      :capture(target) => {
+        pause = plan.pause(target.site)
+        permit =
+          @store.start(target, pause, @policy.budget) else panic("the schedule obeys the ledger")
+        @captures.launch(permit)
+      }
+      :wait(time) => {
+        later = plan.now + min(time, longest_sleep)
+        @next_look = later
+        return later
+      }
+    }
+  }
+}
 
 fn Daemon.answer_requests(edit self) {
   while @control.next_request() is some((client, request)) {
@@ -39,6 +133,8 @@ fn Daemon.carry_out(edit self, request: Request) -> Reply {
       Log.line("a request couldn't be saved: {e}")
       return Reply { ok: false, text: "the daemon couldn't save that: {e}" }
     }
+
+    @next_look = none
   }
 
   Reply { ok: true, text: answer.text }

@@ -3,11 +3,14 @@
 //
 // `serve` is the daemon, and every other command is a request to it.
 import cli
+import error
 import io
+import net
 import settings
 import sockets
 import system
 import ./cadence { Bounds }
+import ./captures
 import ./client
 import ./daemon
 import ./protocol { Request }
@@ -15,7 +18,7 @@ import ./schedule { Count, Policy }
 
 // Learns how often web pages change, and captures them when they're likely to have something new.
 data Options {
-  socket: cli.File?,  // the daemon's socket (default: $LOOKAGAIN_SOCKET, or lookagain.sock)
+  socket: cli.Setting?,  // the daemon's socket (default: $LOOKAGAIN_SOCKET, or lookagain.sock)
   command: Command,
 }
 
@@ -26,12 +29,15 @@ type Command =
   | ignore(url: Text, patterns: List<Text>)  // replace a page's boilerplate patterns
 
 data Serve {
-  state: cli.File,         // where to keep what's learned
-  budget: Count,           // the most captures to start in any 24 hours
-  jobs: Count = 4,         // the most captures to run at once
-  pause: Pause = 1m,       // the least time between two captures of one site
-  shortest: Period = 1h,   // the shortest interval for a page
-  longest: Period = 720h,  // the longest interval for a page
+  state: cli.File,             // where to keep what's learned
+  capture: cli.Setting,        // the command that's given a URL, and prints that page
+  budget: Count,               // the most captures to start in any 24 hours
+  jobs: Count = 4,             // the most captures to run at once
+  pause: Pause = 1m,           // the least time between two captures of one site
+  shortest: Period = 1h,       // the shortest interval for a page
+  longest: Period = 720h,      // the longest interval for a page
+  timeout: Period = 10m,       // the time limit for one capture
+  max_bytes: Size = 64 << 20,  // the most that one capture may print
 } where shortest <= longest, "--shortest is above --longest"
 
 data Add {
@@ -43,24 +49,29 @@ type Pause = Duration where it >= 0s, "can't be negative"
 type Period = Duration where it >= 1s, "has to be at least 1s"
 
 Options is cli.Cli { socket as "--socket PATH", command as "COMMAND" }
-Serve is cli.Cli { state as "--state FOLDER" }
+Serve is cli.Cli { state as "--state FOLDER", capture as "--capture PROGRAM" }
 Add is cli.Cli { ignore as "--ignore PATTERN" }
 
-fn serve(socket: Path, options: Serve) -> u8 {
-  Serve { budget, jobs, pause, shortest, longest, .. } = options
+fn serve(socket: net.Host, options: Serve) -> u8 {
+  Serve { budget, jobs, pause, shortest, longest, timeout, max_bytes, .. } = options
   policy = Policy { budget, jobs, pause, bounds: Bounds { shortest, longest } }
-  (exit_code, _) = sockets.until_signal([:int, :term, :hup], 10s, () => {
-    daemon.run(options.state.path(), socket, policy) catch e {
-      return io.report(1, "lookagain: {e}")
-    }
+  folder = options.state.path()
+  command = captures.Options {
+    program: options.capture,
+    locks: "{folder}/locks",
+    timeout,
+    max_bytes,
+  }
 
+  (exit_code, _) = sockets.until_signal([:int, :term, :hup], 10s, () => {
+    daemon.run(folder, socket, policy, command) catch e { return io.report(1, "lookagain: {e}") }
     0
   })
 
   exit_code
 }
 
-fn send(socket: Path, request: Request) -> u8 {
+fn send(socket: net.Host, request: Request) -> u8 {
   reply = client.ask(socket, request) catch e { return io.report(3, "lookagain: {e}") }
   if not reply.ok {
     return io.report(1, "lookagain: {system.unquoted_line(reply.text)}")
@@ -70,13 +81,17 @@ fn send(socket: Path, request: Request) -> u8 {
   0
 }
 
-fn main() -> u8 {
-  options = cli.read<Options>("lookagain") catch e { return cli.report(e) }
-  from_variable = settings.path("LOOKAGAIN_SOCKET") catch e {
-    return io.report(2, "lookagain: {e}")
+fn find_socket(option: cli.Setting?) -> net.Host {
+  if option is some(given) {
+    return settings.parse_socket(given.setting()) else fail error.other("--socket can't be empty")
   }
 
-  socket: Path = options.socket?.path() else from_variable else "lookagain.sock"
+  settings.socket("LOOKAGAIN_SOCKET") else net.socket_at("lookagain.sock")
+}
+
+fn main() -> u8 {
+  options = cli.read<Options>("lookagain") catch e { return cli.report(e) }
+  socket = find_socket(options.socket) catch e { return io.report(2, "lookagain: {e}") }
   request: Request = match options.command {
     :serve(given) => return serve(socket, given)
     :add(urls, given) => :add(protocol.Add { urls, patterns: given.ignore })

@@ -1,15 +1,33 @@
 // These tests run the real daemon and its clients on a simulated machine.
+import exec { Script }
 import tasks
 import server/scenarios {
-  CommandResult, kill, main_host, power_loss, run_command, set_disk_fault, start_command, wait,
+  CommandResult, kill, main_host, move_clock, power_loss, run_command, set_disk_fault,
+  start_command, wait, write_file,
 }
 
 with scenarios
 
-fn with_machine(scene: fn()) { scenarios.run(main, autostart: false, scene) }
+// Unless a test says otherwise, a capture takes ten seconds and always prints the same.
+fn with_machine(scene: fn()) {
+  scenarios.run(main, autostart: false, files: [(boot_id, "first")], () => {
+    Exec.register("fetch", Script { steps: [:sleep(10s), :stdout("hello\n")] })
+    scene()
+  })
+}
+
+const boot_id = "/proc/sys/kernel/random/boot_id"
+
+fn reboot() {
+  power_loss()
+  write_file(boot_id, "booted at {Clock.now()}")
+}
+
+// The URL of each capture that has been started.
+fn started() -> List<Text> { Exec.calls.map(words => words[1]) }
 
 fn start_daemon(options: Str = "--budget 100") -> scenarios.HostProcess {
-  daemon = start_command("serve --state state {options}")
+  daemon = start_command("serve --capture fetch --state state {options}")
   expect scenarios.becomes_true(5s, () => daemon.stderr().contains("watching"))
   daemon
 }
@@ -27,7 +45,7 @@ test "a page that was added outlasts a power cut" {
     expect ask("add http://a.example http://b.example")
       == "watching http://a.example/\nwatching http://b.example/\n"
     expect ask("remove http://b.example") == "no longer watching http://b.example/\n"
-    power_loss()
+    reboot()
     _ = start_daemon()
     expect ask("remove http://a.example") == "no longer watching http://a.example/\n"
     expect run_command("remove http://b.example") == CommandResult {
@@ -59,8 +77,10 @@ test "of several volunteers who add a page at once, one is first" {
 test "a second daemon can share neither the folder nor the socket" {
   with_machine(() => {
     first = start_daemon()
-    expect run_command("--socket other.sock serve --state state --budget 1").exit_code == 1
-    expect run_command("serve --state other --budget 1").exit_code == 1
+    expect run_command(
+      "--socket other.sock serve --capture fetch --state state --budget 1"
+    ).exit_code == 1
+    expect run_command("serve --capture fetch --state other --budget 1").exit_code == 1
     _ = ask("add http://a.example")
     first.signal(:term)
     expect first.wait_for_exit(1s) == 0
@@ -75,10 +95,106 @@ test "a bad command line exits with 2, and a missing daemon with 3" {
       "--budget 1 --pause=-1s",
       "--budget 1 --shortest 2h --longest 1h",
     ] {
-      expect run_command("serve --state state {options}").exit_code == 2
+      expect run_command("serve --capture fetch --state state {options}").exit_code == 2
     }
 
     expect run_command("add").exit_code == 2
     expect run_command("add http://a.example").exit_code == 3
+  })
+}
+
+test "sites are captured side by side, and one site's pages a pause apart" {
+  with_machine(() => {
+    _ = start_daemon()
+    _ = ask("add http://a.example/1 https://www.a.example/2 http://b.example")
+    wait(69s)
+    expect started() == ["http://a.example/1", "http://b.example/"]
+    wait(2s)
+    expect started().last() == "https://www.a.example/2"
+  })
+}
+
+type Stop = signal | crash | power_cut
+
+test "a pause outlasts a restart, even if the date is set" {
+  with_machine(() => {
+    _ = start_daemon("--budget 100 --pause 5m")
+    _ = ask("add http://a.example/1 http://a.example/2")
+    wait(20s)
+    stop = each(Stop.all)
+    match stop {
+      :signal => main_host().send_sigterm()
+      :crash => kill()
+      :power_cut => reboot()
+    }
+
+    // After a reboot, a date that was set forward looks just like time that has passed.
+    move_clock(if stop is :power_cut { each(0s, -48h) } else { each(0s, -48h, 48h) })
+    _ = start_daemon("--budget 100 --pause 5m")
+    wait(280s)
+    expect started().size == 1
+    wait(20s)
+    expect started().size == 2
+  })
+}
+
+test "a capture that a crash cut off has failed, and is followed by a whole pause" {
+  with_machine(() => {
+    _ = start_daemon()
+    _ = ask("add http://a.example/1 http://a.example/2")
+    wait(5s)
+    kill()
+    wait(5m)
+    daemon = start_daemon()
+    wait(59s)
+    expect started().size == 1 and daemon.stderr().contains("the daemon was stopped")
+    wait(2s)
+    expect started() == ["http://a.example/1", "http://a.example/2"]
+  })
+}
+
+test "neither a failure, a restart nor a new date refunds the budget" {
+  with_machine(() => {
+    Exec.register("fetch", Script { code: 22 }, ["http://a.example/"])
+    _ = start_daemon("--budget 2")
+    _ = ask("add http://a.example http://b.example http://c.example")
+
+    // Half of the budget is gone, so the rest is paced. A short wait keeps exact time.
+    wait(11h + 55m)
+    expect started().size == 1
+    wait(10m)
+    expect started().size == 2
+    wait(55m)
+    reboot()
+    _ = start_daemon("--budget 2")
+    move_clock(48h)
+    wait(1h)
+    if each(true, false) { kill() } else { reboot() }
+    _ = start_daemon("--budget 2")
+    wait(9h + 55m)
+    expect started().size == 2
+    wait(10m)
+    expect started() == ["http://a.example/", "http://b.example/", "http://c.example/"]
+  })
+}
+
+test "nothing is started while the disk is full, and a result waits for room" {
+  with_machine(() => {
+    daemon = start_daemon()
+    _ = ask("add http://a.example/1 http://a.example/2")
+    wait(1s)
+    set_disk_fault(:full)
+    wait(5m)
+    expect started().size == 1 and daemon.stderr().contains("captures are on hold")
+    set_disk_fault(:ok)
+    wait(2m)
+    expect started().size == 2 and daemon.stderr().count("captured") == 2
+  })
+}
+
+test "the daemon doesn't start without its capture command" {
+  with_machine(() => {
+    Exec.only_scripts = true
+    expect run_command("serve --capture missing --state state --budget 1").exit_code == 1
   })
 }

@@ -7,11 +7,16 @@ import ./state { Change, State }
 import ./timeline { Stamp, Timeline }
 
 data Entry { stamp: Stamp, record: Record }
-type Record = change(Change) | snapshot(State)
+type Record = change(Change) | snapshot(State) | clocks
 
 Entry is Bytes { is_saved = true }
 
-pub unique type Store { pub readonly state: State, journal: wal.BlockingLog, timeline: Timeline }
+pub unique type Store {
+  pub readonly state: State,
+  journal: wal.BlockingLog,
+  timeline: Timeline,
+  last_saved: Stamp?,
+}
 
 // Permission to run the capture command once. Only `Store.start` makes one, and it can't be copied.
 pub unique type Permit { pub readonly target: Address }
@@ -24,13 +29,14 @@ pub fn Store.open(folder: Path) -> Store {
     match take record {
       :change(change) => state.apply(change, stamp.time)
       :snapshot(whole) => state = whole
+      :clocks => {}
     }
 
     last = stamp
     true
   })
 
-  Store { state, journal, timeline: Timeline.resume(last) }
+  Store { state, journal, timeline: Timeline.resume(last), last_saved: last }
 }
 
 pub fn Store.now(self) -> Stamp { @timeline.now() }
@@ -60,9 +66,22 @@ pub fn Store.start(edit self, target: Address, pause: Duration, budget: Int) -> 
   Permit { target }
 }
 
+// Call this regularly, so that the next run can tell how much time has really passed.
+pub fn Store.save_clocks_if_stale(edit self) {
+  stamp = @now()
+  if @last_saved is some(saved) and saved.is_stale(stamp) {
+    @append(Entry { stamp, record: :clocks })
+  }
+}
+
 fn Store.commit_at(edit self, change: Change, stamp: Stamp) {
-  _ = @journal.repair()  // If this doesn't help, the append fails and says why.
-  @journal.append(bytes.encode(Entry { stamp, record: :change(change) }))
+  @append(Entry { stamp, record: :change(change) })
   @state.apply(change, stamp.time)
   @journal.checkpoint_if_due(put => put(bytes.encode(Entry { stamp, record: :snapshot(@state) })))
+}
+
+fn Store.append(edit self, entry: Entry) {
+  _ = @journal.repair()  // If this doesn't help, the append fails and says why.
+  @journal.append(bytes.encode(entry))
+  @last_saved = entry.stamp
 }

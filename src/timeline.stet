@@ -24,6 +24,13 @@ pub fn Timeline.now(self) -> Stamp {
   Stamp { time: @start.time + (clocks.uptime - @start.clocks.uptime), clocks }
 }
 
+// Whether a later run that went by the saved stamp could be misled, because the machine has
+// restarted or the date has been set since then.
+pub fn Stamp.is_stale(self, now: Stamp) -> Bool {
+  drift = (now.clocks.date - @clocks.date) - (now.time - @time)
+  now.clocks.boot != @clocks.boot or drift.abs() > 1s
+}
+
 // The time between two runs. Only after a reboot is there nothing but the date to go by.
 fn elapsed(earlier: Clocks, later: Clocks) -> Duration {
   claim result >= 0s

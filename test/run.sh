@@ -2,7 +2,7 @@
 # Tests the built program, $PROGRAM, with a real socket. It runs in an empty folder.
 set -e
 
-"$PROGRAM" serve --state state --budget 100 &
+"$PROGRAM" serve --state state --capture echo --budget 100 &
 daemon=$!
 trap 'kill $daemon' EXIT
 for _ in $(seq 100); do
