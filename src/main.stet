@@ -27,6 +27,8 @@ type Command =
   | add(urls: Urls, Add)                     // start watching pages
   | remove(urls: Urls)                       // stop watching pages
   | ignore(url: Text, patterns: List<Text>)  // replace a page's boilerplate patterns
+  | report(urls: List<Text>)                 // explain the interval of these pages, or of all
+  | overdue                                  // list the pages that are past their time
 
 data Serve {
   state: cli.File,             // where to keep what's learned
@@ -97,6 +99,8 @@ fn main() -> u8 {
     :add(urls, given) => :add(protocol.Add { urls, patterns: given.ignore })
     :remove(urls) => :remove(protocol.Remove { urls })
     :ignore(url, patterns) => :ignore(protocol.Ignore { url, patterns })
+    :report(urls) => :report(protocol.Report { urls })
+    :overdue => :overdue
   }
 
   send(socket, request)

@@ -198,3 +198,52 @@ test "the daemon doesn't start without its capture command" {
     expect run_command("serve --capture missing --state state --budget 1").exit_code == 1
   })
 }
+
+fn next_capture(take steps: List<exec.ScriptStep>, code: Int = 0) {
+  Exec.register_once("fetch", Script { steps, code })
+}
+
+test "a change in boilerplate isn't a change, and any other is" {
+  with_machine(() => {
+    for content in ["news\nVisitors: 1\n", "news\nVisitors: 2\n", "more news\nVisitors: 2\n"] {
+      next_capture([:stdout(copy content)])
+    }
+
+    _ = start_daemon("--budget 100 --shortest 2m --longest 2m")
+    _ = ask("add http://a.example --ignore 'Visitors: *'")
+    wait(3m)
+    expect ask("report").contains("changed in 0 of 1 comparison")
+    wait(2m)
+    expect ask("report http://a.example").contains("changed in 1 of 2 comparisons")
+    expect ask("overdue") == ""
+  })
+}
+
+table Mishap | reason: Str {
+  bad_exit   | "exit code 22: 503"
+  silence    | "printed nothing"
+  hang       | "timed out"
+  flood      | "printed more than --max-bytes"
+}
+
+test "a capture that fails is no evidence, even if it printed the same page" {
+  with_machine(() => {
+    mishap = each(Mishap.all)
+    next_capture([:stdout("hello\n")])
+    match mishap {
+      :bad_exit => next_capture([:stdout("hello\n"), :stderr("503\n")], code: 22)
+      :silence => next_capture([])
+      :hang => next_capture([:stdout("hello\n"), :sleep(1h)])
+      :flood => next_capture([:stdout("hello\n"), :stdout("!")])
+    }
+
+    _ = start_daemon("--budget 100 --shortest 2m --longest 2m --timeout 30s --max-bytes 6")
+    _ = ask("add http://a.example")
+    wait(3m)
+    text = ask("report")
+    expect text.contains("evidence  none") and text.contains(mishap.reason)
+    expect ask("overdue").starts_with("http://a.example/  1m late  it failed")
+    wait(2m)
+    expect ask("report").contains("changed in 0 of 1 comparison") and ask("overdue") == ""
+  })
+}

@@ -2,11 +2,12 @@
 // JSON, such as {"command":"add","urls":["https://example.org/"]} and {"ok":true,"text":"…"}.
 import json { Json }
 
-pub type Request = add(Add) | remove(Remove) | ignore(Ignore)
+pub type Request = add(Add) | remove(Remove) | ignore(Ignore) | report(Report) | overdue
 
 pub data Add { urls: List<Text>, patterns: List<Text> = [] }
 pub data Remove { urls: List<Text> }
 pub data Ignore { url: Text, patterns: List<Text> }
+pub data Report { urls: List<Text> = [] }  // With none, it covers every page.
 
 pub Request is Json { tag = :member("command") }
 

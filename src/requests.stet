@@ -3,6 +3,7 @@
 import printf
 import ./address { Address }
 import ./protocol { Request }
+import ./report
 import ./schedule { Schedule }
 import ./state { Change, State }
 
@@ -17,6 +18,8 @@ pub fn answer(request: Request, schedule: Schedule) -> Answer {
     :add(given) => add(schedule.state, given.urls, given.patterns)
     :remove(given) => remove(schedule.state, given.urls)
     :ignore(given) => ignore(schedule.state, given.url, given.patterns)
+    :report(given) => explain(schedule, given.urls)
+    :overdue => Answer { text: report.list_overdue(schedule) }
   }
 }
 
@@ -50,6 +53,16 @@ fn ignore(state: State, url: Str, marks: [Text]) -> Answer {
   text =
     "{page.url} has {marks.size.with_noun("pattern", "patterns")}, and will be learned afresh\n"
   Answer { text, change: :watch([page], copy marks) }
+}
+
+fn explain(schedule: Schedule, urls: [Text]) -> Answer {
+  chosen = if urls.is_empty() {
+    schedule.state.pages.keys().sorted()
+  } else {
+    urls.map(url => watched_page(schedule.state, url).url)
+  }
+
+  Answer { text: report.explain(schedule, chosen) }
 }
 
 fn parse_url(url: Str) -> Address {

@@ -1,0 +1,129 @@
+// Explains the schedule in words.
+import printf
+import unicode
+import ./cadence
+import ./ledger
+import ./page { Page }
+import ./schedule { Schedule }
+
+// The budget, and then each of these pages.
+pub fn explain(schedule: Schedule, urls: [Text]) -> Text {
+  summary(schedule) + urls.map(url => "\n{explain_page(schedule, url)}").join("")
+}
+
+fn summary(schedule: Schedule) -> Text {
+  (state, budget) = (schedule.state, schedule.policy.budget)
+  var demand = 0.0
+  for _, page in state.pages {
+    demand += ledger.day.float_seconds() / schedule.interval(page).float_seconds()
+  }
+
+  """
+    Budget: {state.ledger.spent(schedule.now)} of {budget} used in the last 24 hours, {state.ledger.running.size} running now.
+    Pages: {state.pages.size}, with {schedule.overdue().size} overdue. Their intervals call for {demand.to_fixed(1)} captures a day.
+
+    """
+}
+
+fn explain_page(schedule: Schedule, url: Str) -> Text {
+  page = schedule.state.pages[url]
+  var lines: List<(Str, Text)> = [
+    ("interval", "{rough(schedule.interval(page))}, because {reason_for_interval(schedule, page)}"),
+    ("evidence", evidence(page)),
+    (
+      "captured",
+      if page.evidence is some(seen) {
+        "{rough(schedule.now - seen.captured)} ago"
+      } else {
+        "not yet"
+      },
+    ),
+  ]
+
+  if page.failures is some(failures) {
+    lines.push(
+      (
+        "failures",
+        "{failures.count} in a row, the last {rough(schedule.now - failures.at)} ago: {failures.reason}",
+      )
+    )
+  }
+
+  late = schedule.now - schedule.due(page)
+  waiting_for = status(schedule, url, page)
+  lines.push(
+    ("next", if late >= 0s { "overdue by {rough(late)}: {waiting_for}" } else { waiting_for })
+  )
+  for mark in page.marks { lines.push(("ignoring", printf.replace_control_chars(mark))) }
+  "{url}\n" + lines.map(((label, text)) => "  {label.pad_end(8)}  {text}\n").join("")
+}
+
+fn reason_for_interval(schedule: Schedule, page: Page) -> Text {
+  var reason = if page.evidence?.half_life is some(time) {
+    "it has an even chance of changing in {rough(time)}"
+  } else {
+    "the first guess is {rough(cadence.first_guess)}"
+  }
+
+  ideal = cadence.ideal_interval(page)
+  bounds = schedule.policy.bounds
+  if ideal < bounds.shortest {
+    reason.add(", but no interval is under {rough(bounds.shortest)}")
+  }
+
+  if ideal > bounds.longest {
+    reason.add(", but no interval is over {rough(bounds.longest)}")
+  }
+
+  reason
+}
+
+fn evidence(page: Page) -> Text {
+  comparisons = page.evidence?.comparisons else []
+  if comparisons.is_empty() { return "none, until two captures have succeeded" }
+  var span = 0s
+  for comparison in comparisons { span += comparison.gap }
+  changes = comparisons.count(comparison => comparison.changed)
+  "changed in {changes} of {comparisons.size.with_noun("comparison", "comparisons")}, over {rough(span)}"
+}
+
+fn status(schedule: Schedule, url: Str, page: Page) -> Text {
+  match schedule.obstacle(url, page) else return "about to start" {
+    :being_captured => "being captured now"
+    :not_due(time) => "due in {rough(time)}"
+    :retry_delay(time) => "it failed, and can be tried again in {rough(time)}"
+    :budget_spent(time) => "the budget is spent, and has room again in {rough(time)}"
+    :site_busy => "its site has a capture running"
+    :site_paused(time) => "its site's pause ends in {rough(time)}"
+    :pacing(time) => "the budget is running low, so the next capture is in {rough(time)}"
+    :no_free_job => "as many captures are running as --jobs allows"
+  }
+}
+
+// One line for each overdue page, with the one that has waited longest first.
+pub fn list_overdue(schedule: Schedule) -> Text {
+  pages = schedule.state.pages
+  urls = schedule.overdue().sorted_by(url => (schedule.due(pages[url]), url[..]))
+  rows: List<List<Text>> = urls.map(url => {
+    [
+      url,
+      "{rough(schedule.now - schedule.due(pages[url]))} late",
+      status(schedule, url, pages[url]),
+    ]
+  })
+
+  unicode.format_table(rows, [])
+}
+
+// A length of time in its two largest units, such as "3d 4h", to the nearest second.
+pub fn rough(time: Duration) -> Text {
+  seconds = (time + 500ms).seconds()
+  (large, small) = match seconds {
+    86_400.. => ("{seconds / 86_400}d", "{seconds / 3600 % 24}h")
+    3600.. => ("{seconds / 3600}h", "{seconds / 60 % 60}m")
+    60.. => ("{seconds / 60}m", "{seconds % 60}s")
+    else => return "{seconds}s"
+  }
+
+  if small.starts_with("0") { large } else { "{large} {small}" }
+}

@@ -1,0 +1,81 @@
+import ./address
+import ./cadence { Bounds }
+import ./page { Outcome }
+import ./schedule { Policy }
+import ./state { State }
+
+const policy = Policy {
+  budget: 3,
+  jobs: 1,
+  pause: 1m,
+  bounds: Bounds { shortest: 1h, longest: 48h },
+}
+
+fn at(time: Duration) -> Moment { Moment.epoch() + time }
+
+fn visit(edit state: State, url: Str, time: Duration, outcome: Outcome) {
+  target = address.parse(url)
+  state.apply(:start(target), at(time))
+  state.apply(:end(target.site, outcome), at(time))
+}
+
+fn example() -> State {
+  var state = State.new()
+  state.apply(:watch([address.parse("http://a/news")], ["Visitors: *"]), at(0s))
+  state.apply(:watch([address.parse("http://a/about"), address.parse("http://b/")], []), at(0s))
+  for days in 0..2 {
+    visit(edit state, "http://a/news", 24h * days, :captured([u8(days); 32]))
+    visit(edit state, "http://a/about", 24h * days, :captured([0; 32]))
+  }
+
+  visit(edit state, "http://b/", 37h, :failed("exit code 22"))
+  state
+}
+
+test "the report explains each interval" {
+  state = example()
+  expect explain(Schedule.new(state, policy, at(37h + 15m)), state.pages.keys()) == """
+    Budget: 3 of 3 used in the last 24 hours, 0 running now.
+    Pages: 3, with 2 overdue. Their intervals call for 3.5 captures a day.
+
+    http://a/news
+      interval  12h, because it has an even chance of changing in 12h
+      evidence  changed in 1 of 1 comparison, over 1d
+      captured  13h 15m ago
+      next      overdue by 1h 15m: the budget is spent, and has room again in 10h 45m
+      ignoring  Visitors: *
+
+    http://a/about
+      interval  2d, because it has an even chance of changing in 2d 9h, but no interval is over 2d
+      evidence  changed in 0 of 1 comparison, over 1d
+      captured  13h 15m ago
+      next      due in 1d 10h
+
+    http://b/
+      interval  1d, because the first guess is 1d
+      evidence  none, until two captures have succeeded
+      captured  not yet
+      failures  1 in a row, the last 15m ago: exit code 22
+      next      overdue by 1d 13h: it failed, and can be tried again in 45m
+
+    """
+}
+
+test "overdue pages are listed with their reasons" {
+  state = example()
+  expect list_overdue(Schedule.new(state, policy, at(37h + 15m))) == """
+    http://b/      1d 13h late  it failed, and can be tried again in 45m
+    http://a/news  1h 15m late  the budget is spent, and has room again in 10h 45m
+
+    """
+  expect list_overdue(Schedule.new(State.new(), policy, at(0s))) == ""
+}
+
+test rough {
+  0s          => "0s"
+  59s + 600ms => "1m"
+  61s         => "1m 1s"
+  1h + 59s    => "1h"
+  47h + 59m   => "1d 23h"
+  24h * 400   => "400d"
+}
