@@ -27,6 +27,7 @@ type Command =
   | add(urls: Urls, Add)                     // start watching pages
   | remove(urls: Urls)                       // stop watching pages
   | ignore(url: Text, patterns: List<Text>)  // replace a page's boilerplate patterns
+  | pause(site: Text, duration: Pause?)      // give a site its own pause, or the usual one again
   | report(urls: List<Text>)                 // explain the interval of these pages, or of all
   | overdue                                  // list the pages that are past their time
 
@@ -99,6 +100,7 @@ fn main() -> u8 {
     :add(urls, given) => :add(protocol.Add { urls, patterns: given.ignore })
     :remove(urls) => :remove(protocol.Remove { urls })
     :ignore(url, patterns) => :ignore(protocol.Ignore { url, patterns })
+    :pause(site, duration) => :pause(protocol.Pause { site, seconds: duration })
     :report(urls) => :report(protocol.Report { urls })
     :overdue => :overdue
   }

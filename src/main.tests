@@ -247,3 +247,21 @@ test "a capture that fails is no evidence, even if it printed the same page" {
     expect ask("report").contains("changed in 0 of 1 comparison") and ask("overdue") == ""
   })
 }
+
+test "a site's own pause outlasts a reboot, until it's taken away" {
+  with_machine(() => {
+    _ = start_daemon()
+    _ = ask("pause www.a.example 5m")
+    _ = ask("add http://a.example/1 http://a.example/2 http://a.example/3")
+    wait(20s)
+    reboot()
+    _ = start_daemon()
+    wait(280s)
+    expect started().size == 1
+    wait(2m)
+    expect started().size == 2
+    expect ask("pause a.example") == "a.example (3 pages) has a pause of 1m\n"
+    wait(1s)
+    expect started().size == 3
+  })
+}

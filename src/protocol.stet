@@ -1,13 +1,23 @@
 // What goes over the socket. A connection carries one request and then its reply, each as a line of
 // JSON, such as {"command":"add","urls":["https://example.org/"]} and {"ok":true,"text":"…"}.
 import json { Json }
+import time
 
-pub type Request = add(Add) | remove(Remove) | ignore(Ignore) | report(Report) | overdue
+pub type Request =
+  | add(Add)
+  | remove(Remove)
+  | ignore(Ignore)
+  | report(Report)
+  | overdue
+  | pause(Pause)
 
 pub data Add { urls: List<Text>, patterns: List<Text> = [] }
 pub data Remove { urls: List<Text> }
 pub data Ignore { url: Text, patterns: List<Text> }
 pub data Report { urls: List<Text> = [] }  // With none, it covers every page.
+
+// Without `seconds`, the site goes back to the daemon's usual pause.
+pub data Pause { site: Text, seconds: time.Seconds? = none }
 
 pub Request is Json { tag = :member("command") }
 

@@ -30,6 +30,7 @@ fn explain_page(schedule: Schedule, url: Str) -> Text {
   var lines: List<(Str, Text)> = [
     ("interval", "{rough(schedule.interval(page))}, because {reason_for_interval(schedule, page)}"),
     ("evidence", evidence(page)),
+    ("site", "{Text(page.site)}, with a pause of {rough(schedule.pause(page.site))}"),
     (
       "captured",
       if page.evidence is some(seen) {

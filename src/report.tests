@@ -41,6 +41,7 @@ test "the report explains each interval" {
     http://a/news
       interval  12h, because it has an even chance of changing in 12h
       evidence  changed in 1 of 1 comparison, over 1d
+      site      a, with a pause of 1m
       captured  13h 15m ago
       next      overdue by 1h 15m: the budget is spent, and has room again in 10h 45m
       ignoring  Visitors: *
@@ -48,12 +49,14 @@ test "the report explains each interval" {
     http://a/about
       interval  2d, because it has an even chance of changing in 2d 9h, but no interval is over 2d
       evidence  changed in 0 of 1 comparison, over 1d
+      site      a, with a pause of 1m
       captured  13h 15m ago
       next      due in 1d 10h
 
     http://b/
       interval  1d, because the first guess is 1d
       evidence  none, until two captures have succeeded
+      site      b, with a pause of 1m
       captured  not yet
       failures  1 in a row, the last 15m ago: exit code 22
       next      overdue by 1d 13h: it failed, and can be tried again in 45m

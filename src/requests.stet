@@ -1,7 +1,7 @@
 // Works out what a volunteer's request would change, and what to tell them once that's saved. A
 // request with any mistake in it is refused whole.
 import printf
-import ./address { Address }
+import ./address { Address, Site }
 import ./protocol { Request }
 import ./report
 import ./schedule { Schedule }
@@ -18,6 +18,7 @@ pub fn answer(request: Request, schedule: Schedule) -> Answer {
     :add(given) => add(schedule.state, given.urls, given.patterns)
     :remove(given) => remove(schedule.state, given.urls)
     :ignore(given) => ignore(schedule.state, given.url, given.patterns)
+    :pause(given) => set_pause(schedule, parse_site(given.site), given.seconds)
     :report(given) => explain(schedule, given.urls)
     :overdue => Answer { text: report.list_overdue(schedule) }
   }
@@ -55,6 +56,20 @@ fn ignore(state: State, url: Str, marks: [Text]) -> Answer {
   Answer { text, change: :watch([page], copy marks) }
 }
 
+fn set_pause(schedule: Schedule, site: Site, pause: Duration?) -> Answer {
+  if pause is some(time) and time < 0s { fail Refusal { text: "a pause can't be negative" } }
+  length = report.rough(pause else schedule.policy.pause)
+  Answer {
+    text: "{describe(schedule.state, site)} has a pause of {length}\n",
+    change: :set_pause(site, pause),
+  }
+}
+
+// A site needn't have pages yet, so the count is there to show up a misspelled name.
+fn describe(state: State, site: Site) -> Text {
+  "{Text(site)} ({state.pages.count((_, page) => page.site == site).with_noun("page", "pages")})"
+}
+
 fn explain(schedule: Schedule, urls: [Text]) -> Answer {
   chosen = if urls.is_empty() {
     schedule.state.pages.keys().sorted()
@@ -67,6 +82,10 @@ fn explain(schedule: Schedule, urls: [Text]) -> Answer {
 
 fn parse_url(url: Str) -> Address {
   address.parse(url) catch problem { fail refusal(url, problem.message) }
+}
+
+fn parse_site(text: Str) -> Site {
+  address.parse_site(text) catch problem { fail refusal(text, problem.message) }
 }
 
 fn watched_page(state: State, url: Str) -> Address {

@@ -59,3 +59,11 @@ test "new marks start a page afresh, and the same marks don't" {
     == "http://a/ has 1 pattern, and will be learned afresh\n"
   expect state.pages["http://a/"].marks == ["y*"] and state.pages["http://a/"].evidence is none
 }
+
+test "a pause can't be negative, or be for something that isn't a site" {
+  var state = State.new()
+  expect ask(edit state, `{"command":"pause","site":"a","seconds":-1}`) fails Refusal { .. }
+  expect ask(edit state, `{"command":"pause","site":"a b","seconds":1}`) fails Refusal { .. }
+  expect ask(edit state, `{"command":"pause","site":"a","seconds":90}`)
+    == "a (0 pages) has a pause of 1m 30s\n"
+}

@@ -46,7 +46,7 @@ fn pacing_wait(state: State, budget: Count, now: Moment) -> Duration {
   if spent < budget - spent { 0s } else { ledger.day / budget - (now - last_start) }
 }
 
-pub fn Schedule.pause(self, _site: Site) -> Duration { @policy.pause }
+pub fn Schedule.pause(self, site: Site) -> Duration { @state.pauses.get(site) else @policy.pause }
 pub fn Schedule.interval(self, page: Page) -> Duration { cadence.interval(page, @policy.bounds) }
 pub fn Schedule.due(self, page: Page) -> Moment { cadence.due(page, @policy.bounds) }
 

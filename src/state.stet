@@ -5,7 +5,8 @@ import ./ledger { Ledger }
 import ./page { Outcome, Page }
 
 pub type State {
-  pub readonly pages: Map<Text, Page> = Map(),  // by URL
+  pub readonly pages: Map<Text, Page> = Map(),       // by URL
+  pub readonly pauses: Map<Site, Duration> = Map(),  // for the sites that have their own
   pub readonly ledger: Ledger = Ledger.new(),
   pub readonly last_start: Moment? = none,
 }
@@ -16,13 +17,15 @@ pub type Change =
   // A page that's watched already starts afresh.
   | watch(pages: List<Address>, marks: List<Text>)
   | unwatch(urls: List<Text>)
+  | set_pause(Site, Duration?)
   | start(Address)
   | end(Site, Outcome)
 
 pub fn State.new() -> State { State {} }
 
 pub fn State.apply(edit self, change: Change, now: Moment) {
-  // Nothing that a volunteer asks for can refund the budget or cut a pause short.
+  // Nothing that a volunteer asks for can refund the budget, free a site or forget when it was last
+  // visited.
   claim if change is not :start(_) | :end(_, _) { identical(@ledger, old @ledger) }
 
   // A failed capture changes no page's evidence.
@@ -33,6 +36,8 @@ pub fn State.apply(edit self, change: Change, now: Moment) {
   match change {
     :watch(pages, marks) => for new in pages { @pages[new.url] = Page.new(new.site, marks, now) }
     :unwatch(urls) => for url in urls { @pages.swap_remove(url) }
+    :set_pause(site, some(pause)) => @pauses[site] = pause
+    :set_pause(site, none) => _ = @pauses.swap_remove(site)
     :start(target) => {
       @ledger.start(target)
       @last_start = now
