@@ -1,4 +1,6 @@
-// When one page should be visited, whatever the others need.
+// When one page should be visited, whatever the others need. In each function, `closing` is none
+// unless the page's site is closing.
+import ./closing { Calls }
 import ./page { Page }
 
 // The least and the most time from one capture of a page to the next.
@@ -7,24 +9,28 @@ pub data Bounds { shortest: Duration, longest: Duration } where 1s <= shortest <
 // The interval that's used until two captures have been compared.
 pub const first_guess = 24h
 
+// How many times as often a closing site's pages are visited.
+pub const closing_speedup = 4
+
 // A page is worth a visit once it has an even chance of having changed.
 pub fn ideal_interval(page: Page) -> Duration { page.evidence?.half_life else first_guess }
 
-pub fn interval(page: Page, bounds: Bounds) -> Duration {
+pub fn interval(page: Page, bounds: Bounds, closing: Calls?) -> Duration {
   claim bounds.shortest <= result <= bounds.longest
 
-  ideal_interval(page).clamp(bounds.shortest, bounds.longest)
+  usual = ideal_interval(page).clamp(bounds.shortest, bounds.longest)
+  if closing is none { usual } else { max(usual / closing_speedup, bounds.shortest) }
 }
 
 // Only a success moves this, so a page that keeps failing stays overdue.
-pub fn due(page: Page, bounds: Bounds) -> Moment {
+pub fn due(page: Page, bounds: Bounds, closing: Calls?) -> Moment {
   evidence = page.evidence else return page.added
-  evidence.captured + interval(page, bounds)
+  next_visit(evidence.captured, interval(page, bounds, closing), bounds, closing)
 }
 
 // When a page that has failed may be tried again. The delay doubles with each failure, so that dead
 // pages don't use up the budget.
-pub fn retry_at(page: Page, bounds: Bounds) -> Moment? {
+pub fn retry_at(page: Page, bounds: Bounds, closing: Calls?) -> Moment? {
   failures = try page.failures
   var delay = bounds.shortest
   for _ in 1..failures.count {
@@ -32,5 +38,11 @@ pub fn retry_at(page: Page, bounds: Bounds) -> Moment? {
     delay *= 2
   }
 
-  failures.at + min(delay, bounds.longest)
+  next_visit(failures.at, min(delay, bounds.longest), bounds, closing)
+}
+
+// The time that's `delay` after the last visit, or sooner if a closing calls for it.
+fn next_visit(last: Moment, delay: Duration, bounds: Bounds, closing: Calls?) -> Moment {
+  call = closing?.first_after(last) else return last + delay
+  min(last + delay, max(call, last + bounds.shortest))
 }

@@ -10,14 +10,14 @@ fn new_page() -> Page { Page.new(Site("example.org"), [], at(0s)) }
 fn intervals(visits: Int, content: fn(Int) -> Text) -> List<Int> {
   var watched = new_page(), minutes = List<Int>()
   for visit in 0..visits {
-    watched.record(:captured(fingerprint.of(content(visit), [])), due(watched, bounds))
-    minutes.push((interval(watched, bounds) + 30s) / 1m)
+    watched.record(:captured(fingerprint.of(content(visit), [])), due(watched, bounds, none))
+    minutes.push((interval(watched, bounds, none) + 30s) / 1m)
   }
 
   minutes
 }
 
-test "a new page is due at once" { expect due(new_page(), bounds) == at(0s) }
+test "a new page is due at once" { expect due(new_page(), bounds, none) == at(0s) }
 
 test "a page that always changes is soon visited as often as is allowed" {
   found = intervals(8, visit => "edition {visit}")
@@ -31,12 +31,34 @@ test "a page that never changes is soon visited as seldom as is allowed" {
 
 test "the delay doubles with each failure, up to the longest interval, and the page stays due" {
   var failing = new_page(), hours = List<Int>()
-  expect retry_at(failing, bounds) is none
+  expect retry_at(failing, bounds, none) is none
   for _ in 0..100 {
     failing.record(:failed("down"), at(5h))
-    hours.push(((retry_at(failing, bounds) else panic("it failed")) - at(5h)) / 1h)
+    hours.push(((retry_at(failing, bounds, none) else panic("it failed")) - at(5h)) / 1h)
   }
 
   expect hours[..4] == [1, 2, 4, 8] and hours[9..11] == [512, 720] and hours[99] == 720
-  expect due(failing, bounds) == at(0s)
+  expect due(failing, bounds, none) == at(0s)
+}
+
+fn captured_at(time: Duration) -> Page {
+  var watched = new_page()
+  watched.record(:captured([0; 32]), at(time))
+  watched
+}
+
+test "a closing site's page is due at the announcement, four times as often, and on the last day" {
+  closing = Calls { announced: at(10h), last_day: at(100h) }
+  expect due(captured_at(0s), bounds, closing) == at(6h)
+  expect due(captured_at(8h), bounds, closing) == at(10h)
+  expect due(captured_at(10h), bounds, closing) == at(16h)
+  expect due(captured_at(97h), bounds, closing) == at(100h)
+  expect due(captured_at(99h + 30m), bounds, closing) == at(100h + 30m)
+  expect due(captured_at(100h), bounds, closing) == at(106h)
+}
+
+test "a page that has failed for weeks gets another try on its site's last day" {
+  var failing = new_page()
+  for _ in 0..20 { failing.record(:failed("down"), at(20h)) }
+  expect retry_at(failing, bounds, Calls { announced: at(10h), last_day: at(100h) }) == at(100h)
 }

@@ -44,7 +44,11 @@ pub fn run(folder: Path, socket: net.Host, policy: Policy, take options: capture
 }
 
 fn Daemon.now(self) -> Moment { @store.now().time }
-fn Daemon.schedule(self) -> Schedule { Schedule.new(@store.state, @policy, @now()) }
+
+fn Daemon.schedule(self) -> Schedule {
+  stamp = @store.now()
+  Schedule.new(@store.state, @policy, stamp.time, stamp.clocks.date)
+}
 
 // Waits for a client, a capture or the time limit.
 fn Daemon.wait(edit self, limit: Duration) {

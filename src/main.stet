@@ -9,6 +9,7 @@ import net
 import settings
 import sockets
 import system
+import time
 import ./cadence { Bounds }
 import ./captures
 import ./client
@@ -23,13 +24,15 @@ data Options {
 }
 
 type Command =
-  | serve(Serve)                             // run the daemon
-  | add(urls: Urls, Add)                     // start watching pages
-  | remove(urls: Urls)                       // stop watching pages
+  | serve(Serve)  // run the daemon
+  | add(urls: Urls, Add)  // start watching pages
+  | remove(urls: Urls)  // stop watching pages
   | ignore(url: Text, patterns: List<Text>)  // replace a page's boilerplate patterns
-  | pause(site: Text, duration: Pause?)      // give a site its own pause, or the usual one again
-  | report(urls: List<Text>)                 // explain the interval of these pages, or of all
-  | overdue                                  // list the pages that are past their time
+  | pause(site: Text, duration: Pause?)  // give a site its own pause, or the usual one again
+  | closing(site: Text, date: time.Date?)  // give priority to a site that's closing, on YYYY-MM-DD
+  | staying(site: Text)  // take back a closing
+  | report(urls: List<Text>)  // explain the interval of these pages, or of all
+  | overdue  // list the pages that are past their time
 
 data Serve {
   state: cli.File,             // where to keep what's learned
@@ -101,6 +104,8 @@ fn main() -> u8 {
     :remove(urls) => :remove(protocol.Remove { urls })
     :ignore(url, patterns) => :ignore(protocol.Ignore { url, patterns })
     :pause(site, duration) => :pause(protocol.Pause { site, seconds: duration })
+    :closing(site, date) => :closing(protocol.Closing { site, date })
+    :staying(site) => :staying(protocol.Staying { site })
     :report(urls) => :report(protocol.Report { urls })
     :overdue => :overdue
   }

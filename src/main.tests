@@ -265,3 +265,31 @@ test "a site's own pause outlasts a reboot, until it's taken away" {
     expect started().size == 3
   })
 }
+
+test "a site that's announced as closing jumps the queue, until that's taken back" {
+  with_machine(() => {
+    _ = start_daemon("--budget 100 --jobs 1 --pause 0s")
+    _ = ask("add http://a.example/1 http://a.example/2 http://b.example/1 http://b.example/2")
+    expect ask("closing b.example 2027-03-20") == "b.example (2 pages) is closing on 2027-03-20\n"
+    wait(15s)
+    text = ask("report http://b.example/2")
+    expect text.contains("6h, because the first guess is 1d, and a closing site gets up to 4 times")
+    expect text.contains("priority  closing on 2027-03-20")
+
+    expect ask("staying b.example") == "b.example (2 pages) is no longer closing\n"
+    expect run_command("staying b.example").exit_code == 1
+    wait(10s)
+    expect started() == ["http://a.example/1", "http://b.example/1", "http://a.example/2"]
+  })
+}
+
+test "a closing date goes by the calendar, even if that has been corrected" {
+  with_machine(() => {
+    _ = start_daemon()
+    _ = ask("closing a.example 2027-03-20")
+    _ = ask("add http://a.example")
+    wait(1m)
+    move_clock(24h * 17 + 13h)  // It's now 22:01 on March 18.
+    expect ask("report").contains("due in 1h 59m")
+  })
+}

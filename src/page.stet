@@ -34,6 +34,8 @@ pub fn Page.new(site: Site, marks: [Text], now: Moment) -> Page {
   Page { site, marks: copy marks, added: now }
 }
 
+pub fn Page.last_try(self) -> Moment? { @failures?.at else @evidence?.captured }
+
 pub fn Page.record(edit self, outcome: Outcome, now: Moment) {
   claim if outcome is :failed(_) { identical(self, Page { ..old self, failures: @failures }) }
   claim if outcome is :captured(seen) {

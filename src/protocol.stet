@@ -10,6 +10,8 @@ pub type Request =
   | report(Report)
   | overdue
   | pause(Pause)
+  | closing(Closing)
+  | staying(Staying)
 
 pub data Add { urls: List<Text>, patterns: List<Text> = [] }
 pub data Remove { urls: List<Text> }
@@ -18,6 +20,9 @@ pub data Report { urls: List<Text> = [] }  // With none, it covers every page.
 
 // Without `seconds`, the site goes back to the daemon's usual pause.
 pub data Pause { site: Text, seconds: time.Seconds? = none }
+
+pub data Closing { site: Text, date: time.Date? = none }
+pub data Staying { site: Text }
 
 pub Request is Json { tag = :member("command") }
 

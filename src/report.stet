@@ -2,6 +2,7 @@
 import printf
 import unicode
 import ./cadence
+import ./closing { Closing }
 import ./ledger
 import ./page { Page }
 import ./schedule { Schedule }
@@ -27,36 +28,39 @@ fn summary(schedule: Schedule) -> Text {
 
 fn explain_page(schedule: Schedule, url: Str) -> Text {
   page = schedule.state.pages[url]
-  var lines: List<(Str, Text)> = [
-    ("interval", "{rough(schedule.interval(page))}, because {reason_for_interval(schedule, page)}"),
-    ("evidence", evidence(page)),
-    ("site", "{Text(page.site)}, with a pause of {rough(schedule.pause(page.site))}"),
-    (
-      "captured",
-      if page.evidence is some(seen) {
-        "{rough(schedule.now - seen.captured)} ago"
-      } else {
-        "not yet"
-      },
-    ),
-  ]
-
-  if page.failures is some(failures) {
-    lines.push(
-      (
-        "failures",
-        "{failures.count} in a row, the last {rough(schedule.now - failures.at)} ago: {failures.reason}",
-      )
+  var text = "{url}\n"
+  text += line(
+    "interval",
+    "{rough(schedule.interval(page))}, because {reason_for_interval(schedule, page)}",
+  )
+  text += line("evidence", evidence(page))
+  text += line("site", "{Text(page.site)}, with a pause of {rough(schedule.pause(page.site))}")
+  if schedule.state.closings.get(page.site) is some(closing) {
+    extra = if closing.date is none { "" } else { ", and again the day before" }
+    text += line(
+      "priority",
+      "{closing_words(closing)}, so it's due once after the announcement{extra}",
     )
   }
 
+  captured = page.evidence.map(seen => "{rough(schedule.now - seen.captured)} ago")
+  text += line("captured", captured else "not yet")
+  if page.failures is some(failures) {
+    ago = rough(schedule.now - failures.at)
+    text += line("failures", "{failures.count} in a row, the last {ago} ago: {failures.reason}")
+  }
+
   late = schedule.now - schedule.due(page)
-  waiting_for = status(schedule, url, page)
-  lines.push(
-    ("next", if late >= 0s { "overdue by {rough(late)}: {waiting_for}" } else { waiting_for })
-  )
-  for mark in page.marks { lines.push(("ignoring", printf.replace_control_chars(mark))) }
-  "{url}\n" + lines.map(((label, text)) => "  {label.pad_end(8)}  {text}\n").join("")
+  lateness = if late >= 0s { "overdue by {rough(late)}: " } else { "" }
+  text += line("next", lateness + status(schedule, url, page))
+  for mark in page.marks { text += line("ignoring", printf.replace_control_chars(mark)) }
+  text
+}
+
+fn line(label: Str, text: Str) -> Text { "  {label.pad_end(8)}  {text}\n" }
+
+pub fn closing_words(closing: Closing) -> Text {
+  if closing.date is some(date) { "closing on {date}" } else { "closing" }
 }
 
 fn reason_for_interval(schedule: Schedule, page: Page) -> Text {
@@ -74,6 +78,10 @@ fn reason_for_interval(schedule: Schedule, page: Page) -> Text {
 
   if ideal > bounds.longest {
     reason.add(", but no interval is over {rough(bounds.longest)}")
+  }
+
+  if schedule.state.closings.has(page.site) {
+    reason.add(", and a closing site gets up to {cadence.closing_speedup} times as many visits")
   }
 
   reason

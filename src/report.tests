@@ -13,6 +13,10 @@ const policy = Policy {
 
 fn at(time: Duration) -> Moment { Moment.epoch() + time }
 
+fn schedule_at(state: State, time: Duration) -> Schedule {
+  Schedule.new(state, policy, at(time), at(time))
+}
+
 fn visit(edit state: State, url: Str, time: Duration, outcome: Outcome) {
   target = address.parse(url)
   state.apply(:start(target), at(time))
@@ -34,7 +38,7 @@ fn example() -> State {
 
 test "the report explains each interval" {
   state = example()
-  expect explain(Schedule.new(state, policy, at(37h + 15m)), state.pages.keys()) == """
+  expect explain(schedule_at(state, 37h + 15m), state.pages.keys()) == """
     Budget: 3 of 3 used in the last 24 hours, 0 running now.
     Pages: 3, with 2 overdue. Their intervals call for 3.5 captures a day.
 
@@ -66,12 +70,12 @@ test "the report explains each interval" {
 
 test "overdue pages are listed with their reasons" {
   state = example()
-  expect list_overdue(Schedule.new(state, policy, at(37h + 15m))) == """
+  expect list_overdue(schedule_at(state, 37h + 15m)) == """
     http://b/      1d 13h late  it failed, and can be tried again in 45m
     http://a/news  1h 15m late  the budget is spent, and has room again in 10h 45m
 
     """
-  expect list_overdue(Schedule.new(State.new(), policy, at(0s))) == ""
+  expect list_overdue(schedule_at(State.new(), 0s)) == ""
 }
 
 test rough {

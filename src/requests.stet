@@ -1,7 +1,9 @@
 // Works out what a volunteer's request would change, and what to tell them once that's saved. A
 // request with any mistake in it is refused whole.
 import printf
+import time
 import ./address { Address, Site }
+import ./closing { Closing }
 import ./protocol { Request }
 import ./report
 import ./schedule { Schedule }
@@ -19,6 +21,8 @@ pub fn answer(request: Request, schedule: Schedule) -> Answer {
     :remove(given) => remove(schedule.state, given.urls)
     :ignore(given) => ignore(schedule.state, given.url, given.patterns)
     :pause(given) => set_pause(schedule, parse_site(given.site), given.seconds)
+    :closing(given) => announce_closing(schedule, parse_site(given.site), given.date)
+    :staying(given) => cancel_closing(schedule.state, parse_site(given.site))
     :report(given) => explain(schedule, given.urls)
     :overdue => Answer { text: report.list_overdue(schedule) }
   }
@@ -57,11 +61,29 @@ fn ignore(state: State, url: Str, marks: [Text]) -> Answer {
 }
 
 fn set_pause(schedule: Schedule, site: Site, pause: Duration?) -> Answer {
-  if pause is some(time) and time < 0s { fail Refusal { text: "a pause can't be negative" } }
+  if pause is some(given) and given < 0s { fail Refusal { text: "a pause can't be negative" } }
   length = report.rough(pause else schedule.policy.pause)
   Answer {
     text: "{describe(schedule.state, site)} has a pause of {length}\n",
     change: :set_pause(site, pause),
+  }
+}
+
+// A second announcement only corrects the date, so it doesn't cost another round of captures.
+fn announce_closing(schedule: Schedule, site: Site, date: time.Date?) -> Answer {
+  announced = schedule.state.closings.get(site)?.announced else schedule.now
+  closing = Closing { announced, date }
+  Answer {
+    text: "{describe(schedule.state, site)} is {report.closing_words(closing)}\n",
+    change: :set_closing(site, closing),
+  }
+}
+
+fn cancel_closing(state: State, site: Site) -> Answer {
+  if not state.closings.has(site) { fail refusal(Text(site), "wasn't announced as closing") }
+  Answer {
+    text: "{describe(state, site)} is no longer closing\n",
+    change: :set_closing(site, none),
   }
 }
 

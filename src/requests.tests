@@ -13,7 +13,7 @@ const now = Moment.epoch()
 
 fn ask(edit state: State, line: Str) -> Text {
   request = json.decode_strict<Request>(line) catch e { panic("the test's request is wrong: {e}") }
-  Answer { text, change } = answer(request, Schedule.new(state, policy, now))
+  Answer { text, change } = answer(request, Schedule.new(state, policy, now, now))
   if change is some(made) { state.apply(made, now) }
   text
 }

@@ -1,6 +1,7 @@
 // Chooses the next page to capture, and says what the others are waiting for.
 import ./address { Address, Site }
 import ./cadence { Bounds }
+import ./closing { Calls }
 import ./ledger
 import ./page { Page }
 import ./state { State }
@@ -28,14 +29,23 @@ pub type Schedule {
   pub readonly state: read State,
   pub readonly policy: Policy,
   pub readonly now: Moment,
+  ahead_of_date: Duration,
   // These are the same for every page, and take a pass over the ledger to find.
   budget_wait: Duration,
   pacing_wait: Duration,
 }
 
-pub fn Schedule.new(state: State, policy: Policy, now: Moment) -> Schedule {
+// `now` is the daemon's own time, and `date` is what the system's clock says.
+pub fn Schedule.new(state: State, policy: Policy, now: Moment, date: Moment) -> Schedule {
   budget_wait = state.ledger.time_until_room(policy.budget, now)
-  Schedule { state, policy, now, budget_wait, pacing_wait: pacing_wait(state, policy.budget, now) }
+  Schedule {
+    state,
+    policy,
+    now,
+    ahead_of_date: now - date,
+    budget_wait,
+    pacing_wait: pacing_wait(state, policy.budget, now),
+  }
 }
 
 // Half of the budget may be spent at any speed, and the rest only at an even pace. Otherwise a
@@ -47,8 +57,16 @@ fn pacing_wait(state: State, budget: Count, now: Moment) -> Duration {
 }
 
 pub fn Schedule.pause(self, site: Site) -> Duration { @state.pauses.get(site) else @policy.pause }
-pub fn Schedule.interval(self, page: Page) -> Duration { cadence.interval(page, @policy.bounds) }
-pub fn Schedule.due(self, page: Page) -> Moment { cadence.due(page, @policy.bounds) }
+
+pub fn Schedule.interval(self, page: Page) -> Duration {
+  cadence.interval(page, @policy.bounds, @calls(page.site))
+}
+
+pub fn Schedule.due(self, page: Page) -> Moment {
+  cadence.due(page, @policy.bounds, @calls(page.site))
+}
+
+fn Schedule.calls(self, site: Site) -> Calls? { @state.closings.get(site)?.calls(@ahead_of_date) }
 
 pub fn Schedule.obstacle(self, url: Str, page: Page) -> Obstacle? {
   running = @state.ledger.running.get(page.site)
@@ -56,7 +74,7 @@ pub fn Schedule.obstacle(self, url: Str, page: Page) -> Obstacle? {
 
   due = @due(page)
   if due > @now { return :not_due(due - @now) }
-  if cadence.retry_at(page, @policy.bounds) is some(retry) and retry > @now {
+  if cadence.retry_at(page, @policy.bounds, @calls(page.site)) is some(retry) and retry > @now {
     return :retry_delay(retry - @now)
   }
 
@@ -64,7 +82,7 @@ pub fn Schedule.obstacle(self, url: Str, page: Page) -> Obstacle? {
   if running is not none { return :site_busy }
   pause_left = @state.ledger.pause_left(page.site, @pause(page.site), @now)
   if pause_left > 0s { return :site_paused(pause_left) }
-  if @pacing_wait > 0s { return :pacing(@pacing_wait) }
+  if @pacing_wait > 0s and not @state.closings.has(page.site) { return :pacing(@pacing_wait) }
   if @state.ledger.running.size >= @policy.jobs { return :no_free_job }
   none
 }
@@ -80,12 +98,22 @@ fn Obstacle.time_left(self) -> Duration {
   }
 }
 
-// The lowest rank goes first. Pages that have never been tried lead, oldest first, since nothing of
-// them is preserved. The rest go by how many of their own intervals have passed, which is the order
-// of their chances of having changed. That counts from the last try, so a page that fails goes to
-// the back, and it keeps growing, so a slow page gets its turn in the end.
-fn Schedule.rank(self, page: Page) -> (Bool, Int) {
-  last_try = page.failures?.at else page.evidence?.captured else return (false, page.added.micros())
+// The lowest rank goes first. Closing sites come before all others. Among their pages, those that
+// haven't been tried since a call come first, starting with the site that closes soonest.
+fn Schedule.rank(self, page: Page) -> (Int, Int, (Bool, Int)) {
+  calls = @calls(page.site) else return (2, 0, @need(page))
+  is_called =
+    page.last_try() is not some(tried) or (calls.first_after(tried) is some(call) and call <= @now)
+  if not is_called { return (1, 0, @need(page)) }
+  (0, calls.last_day?.micros() else Int.max_value(), @need(page))
+}
+
+// Orders the pages within a rank. Pages that have never been tried lead, oldest first, since
+// nothing of them is preserved. The rest go by how many of their own intervals have passed, which
+// is the order of their chances of having changed. That counts from the last try, so a page that
+// fails goes to the back, and it keeps growing, so a slow page gets its turn in the end.
+fn Schedule.need(self, page: Page) -> (Bool, Int) {
+  last_try = page.last_try() else return (false, page.added.micros())
   (true, (last_try - @now) / (@interval(page) / 1000))
 }
 

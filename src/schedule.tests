@@ -1,3 +1,5 @@
+import time
+import ./closing { Closing }
 import ./fingerprint
 import ./page { Outcome }
 
@@ -16,7 +18,7 @@ fn page_at(name: Str) -> Address {
 }
 
 fn showing(content: Str) -> Outcome { :captured(fingerprint.of(content, [])) }
-fn World.schedule(self) -> Schedule { Schedule.new(@state, @policy, @now) }
+fn World.schedule(self) -> Schedule { Schedule.new(@state, @policy, @now, date: @now) }
 fn World.decide(self) -> Decision { @schedule().decide() }
 fn World.start(edit self, name: Str) { @state.apply(:start(page_at(name)), @now) }
 
@@ -35,8 +37,12 @@ fn World.obstacle(self, name: Str) -> Obstacle? {
 }
 
 // Does what the scheduler says for that long, and returns the site and time of each capture.
-fn World.run(edit self, time: Duration, content: fn(Text, Moment) -> Text) -> List<(Text, Moment)> {
-  end = @now + time
+fn World.run(
+  edit self,
+  length: Duration,
+  content: fn(Text, Moment) -> Text,
+) -> List<(Text, Moment)> {
+  end = @now + length
   var visits = List<(Text, Moment)>()
   while @now < end {
     match @decide() {
@@ -121,4 +127,36 @@ test "with budget to spare, no page is left overdue" {
   expect world.schedule().overdue().is_empty()
   intervals = world.state.pages.values().map(watched => world.schedule().interval(watched))
   expect intervals[0] == 1h and 4h < intervals[1] < 12h and 60h < intervals[2] < 200h
+}
+
+fn World.announce(edit self, site: Str, day: Int?) {
+  date = day.map(number => time.date(Moment.epoch() + 24h * number))
+  @state.apply(:set_closing(Site(copy site), Closing { announced: @now, date }), @now)
+}
+
+test "closing sites go first, the soonest of them leading, and aren't paced" {
+  var world = World { policy: Policy { ..usual, budget: 6 } }
+  world.watch(["staying", "someday", "later", "sooner"])
+  world.visit("sooner", showing("one"))
+  world.now += 2h
+  world.announce("someday", none)
+  world.announce("later", 90)
+  world.announce("sooner", 9)
+  expect world.run(1s, (_, _) => "").map(visit => visit.0) == ["sooner", "later", "someday"]
+  expect world.obstacle("staying") is some(:pacing(_))
+}
+
+test "however busy the rest are, each quiet page is captured on its site's last day" {
+  var world = World { policy: Policy { ..usual, budget: 24 } }
+  world.watch(["every1/a", "every1/b", "every2/a", "every2/b"])
+  for n in 0..20 { world.watch(["every99999/{n}"]) }
+  _ = world.run(24h * 40, edition)
+  world.announce("every1", none)
+  world.announce("every99999", 60)
+  _ = world.run(24h * 20, edition)
+  for _, watched in world.state.pages {
+    if watched.site == Site("every99999") {
+      expect watched.evidence is some(seen) and world.now - seen.captured <= 24h
+    }
+  }
 }

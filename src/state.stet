@@ -1,12 +1,14 @@
 // Everything that the daemon remembers, and the only ways in which it changes.
 import bytes { Bytes }
 import ./address { Address, Site }
+import ./closing { Closing }
 import ./ledger { Ledger }
 import ./page { Outcome, Page }
 
 pub type State {
   pub readonly pages: Map<Text, Page> = Map(),       // by URL
   pub readonly pauses: Map<Site, Duration> = Map(),  // for the sites that have their own
+  pub readonly closings: Map<Site, Closing> = Map(),
   pub readonly ledger: Ledger = Ledger.new(),
   pub readonly last_start: Moment? = none,
 }
@@ -18,6 +20,7 @@ pub type Change =
   | watch(pages: List<Address>, marks: List<Text>)
   | unwatch(urls: List<Text>)
   | set_pause(Site, Duration?)
+  | set_closing(Site, Closing?)
   | start(Address)
   | end(Site, Outcome)
 
@@ -38,6 +41,8 @@ pub fn State.apply(edit self, change: Change, now: Moment) {
     :unwatch(urls) => for url in urls { @pages.swap_remove(url) }
     :set_pause(site, some(pause)) => @pauses[site] = pause
     :set_pause(site, none) => _ = @pauses.swap_remove(site)
+    :set_closing(site, some(closing)) => @closings[site] = closing
+    :set_closing(site, none) => _ = @closings.swap_remove(site)
     :start(target) => {
       @ledger.start(target)
       @last_start = now
