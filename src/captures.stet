@@ -43,6 +43,8 @@ pub fn Captures.new(take options: Options, interrupted: [Site]) -> Captures {
 }
 
 pub fn Captures.launch(edit self, take permit: Permit) {
+  claim exec.start.calls.size <= 1
+
   site = permit.target.site
   started = @spawn(site, permit.target.url) catch e {
     @ended[site] = :failed("couldn't lock the site: {e}")

@@ -101,6 +101,11 @@ fn Daemon.outcome(self, url: Str, ending: captures.Result) -> Outcome {
 
 // Returns when there may be more to start.
 fn Daemon.start_captures(edit self) -> Moment {
+  claim before Store.start(kept, target, pause, budget) {
+    budget == (old @policy).budget
+      and pause == (kept.state.pauses.get(target.site) else (old @policy).pause)
+  }
+
   if @next_look is some(later) and later > @now() { return later }
   loop {
     plan = @schedule()

@@ -45,6 +45,8 @@ pub fn Ledger.allows(self, site: Site, pause: Duration, budget: Int, now: Moment
 // How long it is until the budget has room, if no other capture starts. A capture that's still
 // running is taken to end now.
 pub fn Ledger.time_until_room(self, budget: Int, now: Moment) -> Duration {
+  claim (result > 0s) == (@spent(now) >= budget)
+
   excess = @spent(now) - budget
   if excess < 0 { return 0s }
   counted = @recent_ends.filter(end => now - end < day).sorted()

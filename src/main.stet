@@ -4,11 +4,13 @@
 // `serve` is the daemon, and every other command is a request to it.
 import cli
 import error
+import exec
 import io
 import net
 import settings
 import sockets
 import system
+import tasks
 import time
 import ./cadence { Bounds }
 import ./captures
@@ -16,6 +18,9 @@ import ./client
 import ./daemon
 import ./protocol { Request }
 import ./schedule { Count, Policy }
+
+// Nothing starts a program without a permit from the store.
+claim never uses exec.Exec.spawn except [captures.Captures.launch]
 
 // Learns how often web pages change, and captures them when they're likely to have something new.
 data Options {
@@ -70,7 +75,11 @@ fn serve(socket: net.Host, options: Serve) -> u8 {
   }
 
   (exit_code, _) = sockets.until_signal([:int, :term, :hup], 10s, () => {
-    daemon.run(folder, socket, policy, command) catch e { return io.report(1, "lookagain: {e}") }
+    daemon.run(folder, socket, policy, command) catch e {
+      // A signal also makes the calls of a daemon that's still starting fail.
+      if not tasks.is_canceled() { return io.report(1, "lookagain: {e}") }
+    }
+
     0
   })
 

@@ -34,6 +34,7 @@ pub type Schedule {
   budget_wait: Duration,
   pacing_wait: Duration,
 }
+  claim (@budget_wait > 0s) == (@state.ledger.spent(@now) >= @policy.budget)
 
 // `now` is the daemon's own time, and `date` is what the system's clock says.
 pub fn Schedule.new(state: State, policy: Policy, now: Moment, date: Moment) -> Schedule {
@@ -69,6 +70,10 @@ pub fn Schedule.due(self, page: Page) -> Moment {
 fn Schedule.calls(self, site: Site) -> Calls? { @state.closings.get(site)?.calls(@ahead_of_date) }
 
 pub fn Schedule.obstacle(self, url: Str, page: Page) -> Obstacle? {
+  claim if result is none {
+    @state.ledger.allows(page.site, @pause(page.site), @policy.budget, @now)
+  }
+
   running = @state.ledger.running.get(page.site)
   if running == url { return :being_captured }
 
@@ -120,6 +125,21 @@ fn Schedule.need(self, page: Page) -> (Bool, Int) {
 // Returns the best page that can be captured now, or else how long it's safe to wait if no capture
 // ends and no request comes.
 pub fn Schedule.decide(self) -> Decision {
+  // It only waits if every page has an obstacle, and only picks a page that has none.
+  claim (result is :wait(_)) == every url, page in @state.pages { @obstacle(url, page) is not none }
+  claim if result is :capture(target) {
+    @state.pages.get(target.url) is some(page)
+      and page.site == target.site
+      and @obstacle(target.url, page) is none
+  }
+
+  // A closing site's page that's ready is never passed over for a site that's staying.
+  claim if result is :capture(target) and not @state.closings.has(target.site) {
+    every url, page in @state.pages {
+      if @state.closings.has(page.site) { @obstacle(url, page) is not none }
+    }
+  }
+
   var best: (Str, read Page)? = none, wait = forever
   for url, page in @state.pages {
     if @obstacle(url, page) is some(obstacle) {
@@ -134,5 +154,18 @@ pub fn Schedule.decide(self) -> Decision {
 
 // The URLs of the pages whose time has come, and that haven't been captured since.
 pub fn Schedule.overdue(self) -> List<Text> {
+  claim every url: Text {
+    result.has(url) == (@state.pages.get(url) is some(page) and @due(page) <= @now)
+  }
+
+  // However the estimate goes wrong, a page can't be neglected for long without being listed.
+  claim every url, page in @state.pages {
+    if page.evidence is some(seen) {
+      if @now - seen.captured >= @policy.bounds.longest { result.has(url) }
+    } else {
+      if page.added <= @now { result.has(url) }
+    }
+  }
+
   @state.pages.filter_map((url, page) => if @due(page) <= @now { copy url } else { none })
 }

@@ -1,0 +1,84 @@
+// Runs the real daemon through crashes, power cuts and a failing disk. The capture command notes
+// when it runs, so the rules are checked as the sites would see them.
+import exec
+import tasks
+import server/scenarios { run_command, wait }
+import ./main
+
+data Visit { site: Text, start: MonotonicTime, last_seen: MonotonicTime }
+
+shared port Sites = Visits { arrive, stay, all }
+
+type Visits { visits: List<Visit> = [] }
+
+fn Visits.arrive(edit self, take site: Text, now: MonotonicTime) -> Int {
+  @visits.push(Visit { site, start: now, last_seen: now })
+  @visits.size - 1
+}
+
+fn Visits.stay(edit self, visit: Int, now: MonotonicTime) { @visits[visit].last_seen = now }
+fn Visits.all(self) -> List<Visit> { @visits }
+
+fn fetch() -> u8 {
+  [url] = Env.args() else return 2
+  visit = Sites.arrive(copy url.cut_last('/').0, Clock.monotonic())
+  for _ in 0..2 {
+    if tasks.sleep(1s) is not :woke { return 1 }
+    Sites.stay(visit, Clock.monotonic())
+  }
+
+  Console.print("hello")
+  0
+}
+
+const serve = "serve --state state --capture fetch --budget 5 --pause 4s --timeout 20s --shortest 1s --longest 1s"
+
+with scenarios, Sites = Visits {}
+
+fn with_daemon(scene: fn()) {
+  files: [(Str, [u8])] = [("/proc/sys/kernel/random/boot_id", "one")]
+  scenarios.run(main.main, autostart: false, files: files, other_programs: _ => fetch(), () => {
+    scenarios.main_host().start_service(serve)
+    wait(1s)
+
+    // Closing sites aren't paced, so only the budget itself stops them.
+    for site in ["a", "b"] { expect run_command("closing {site}").exit_code == 0 }
+    expect run_command("add http://a/1 http://a/2").exit_code == 0
+    scene()
+  })
+}
+
+fn check_rules_once_budget_is_spent() {
+  wait(3m)
+  expect run_command("report").stdout
+    .starts_with("Budget: 5 of 5 used in the last 24 hours, 0 running")
+
+  // There may be fewer, since a fault can end a capture before it reaches the site.
+  visits = Sites.all()
+  expect Exec.calls.size <= 5 and visits.size <= 5
+  for i, visit in visits {
+    for earlier in visits[..i] {
+      if earlier.site == visit.site { expect visit.start - earlier.last_seen >= 4s }
+    }
+  }
+}
+
+test "when nothing fails, the sites see exactly the budget" {
+  with_daemon(() => {
+    check_rules_once_budget_is_spent()
+    expect Sites.all().size == 5
+  })
+}
+
+test "whatever fails, pauses and the budget are kept, and no page that was added is lost" {
+  with_daemon(() => {
+    was_added = simulate(() => {
+      added = run_command("add http://b/1").exit_code == 0
+      wait(9s)
+      added
+    })
+
+    check_rules_once_budget_is_spent()
+    if was_added { expect run_command("report http://b/1").exit_code == 0 }
+  })
+}
