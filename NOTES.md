@@ -15,3 +15,17 @@
 5. Every page that's past its time is on the overdue list.
 6. A page of a closing site that's ready for a capture goes before any page of a site that isn't closing.
 7. What the daemon has told me it saved is still there after a crash or a power cut.
+
+## Other rules
+- A capture counts against the budget from its start until 24 hours after its end, even if its command couldn't be started.
+- A capture that a shutdown or a crash cuts off has failed. Its site's pause begins when the next daemon finds its processes gone.
+- A site's own pause replaces `--pause`, even if it's shorter. A change to either also applies to a pause that's under way.
+- A site keeps its pause and its closing when its pages are removed, and can be given them before it has any.
+- A closing date begins at midnight UTC. The priority lasts until `staying`, even past that date, since sites often linger. Announcing it again only changes the date.
+- Closing sites aren't held to the even pace, and can take the whole budget. Among them, pages that still need the visit after the announcement or on the last day go first, starting with the site that closes soonest.
+- Only http and https URLs are accepted, with a host in ASCII and no user name or password. The fragment is dropped.
+- Adding a page that's already watched changes nothing, not even its patterns. A request with any mistake in it is refused whole.
+- A page is overdue from the moment that it's due until a capture succeeds, so new pages and those being captured are listed too.
+- While the disk is full or failing, no capture starts and changes are refused. The daemon tries again every 30 seconds, and dates a result from when it could be saved.
+- A request may have up to 16 MiB. The daemon serves 64 clients at once, and drops one that's silent for 30 seconds.
+- SIGTERM, SIGINT and SIGHUP stop the daemon and its captures, and it exits with 0.
