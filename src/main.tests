@@ -293,3 +293,34 @@ test "a closing date goes by the calendar, even if that has been corrected" {
     expect ask("report").contains("due in 1h 59m")
   })
 }
+
+test "a site keeps its pause and its closing when its pages are removed" {
+  with_machine(() => {
+    _ = start_daemon()
+    _ = ask("pause a.example 5m")
+    _ = ask("closing a.example 2027-03-20")
+    _ = ask("add http://a.example/1")
+    wait(20s)
+    _ = ask("remove http://a.example/1")
+    _ = ask("add http://a.example/2")
+    expect ask("report").contains("priority  closing on 2027-03-20")
+    wait(289s)
+    expect started().size == 1
+    wait(2s)
+    expect started().size == 2
+  })
+}
+
+test "a site keeps its pause when it's announced as closing, and then as staying" {
+  with_machine(() => {
+    _ = start_daemon()
+    _ = ask("pause a.example 5m")
+    _ = ask("add http://a.example/1 http://a.example/2")
+    _ = ask("closing a.example")
+    _ = ask("staying a.example")
+    wait(309s)
+    expect started().size == 1
+    wait(2s)
+    expect started().size == 2
+  })
+}

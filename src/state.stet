@@ -27,6 +27,53 @@ pub type Change =
 pub fn State.new() -> State { State {} }
 
 pub fn State.apply(edit self, change: Change, now: Moment) {
+  // A site's own pause only changes when that site's pause is set, and likewise its closing.
+  claim every site: Site {
+    @pauses.get(site) == match change {
+      :set_pause(named, pause) if named == site => pause
+      else => (old @pauses).get(site)
+    }
+  }
+
+  claim every site: Site {
+    @closings.get(site) == match change {
+      :set_closing(named, closing) if named == site => closing
+      else => (old @closings).get(site)
+    }
+  }
+
+  // A page is only changed by a request that names it, or by the end of its own capture.
+  claim every url: Text {
+    if not concerns(change, url, old @ledger) { @pages.get(url) == (old @pages).get(url) }
+  }
+
+  claim if change is :watch(pages, marks) {
+    every new in pages {
+      @pages.get(new.url) is some(page)
+        and page.marks == marks
+        and page.added == now
+        and page.evidence is none
+        and page.failures is none
+        and pages.has(Address { url: new.url, site: page.site })
+    }
+  }
+
+  claim if change is :unwatch(urls) {
+    every url in urls { not @pages.has(url) }
+  }
+
+  // A result goes to the page that was being captured, and doesn't bring back one that was removed.
+  claim if change is :start(target) { @ledger.running.get(target.site) == target.url }
+  claim if change is :end(site, outcome) and (old @ledger).running.get(site) is some(url) {
+    if (old @pages).get(url) is some(before) {
+      @pages.get(url) == after_capture(before, outcome, now)
+    } else {
+      not @pages.has(url)
+    }
+  }
+
+  claim @last_start == if change is :start(_) { now } else { old @last_start }
+
   // Nothing that a volunteer asks for can refund the budget, free a site or forget when it was last
   // visited.
   claim if change is not :start(_) | :end(_, _) { identical(@ledger, old @ledger) }
@@ -54,4 +101,20 @@ pub fn State.apply(edit self, change: Change, now: Moment) {
       if edit @pages.get(url) is some(watched) { watched.record(outcome, now) }
     }
   }
+}
+
+spec fn concerns(change: Change, url: Text, ledger: Ledger) -> Bool {
+  match change {
+    :watch(pages, _) => any new in pages { new.url == url }
+    :unwatch(urls) => urls.has(url)
+    :end(site, _) => ledger.running.get(site) == url
+    :set_pause(_, _) | :set_closing(_, _) | :start(_) => false
+  }
+}
+
+// Only claims call this, since they can't call a method that edits.
+fn after_capture(before: Page, outcome: Outcome, now: Moment) -> Page {
+  var after = copy before
+  after.record(outcome, now)
+  after
 }
