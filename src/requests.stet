@@ -16,6 +16,51 @@ pub fn answer(request: Request, schedule: Schedule) -> Answer {
   // Only the daemon itself says that a capture has started or ended.
   claim if succeeds { result.change is not some(:start(_) | :end(_, _)) }
 
+  // Reading changes nothing.
+  claim if succeeds and request is :report(_) | :overdue { result.change is none }
+
+  // Adding covers each page that's new, and no other, so it never wipes what was learned.
+  claim if request is :add(given) {
+    succeeds == every url in given.urls { page_named(url) is not none }
+  }
+
+  claim if succeeds and request is :add(given) {
+    adds(result.change, schedule.state, given.urls, given.patterns)
+  }
+
+  // Each of the others makes just the change that it asks for.
+  claim if succeeds and request is :remove(given) { removes(result.change, given.urls) }
+  claim if succeeds and request is :ignore(given) {
+    page_named(given.url) is some(page)
+      and schedule.state.pages.get(page.url) is some(watched)
+      and if watched.marks == given.patterns {
+        result.change is none
+      } else {
+        result.change is some(:watch(new, marks)) and new == [page] and marks == given.patterns
+      }
+  }
+
+  claim if request is :pause(given) {
+    if address.parse_site(given.site) returns site and (given.seconds else 0s) >= 0s {
+      succeeds and result.change == :set_pause(site, given.seconds)
+    } else {
+      fails
+    }
+  }
+
+  claim if request is :closing(given) and address.parse_site(given.site) returns site {
+    succeeds
+      and result.change is some(:set_closing(named, some(closing)))
+      and named == site
+      and closing.date == given.date
+      and closing.announced == (schedule.state.closings.get(site)?.announced else schedule.now)
+  }
+
+  claim if request is :staying(given) and address.parse_site(given.site) returns site {
+    succeeds == schedule.state.closings.has(site)
+      and if succeeds { result.change == :set_closing(site, none) }
+  }
+
   match request {
     :add(given) => add(schedule.state, given.urls, given.patterns)
     :remove(given) => remove(schedule.state, given.urls)
@@ -29,13 +74,20 @@ pub fn answer(request: Request, schedule: Schedule) -> Answer {
 }
 
 fn add(state: State, urls: [Text], marks: [Text]) -> Answer {
-  var new = List<Address>(), text = ""
-  for page in Set.of(urls.map(url => parse_url(url))) {
+  claim if succeeds { adds(result.change, state, urls, marks) }
+
+  named = urls.map(url => parse_url(url))
+  prove every i, url in urls { page_named(url) == named[i] }
+  pages = Set.of(named).keys()
+  prove every page in named { pages.has(page) }
+  prove every page in pages { named.has(page) }
+  new = pages.filter(page => not state.pages.has(page.url))
+  var text = ""
+  for page in pages {
     if state.pages.has(page.url) {
       text.add("already watching {page.url}, so nothing about it has changed\n")
     } else {
       text.add("watching {page.url}\n")
-      new.push(page)
     }
   }
 
@@ -43,7 +95,13 @@ fn add(state: State, urls: [Text], marks: [Text]) -> Answer {
 }
 
 fn remove(state: State, urls: [Text]) -> Answer {
-  removed = Set.of(urls.map(url => watched_page(state, url).url)).keys()
+  claim if succeeds { removes(result.change, urls) }
+
+  named = urls.map(url => watched_page(state, url).url)
+  prove every i, url in urls { page_named(url)?.url == named[i] }
+  removed = Set.of(named).keys()
+  prove every url in named { removed.has(url) }
+  prove every url in removed { named.has(url) }
   text = removed.map(url => "no longer watching {url}\n").join("")
   Answer { text, change: :unwatch(removed) }
 }
@@ -103,6 +161,8 @@ fn explain(schedule: Schedule, urls: [Text]) -> Answer {
 }
 
 fn parse_url(url: Str) -> Address {
+  claim if succeeds { page_named(url) == result }
+
   address.parse(url) catch problem { fail refusal(url, problem.message) }
 }
 
@@ -111,6 +171,8 @@ fn parse_site(text: Str) -> Site {
 }
 
 fn watched_page(state: State, url: Str) -> Address {
+  claim if succeeds { page_named(url) == result }
+
   page = parse_url(url)
   if not state.pages.has(page.url) { fail refusal(url, "isn't being watched") }
   page
@@ -118,4 +180,30 @@ fn watched_page(state: State, url: Str) -> Address {
 
 fn refusal(subject: Str, problem: Str) -> Refusal {
   Refusal { text: "\"{printf.replace_control_chars(subject)}\" {problem}" }
+}
+
+// The rest of this file is only for the claims.
+spec fn adds(change: Change?, state: State, urls: [Text], marks: [Text]) -> Bool {
+  pages = urls.map(url => page_named(url))
+  match change {
+    none => every page in pages { page is some(named) and state.pages.has(named.url) }
+    some(:watch(new, new_marks)) => new_marks == marks
+      and (every page in new { pages.has(page) and not state.pages.has(page.url) })
+      and every page in pages {
+        page is some(named) and (new.has(named) or state.pages.has(named.url))
+      }
+    else => false
+  }
+}
+
+spec fn removes(change: Change?, urls: [Text]) -> Bool {
+  change is some(:unwatch(removed))
+    and (every url in urls { page_named(url) is some(page) and removed.has(page.url) })
+    and every gone in removed {
+      any url in urls { page_named(url)?.url == gone }
+    }
+}
+
+fn page_named(url: Str) -> Address? {
+  address.parse(url) catch _ { none }
 }
