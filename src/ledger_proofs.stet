@@ -1,9 +1,23 @@
-// What the ledger guarantees over any history, for a caller that asks it before each start. These
-// functions note the history in plain lists of their own. The daemon doesn't call them.
+// What the state's ledger guarantees over any history, whatever volunteers change, for a caller
+// that asks it before each start. These functions note the history in plain lists of their own. The
+// daemon doesn't call them.
 import ./address { Address, Site }
-import ./ledger { Ledger }
+import ./page { Outcome }
+import ./state { Change, State }
 
-pub type Step = try_to_start(Address, pause: Duration) | end(Site) | wait(until: Moment)
+// `usual_pause` comes with each start, since a restart may change `--pause`.
+pub type Step =
+  | try_to_start(Address, usual_pause: Duration)
+  | end(Site, Outcome)
+  | request(Change)
+  | wait(until: Moment)
+
+fn is_requested(change: Change) -> Bool { change is not :start(_) | :end(_, _) }
+
+// This is what the daemon is proved to ask before each start.
+fn may_start(state: State, site: Site, usual_pause: Duration, budget: Int, now: Moment) -> Bool {
+  state.ledger.allows(site, state.pauses.get(site) else usual_pause, budget, now)
+}
 
 // Returns the time of every start.
 pub fn all_starts(steps: [Step], budget: Size, first: Moment) -> List<Moment> {
@@ -12,7 +26,7 @@ pub fn all_starts(steps: [Step], budget: Size, first: Moment) -> List<Moment> {
     result.count(start => start <= last and last - start < 24h) <= budget
   }
 
-  var book = Ledger.new(), now = first, starts = List<Moment>()
+  var book = State.new(), now = first, starts = List<Moment>()
   for step in steps {
     invariant every start in starts { start <= now }
     invariant every last: Moment {
@@ -23,16 +37,19 @@ pub fn all_starts(steps: [Step], budget: Size, first: Moment) -> List<Moment> {
     invariant every later: Moment {
       if later >= now {
         starts.count(start => later - start < 24h)
-          <= book.running.size + book.recent_ends.count(end => later - end < 24h)
+          <= book.ledger.running.size + book.ledger.recent_ends.count(end => later - end < 24h)
       }
     }
 
     match step {
-      :try_to_start(page, pause) => if book.allows(page.site, pause, budget, now) {
-        book.start(page)
+      :try_to_start(page, usual_pause) => if may_start(book, page.site, usual_pause, budget, now) {
+        book.apply(:start(page), now)
         starts.push(now)
       }
-      :end(site) => _ = book.end(site, now)
+      :end(site, outcome) => if book.ledger.running.has(site) {
+        book.apply(:end(site, outcome), now)
+      }
+      :request(change) => if is_requested(change) { book.apply(change, now) }
       :wait(until) => now = max(now, until)
     }
   }
@@ -40,6 +57,7 @@ pub fn all_starts(steps: [Step], budget: Size, first: Moment) -> List<Moment> {
   starts
 }
 
+// `pause` is the one that a volunteer last gave the site, or else the usual one.
 pub data Start { at: Moment, pause: Duration }
 pub data Visits { starts: List<Start> = [], ends: List<Moment> = [] }
 
@@ -51,20 +69,28 @@ pub fn visits_to(site: Site, steps: [Step], budget: Size, first: Moment) -> Visi
     result.starts[i].at - result.ends[i - 1] >= result.starts[i].pause
   }
 
-  var book = Ledger.new(), now = first, starts = List<Start>(), ends = List<Moment>()
+  var book = State.new(), now = first, starts = List<Start>(), ends = List<Moment>()
+  var own_pause: Duration? = none
   for step in steps {
-    invariant starts.size == ends.size + Int(book.running.has(site))
-    invariant book.last_ends.get(site) == ends.last()
+    invariant starts.size == ends.size + Int(book.ledger.running.has(site))
+    invariant book.ledger.last_ends.get(site) == ends.last()
+    invariant book.pauses.get(site) == own_pause
     invariant every i in 1..starts.size { starts[i].at - ends[i - 1] >= starts[i].pause }
 
     match step {
-      :try_to_start(page, pause) => if book.allows(page.site, pause, budget, now) {
-        book.start(page)
-        if page.site == site { starts.push(Start { at: now, pause }) }
+      :try_to_start(page, usual_pause) => if may_start(book, page.site, usual_pause, budget, now) {
+        book.apply(:start(page), now)
+        if page.site == site {
+          starts.push(Start { at: now, pause: own_pause else usual_pause })
+        }
       }
-      :end(ended) => {
-        _ = book.end(ended, now)
-        if ended == site and ends.size < starts.size { ends.push(now) }
+      :end(ended, outcome) => if book.ledger.running.has(ended) {
+        book.apply(:end(ended, outcome), now)
+        if ended == site { ends.push(now) }
+      }
+      :request(change) => if is_requested(change) {
+        book.apply(change, now)
+        if change is :set_pause(named, pause) and named == site { own_pause = pause }
       }
       :wait(until) => now = max(now, until)
     }

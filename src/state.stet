@@ -72,6 +72,21 @@ pub fn State.apply(edit self, change: Change, now: Moment) {
     }
   }
 
+  // A start uses up one more of the budget, and an end of any kind gives none back for a day.
+  claim if change is :start(target) and not (old @ledger).running.has(target.site) {
+    @ledger.running.size == (old @ledger).running.size + 1
+      and @ledger.recent_ends == (old @ledger).recent_ends
+  }
+
+  claim if change is :end(_, _) {
+    @ledger.running.size == (old @ledger).running.size - 1 and every later: Moment {
+      if later >= now {
+        @ledger.recent_ends.count(end => later - end < 24h)
+          == (old @ledger).recent_ends.count(end => later - end < 24h) + Int(later - now < 24h)
+      }
+    }
+  }
+
   claim @last_start == if change is :start(_) { now } else { old @last_start }
 
   // Nothing that a volunteer asks for can refund the budget, free a site or forget when it was last
