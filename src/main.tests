@@ -116,20 +116,24 @@ test "sites are captured side by side, and one site's pages a pause apart" {
 
 type Stop = signal | crash | power_cut
 
+fn stop(how: Stop) {
+  match how {
+    :signal => main_host().send_sigterm()
+    :crash => kill()
+    :power_cut => reboot()
+  }
+}
+
 test "a pause outlasts a restart, even if the date is set" {
   with_machine(() => {
     _ = start_daemon("--budget 100 --pause 5m")
     _ = ask("add http://a.example/1 http://a.example/2")
     wait(20s)
-    stop = each(Stop.all)
-    match stop {
-      :signal => main_host().send_sigterm()
-      :crash => kill()
-      :power_cut => reboot()
-    }
+    how = each(Stop.all)
+    stop(how)
 
     // After a reboot, a date that was set forward looks just like time that has passed.
-    move_clock(if stop is :power_cut { each(0s, -48h) } else { each(0s, -48h, 48h) })
+    move_clock(if how is :power_cut { each(0s, -48h) } else { each(0s, -48h, 48h) })
     _ = start_daemon("--budget 100 --pause 5m")
     wait(280s)
     expect started().size == 1
@@ -321,6 +325,37 @@ test "a site keeps its pause when it's announced as closing, and then as staying
     wait(309s)
     expect started().size == 1
     wait(2s)
+    expect started().size == 2
+  })
+}
+
+// The date is set while the daemon runs, so what it saves from then on has two times in it.
+fn set_date_capture_and_restart(options: Str) {
+  _ = start_daemon(options)
+  _ = ask("add http://a.example/1 http://a.example/2")
+  wait(5s)
+  move_clock(each(-48h, 48h))
+  wait(15s)
+  stop(each(Stop.all))
+  _ = start_daemon(options)
+}
+
+test "a pause that began after the date was set keeps its length through a restart" {
+  with_machine(() => {
+    set_date_capture_and_restart("--budget 100 --pause 5m")
+    wait(280s)
+    expect started().size == 1
+    wait(20s)
+    expect started().size == 2
+  })
+}
+
+test "a capture that ended after the date was set counts for just a day through a restart" {
+  with_machine(() => {
+    set_date_capture_and_restart("--budget 1")
+    wait(23h + 55m)
+    expect started().size == 1
+    wait(10m)
     expect started().size == 2
   })
 }

@@ -1,7 +1,12 @@
+import clock { FakeClock }
+import error
 import system { FakeDisk, FakeLog }
+import tasks
 import unix { FakeProcess }
+import ./closing { Closing }
 
 with Fs, Disk, FileInfo, FileControl = FakeDisk.new(),
+  Clock = FakeClock.new(),
   Log = FakeLog.new(),
   Process = FakeProcess.new()
 
@@ -11,8 +16,12 @@ const news = Address { url: "http://a.example/news", site: address.Site("a.examp
 fn fill(checkpoint_bytes: Int) -> State {
   var store = Store.open("state")
   store.journal.set_checkpoint_size(checkpoint_bytes)
+  Clock.ms += (48h).ms()  // From here on, the date isn't the daemon's own time.
   store.commit(:watch([news], ["Visitors: *"]))
+  store.commit(:set_pause(news.site, 5m))
+  store.commit(:set_closing(news.site, Closing { announced: store.now().time, date: none }))
   for visit in 0..10 {
+    _ = tasks.sleep(1m)
     expect store.start(news, 0s, 99) is not none
     store.commit(:end(news.site, :captured([u8(visit / 2); 32])))
   }
@@ -43,4 +52,23 @@ test "there's no permit for a start that couldn't be saved" {
   expect store.start(news, 0s, 2) fails _
   expect store.state == State.new()
   expect store.start(news, 0s, 2) is not none
+}
+
+test "time spent suspended counts, and setting the date doesn't" {
+  store = Store.open("state")
+  before = store.now()
+  Process.time_asleep += 3h
+  Clock.ms += (48h).ms()
+  expect store.now().time - before.time == 3h
+  expect store.now().clocks.date - before.clocks.date == 48h
+}
+
+test "a journal with an entry that can't be read is refused, and not read in part" {
+  {
+    var store = Store.open("state")
+    store.journal.append("not an entry")
+  }
+
+  Disk.restart(0)
+  expect Store.open("state") fails error.Error { cause: :damaged, .. }
 }

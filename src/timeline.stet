@@ -14,12 +14,27 @@ pub type Timeline { start: Stamp }
 
 // Carries on from the last stamp that an earlier run saved.
 pub fn Timeline.resume(last: Stamp?) -> Timeline {
+  // Time never goes back, and within one boot it has gone on by the uptime, whatever the date says.
+  claim if succeeds and last is some(saved) {
+    now = result.start
+    now.time >= saved.time
+      and if saved.clocks.boot is not none and now.clocks.boot == saved.clocks.boot {
+        now.time == saved.time + max(now.clocks.uptime - saved.clocks.uptime, 0s)
+      }
+  }
+
   clocks = read_clocks(boot_id())
   time = if last is some(saved) { saved.time + elapsed(saved.clocks, clocks) } else { clocks.date }
   Timeline { start: Stamp { time, clocks } }
 }
 
 pub fn Timeline.now(self) -> Stamp {
+  // Only the uptime moves it.
+  claim result.time == @start.time + (result.clocks.uptime - @start.clocks.uptime)
+  claim any Process.read_clock(which) returned nanoseconds {
+    which is :since_boot and result.clocks.uptime == 1us * (nanoseconds / 1000)
+  }
+
   clocks = read_clocks(@start.clocks.boot)
   Stamp { time: @start.time + (clocks.uptime - @start.clocks.uptime), clocks }
 }
