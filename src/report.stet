@@ -1,6 +1,5 @@
 // Explains the schedule in words.
 import printf
-import unicode
 import ./cadence
 import ./closing { Closing }
 import ./ledger
@@ -109,20 +108,26 @@ fn status(schedule: Schedule, url: Str, page: Page) -> Text {
   }
 }
 
+// A longer URL sticks out of its column. Otherwise one huge URL would pad every line to its size.
+const max_url_column = 100
+
 // One line for each overdue page, with the one that has waited longest first.
 pub fn list_overdue(schedule: Schedule) -> Text {
   pages = schedule.state.pages
   urls = schedule.overdue().sorted_by(url => (schedule.due(pages[url]), url[..]))
-  rows: List<List<Text>> = urls.map(url => {
-    [
-      url,
-      "{rough(schedule.now - schedule.due(pages[url]))} late",
-      status(schedule, url, pages[url]),
-    ]
-  })
+  delays = urls.map(url => "{rough(schedule.now - schedule.due(pages[url]))} late")
+  url_width = min(widest(urls), max_url_column)
+  delay_width = widest(delays)
+  var text = ""
+  for i, url in urls {
+    reason = status(schedule, url, pages[url])
+    text.add("{url.pad_end(url_width)}  {delays[i].pad_end(delay_width)}  {reason}\n")
+  }
 
-  unicode.format_table(rows, [])
+  text
 }
+
+fn widest(cells: [Text]) -> Int { cells.map(cell => cell.size).max() else 0 }
 
 // A length of time in its two largest units, such as "3d 4h", to the nearest second.
 pub fn rough(time: Duration) -> Text {

@@ -86,3 +86,11 @@ test rough {
   47h + 59m   => "1d 23h"
   24h * 400   => "400d"
 }
+
+test "one very long address doesn't widen every line of the overdue list" {
+  var state = State.new()
+  long = "http://b/{"x".repeat(5000)}"
+  state.apply(:watch([address.parse("http://a/"), address.parse(long)], []), at(0s))
+  expect list_overdue(schedule_at(state, 1m))
+    == "{"http://a/".pad_end(100)}  1m late  about to start\n{long}  1m late  about to start\n"
+}

@@ -82,6 +82,10 @@ try:
     deaf.sendall(b'{"command":"report"}\n')
     assert timed("report", lambda: ask("report")).count("\nhttps://") == PAGES
     assert PAGES - 200 < timed("overdue", lambda: ask("overdue")).count("\n") < PAGES
+    huge = "https://site0.example/" + "x" * (1 << 20)
+    ask("add", urls=[huge])
+    assert len(timed("overdue with a huge URL", lambda: ask("overdue"))) < 200 * PAGES + len(huge)
+    ask("remove", urls=[huge])
     print(next(line for line in open(f"/proc/{daemon.pid}/status") if line.startswith("VmHWM")), end="")
 
     daemon.kill()
