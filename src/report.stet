@@ -113,6 +113,11 @@ const max_url_column = 100
 
 // One line for each overdue page, with the one that has waited longest first.
 pub fn list_overdue(schedule: Schedule) -> Text {
+  // Every page that's past its time has a line, whatever it's waiting for.
+  claim every url, page in schedule.state.pages {
+    if schedule.due(page) <= schedule.now { has_line(result, url) }
+  }
+
   pages = schedule.state.pages
   urls = schedule.overdue().sorted_by(url => (schedule.due(pages[url]), url[..]))
   delays = urls.map(url => "{rough(schedule.now - schedule.due(pages[url]))} late")
@@ -120,11 +125,41 @@ pub fn list_overdue(schedule: Schedule) -> Text {
   delay_width = widest(delays)
   var text = ""
   for i, url in urls {
-    reason = status(schedule, url, pages[url])
-    text.add("{url.pad_end(url_width)}  {delays[i].pad_end(delay_width)}  {reason}\n")
+    invariant text.is_empty() or text[text.size - 1] == '\n'
+    invariant every done in 0..i { has_line(text, urls[done]) }
+
+    details = "{delays[i].pad_end(delay_width)}  {status(schedule, url, pages[url])}"
+    add_line(edit text, url, url_width, details)
   }
 
   text
+}
+
+fn add_line(edit text: Text, url: Str, width: Int, details: Str) {
+  proved require text.is_empty() or text[text.size - 1] == '\n'
+  claim text.size > 0 and text[text.size - 1] == '\n'
+  claim has_line(text, url)
+  claim every other: Text {
+    if has_line(old text, other) { has_line(text, other) }
+  }
+
+  spec before = text
+  text.add("{url.pad_end(width)}  {details}\n")
+  prove is_line_at(text, url, before.size)
+  prove every other: Text {
+    every at in 0..before.size {
+      if is_line_at(before, other, at) { is_line_at(text, other, at) }
+    }
+  }
+}
+
+// Whether a line of the text has this URL as its whole first word.
+spec fn has_line(text: [u8], url: [u8]) -> Bool {
+  any at in 0..text.size { is_line_at(text, url, at) }
+}
+
+spec fn is_line_at(text: [u8], url: [u8], at: Int) -> Bool {
+  appears_at(text, url, at) and (at == 0 or text[at - 1] == '\n') and text.get(at + url.size) == ' '
 }
 
 fn widest(cells: [Text]) -> Int { cells.map(cell => cell.size).max() else 0 }

@@ -94,3 +94,25 @@ test "one very long address doesn't widen every line of the overdue list" {
   expect list_overdue(schedule_at(state, 1m))
     == "{"http://a/".pad_end(100)}  1m late  about to start\n{long}  1m late  about to start\n"
 }
+
+test "a page is listed whatever it's waiting for" {
+  var state = State.new()
+  urls = ["http://a/1", "http://a/2", "http://b/1", "http://b/2", "http://c/"]
+  state.apply(:watch(urls.map(url => address.parse(url)), []), at(0s))
+  visit(edit state, "http://b/1", 0s, :captured([0; 32]))
+  state.apply(:start(address.parse("http://a/1")), at(0s))
+  for (budget, jobs, last_reason) in [
+    (9, 1, "as many captures are running as --jobs allows"),
+    (4, 2, "the budget is running low, so the next capture is in 5h 59m"),
+    (9, 2, "about to start"),
+  ] {
+    schedule = Schedule.new(state, Policy { ..policy, budget, jobs }, at(10s), at(10s))
+    expect list_overdue(schedule) == """
+      http://a/1  10s late  being captured now
+      http://a/2  10s late  its site has a capture running
+      http://b/2  10s late  its site's pause ends in 50s
+      http://c/   10s late  {last_reason}
+
+      """
+  }
+}

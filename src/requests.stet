@@ -16,8 +16,9 @@ pub fn answer(request: Request, schedule: Schedule) -> Answer {
   // Only the daemon itself says that a capture has started or ended.
   claim if succeeds { result.change is not some(:start(_) | :end(_, _)) }
 
-  // Reading changes nothing.
+  // Reading changes nothing, and the overdue list is passed on whole.
   claim if succeeds and request is :report(_) | :overdue { result.change is none }
+  claim if request is :overdue { succeeds and result.text == report.list_overdue(schedule) }
 
   // Adding covers each page that's new, and no other, so it never wipes what was learned.
   claim if request is :add(given) {
