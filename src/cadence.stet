@@ -24,6 +24,19 @@ pub fn interval(page: Page, bounds: Bounds, closing: Calls?) -> Duration {
 
 // Only a success moves this, so a page that keeps failing stays overdue.
 pub fn due(page: Page, bounds: Bounds, closing: Calls?) -> Moment {
+  claim if page.evidence is none { result == page.added }
+  claim if page.evidence is some(seen) {
+    usual = seen.captured + interval(page, bounds, closing)
+    seen.captured + bounds.shortest <= result <= usual and if closing is none { result == usual }
+  }
+
+  // A page that was last captured before its site's last day is due again on that day.
+  claim if page.evidence is some(seen)
+      and closing is some(Calls { announced, last_day: some(last_day) })
+      and seen.captured < last_day {
+    result <= max(max(last_day, announced), seen.captured + bounds.shortest)
+  }
+
   evidence = page.evidence else return page.added
   next_visit(evidence.captured, interval(page, bounds, closing), bounds, closing)
 }
@@ -31,6 +44,12 @@ pub fn due(page: Page, bounds: Bounds, closing: Calls?) -> Moment {
 // When a page that has failed may be tried again. The delay doubles with each failure, so that dead
 // pages don't use up the budget.
 pub fn retry_at(page: Page, bounds: Bounds, closing: Calls?) -> Moment? {
+  // A page that keeps failing is neither hammered nor given up on.
+  claim (result is none) == (page.failures is none)
+  claim if result is some(retry) and page.failures is some(latest) {
+    latest.at + bounds.shortest <= retry <= latest.at + bounds.longest
+  }
+
   failures = try page.failures
   var delay = bounds.shortest
   for _ in 1..failures.count {

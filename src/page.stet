@@ -42,6 +42,17 @@ pub fn Page.record(edit self, outcome: Outcome, now: Moment) {
     @evidence is some(after) and after.captured == now and after.fingerprint == seen
   }
 
+  // A page only counts as unchanged if two captures that succeeded had the same fingerprint.
+  claim if outcome is :captured(seen) and @evidence is some(after) {
+    if old @evidence is some(before) {
+      after.comparisons
+        == before.comparisons.last_items(remembered_comparisons - 1)
+          + [Comparison { gap: now - before.captured, changed: seen != before.fingerprint }]
+    } else {
+      after.comparisons.is_empty()
+    }
+  }
+
   claim (@failures is none) == (outcome is :captured(_))
 
   match outcome {

@@ -35,9 +35,12 @@ pub type Schedule {
   pacing_wait: Duration,
 }
   claim (@budget_wait > 0s) == (@state.ledger.spent(@now) >= @policy.budget)
+  claim if 2 * @state.ledger.spent(@now) < @policy.budget { @pacing_wait <= 0s }
 
 // `now` is the daemon's own time, and `date` is what the system's clock says.
 pub fn Schedule.new(state: State, policy: Policy, now: Moment, date: Moment) -> Schedule {
+  claim identical(result.state, state) and result.policy == policy and result.now == now
+
   budget_wait = state.ledger.time_until_room(policy.budget, now)
   Schedule {
     state,
@@ -64,6 +67,13 @@ pub fn Schedule.interval(self, page: Page) -> Duration {
 }
 
 pub fn Schedule.due(self, page: Page) -> Moment {
+  // However quiet a page is, the announcement that its site is closing makes it due.
+  claim if @state.closings.get(page.site) is some(closing)
+      and page.evidence is some(seen)
+      and seen.captured < closing.announced {
+    result <= max(closing.announced, seen.captured + @policy.bounds.shortest)
+  }
+
   cadence.due(page, @policy.bounds, @calls(page.site))
 }
 
@@ -72,6 +82,16 @@ fn Schedule.calls(self, site: Site) -> Calls? { @state.closings.get(site)?.calls
 pub fn Schedule.obstacle(self, url: Str, page: Page) -> Obstacle? {
   claim if result is none {
     @state.ledger.allows(page.site, @pause(page.site), @policy.budget, @now)
+      and @is_wanted(page)
+      and @state.ledger.running.size < @policy.jobs
+  }
+
+  // Nothing else holds up a closing site, or any site while under half of the budget is in use.
+  claim if @state.ledger.allows(page.site, @pause(page.site), @policy.budget, @now)
+      and @is_wanted(page)
+      and @state.ledger.running.size < @policy.jobs
+      and (@state.closings.has(page.site) or 2 * @state.ledger.spent(@now) < @policy.budget) {
+    result is none
   }
 
   running = @state.ledger.running.get(page.site)
@@ -90,6 +110,12 @@ pub fn Schedule.obstacle(self, url: Str, page: Page) -> Obstacle? {
   if @pacing_wait > 0s and not @state.closings.has(page.site) { return :pacing(@pacing_wait) }
   if @state.ledger.running.size >= @policy.jobs { return :no_free_job }
   none
+}
+
+// The page is due, and isn't waiting to be tried again after a failure.
+spec fn Schedule.is_wanted(self, page: Page) -> Bool {
+  retry = cadence.retry_at(page, @policy.bounds, @calls(page.site))
+  @due(page) <= @now and (retry else @now) <= @now
 }
 
 fn Obstacle.time_left(self) -> Duration {
