@@ -44,6 +44,9 @@ pub fn Captures.new(take options: Options, interrupted: [Site]) -> Captures {
 
 pub fn Captures.launch(edit self, take permit: Permit) {
   claim exec.start.calls.size <= 1
+  claim before Captures.spawn(_, site, url) {
+    site == (old permit).target.site and url == (old permit).target.url
+  }
 
   site = permit.target.site
   started = @spawn(site, permit.target.url) catch e {
@@ -84,6 +87,11 @@ fn Captures.lock_path(self, site: Site) -> Path { "{@options.locks}/{Text(site)}
 
 // Whether any process of the site's last run may still be alive.
 pub fn Captures.is_lingering(self, site: Site) -> Bool {
+  // A lock that can't be tried isn't taken to be free.
+  claim if succeeds and not result {
+    io.File.lock returned _ or io.open_to_write failed io.Error { reason: :missing, .. }
+  }
+
   lock = io.open_to_write(@lock_path(site), create: false) catch io.Error { reason: :missing, .. } {
     return false
   }

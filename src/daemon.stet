@@ -29,6 +29,14 @@ type Daemon {
 // Runs until the task is canceled. Captures that are cut off then stay in the journal as running,
 // just as after a crash, and the next run records them as failed.
 pub fn run(folder: Path, socket: net.Host, policy: Policy, take options: captures.Options) {
+  // These are the only ways to the store, so their claims cover everything that's saved.
+  claim never uses Store.start except [Daemon.start_captures]
+  claim never uses Store.commit except [Daemon.finish_captures, Daemon.carry_out]
+
+  claim before Store.start(kept, target, pause, budget) {
+    budget == policy.budget and pause == (kept.state.pauses.get(target.site) else policy.pause)
+  }
+
   // The store comes first, since its lock is what keeps a second daemon out.
   store = Store.open(folder)
   commands = Captures.new(options, interrupted: store.state.ledger.running.keys())
@@ -73,7 +81,18 @@ fn Daemon.advance(edit self) -> Duration {
 }
 
 fn Daemon.finish_captures(edit self) {
+  // A capture only ends once its command has ended and its site's lock is free, and one that failed
+  // is saved as a failure.
+  claim before Store.commit(_, change) {
+    change is :end(site, outcome)
+      and last Captures.is_lingering(_, site) returned false
+      and (old @captures).ended.get(site) is some(ending)
+      and (outcome is :failed(_)) == (ending is :failed(_))
+  }
+
   for site in @captures.ended.keys() {
+    invariant every other, ending in @captures.ended { (old @captures).ended.get(other) == ending }
+
     if @captures.is_lingering(site) { continue }
     url = copy @store.state.ledger.running[site]
     outcome = @outcome(url, @captures.ended[site])
@@ -106,6 +125,14 @@ fn Daemon.start_captures(edit self) -> Moment {
       and pause == (kept.state.pauses.get(target.site) else (old @policy).pause)
   }
 
+  // It starts only what the schedule has just chosen, from the state as it is then.
+  claim before Store.start(kept, target, _, _) {
+    last Schedule.decide(plan) returned :capture(chosen)
+      and chosen == target
+      and identical(plan.state, kept.state)
+      and plan.policy == old @policy
+  }
+
   if @next_look is some(later) and later > @now() { return later }
   loop {
     plan = @schedule()
@@ -126,6 +153,15 @@ fn Daemon.start_captures(edit self) -> Moment {
 }
 
 fn Daemon.answer_requests(edit self) {
+  // The socket's own refusals go this way too, but an "ok" is always for that client's request.
+  claim before Control.reply(_, client, reply) {
+    if reply.ok {
+      last Control.next_request(_) returned some((asker, request))
+        and asker == client
+        and last Daemon.carry_out(_, request) returned reply
+    }
+  }
+
   while @control.next_request() is some((client, request)) {
     reply = @carry_out(request)
     @control.reply(client, reply)
@@ -133,6 +169,18 @@ fn Daemon.answer_requests(edit self) {
 }
 
 fn Daemon.carry_out(edit self, request: Request) -> Reply {
+  // It says "ok" only once the change is saved, and a request that's refused changes nothing.
+  claim if result.ok {
+    any requests.answer(asked, _) returned answer {
+      asked == request
+        and result.text == answer.text
+        and if answer.change is some(change) { Store.commit(_, change) returned _ }
+    }
+  }
+
+  claim if not result.ok { identical(@store.state, (old @store).state) }
+  claim identical(@store.state.ledger, (old @store).state.ledger)
+
   answer = requests.answer(request, @schedule()) catch refusal {
     return Reply { ok: false, text: refusal.text }
   }

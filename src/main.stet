@@ -64,6 +64,10 @@ Serve is cli.Cli { state as "--state FOLDER", capture as "--capture PROGRAM" }
 Add is cli.Cli { ignore as "--ignore PATTERN" }
 
 fn serve(socket: net.Host, options: Serve) -> u8 {
+  claim before daemon.run(_, _, policy, _) {
+    policy.budget == options.budget and policy.pause == options.pause
+  }
+
   Serve { budget, jobs, pause, shortest, longest, timeout, max_bytes, .. } = options
   policy = Policy { budget, jobs, pause, bounds: Bounds { shortest, longest } }
   folder = options.state.path()
