@@ -48,6 +48,11 @@ pub fn run(folder: Path, socket: net.Host, policy: Policy, take options: capture
     daemon.answer_requests()
   }
 
+  // The date may have been set since the last look, and a reboot may be next.
+  as_cleanup(() => daemon.store.save_clocks_if_stale()) catch e {
+    Log.line("the time couldn't be saved: {e}")
+  }
+
   daemon.captures.stop_all()
 }
 

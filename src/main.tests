@@ -359,3 +359,20 @@ test "a capture that ended after the date was set counts for just a day through 
     expect started().size == 2
   })
 }
+
+test "setting the date just before a clean reboot doesn't end a pause" {
+  with_machine(() => {
+    daemon = start_daemon("--budget 100 --pause 5m")
+    _ = ask("add http://a.example/1 http://a.example/2")
+    wait(20s)
+    move_clock(48h)
+    daemon.signal(each(:term, :int, :hup))
+    expect daemon.wait_for_exit(1s) == 0
+    reboot()
+    _ = start_daemon("--budget 100 --pause 5m")
+    wait(280s)
+    expect started().size == 1
+    wait(20s)
+    expect started().size == 2
+  })
+}
