@@ -376,3 +376,52 @@ test "setting the date just before a clean reboot doesn't end a pause" {
     expect started().size == 2
   })
 }
+
+test "an idle daemon notices within a minute that the date was set, so a power cut changes nothing" {
+  with_machine(() => {
+    _ = start_daemon("--budget 100 --pause 5m")
+    _ = ask("add http://a.example/1 http://a.example/2")
+    wait(20s)
+    move_clock(each(-48h, -30s, 30s, 48h))
+    wait(61s)
+    reboot()
+    _ = start_daemon("--budget 100 --pause 5m")
+    wait(225s)
+    expect started().size == 1
+    wait(10s)
+    expect started().size == 2
+  })
+}
+
+test "once the daemon has run since a reboot, the date can be set while it's down" {
+  with_machine(() => {
+    _ = start_daemon("--budget 100 --pause 5m")
+    _ = ask("add http://a.example/1 http://a.example/2")
+    wait(20s)
+    reboot()
+    _ = start_daemon("--budget 100 --pause 5m")
+    kill()
+    move_clock(48h)
+    _ = start_daemon("--budget 100 --pause 5m")
+    wait(280s)
+    expect started().size == 1
+    wait(20s)
+    expect started().size == 2
+  })
+}
+
+test "a daemon that starts on a full disk captures within 30 seconds of there being room" {
+  with_machine(() => {
+    _ = start_daemon("--budget 100 --pause 0s")
+    _ = ask("add http://a.example/1 http://a.example/2")
+    wait(1s)
+    kill()
+    set_disk_fault(:full)
+    _ = start_daemon("--budget 100 --pause 0s")
+    expect ask("overdue").lines().size == 2 and run_command("add http://b.example").exit_code == 1
+    expect started().size == 1
+    set_disk_fault(:ok)
+    wait(31s)
+    expect started().size == 2
+  })
+}
