@@ -32,6 +32,16 @@ pub type Captures {
 
 // `interrupted` has the sites that an earlier daemon was capturing when it stopped.
 pub fn Captures.new(take options: Options, interrupted: [Site]) -> Captures {
+  claim if succeeds {
+    every site: Site {
+      if interrupted.has(site) {
+        result.ended.get(site) is some(:failed(_))
+      } else {
+        not result.ended.has(site)
+      }
+    }
+  }
+
   program = options.program.setting()
   exec.check_exists("{program}") catch e {
     fail error.other("can't run {options.program.text()}: {e}")
@@ -47,6 +57,9 @@ pub fn Captures.launch(edit self, take permit: Permit) {
   claim before Captures.spawn(_, site, url) {
     site == (old permit).target.site and url == (old permit).target.url
   }
+
+  // A run that can't be launched has failed.
+  claim if Captures.spawn failed _ { @ended.get((old permit).target.site) is some(:failed(_)) }
 
   site = permit.target.site
   started = @spawn(site, permit.target.url) catch e {
@@ -109,6 +122,9 @@ pub fn Captures.stop_all(edit self) { @children.stop_all() }
 
 // Takes in what `wait` has found.
 pub fn Captures.collect(edit self) {
+  // Every new ending comes from `judge`.
+  claim every site, ending in @ended { (old @ended).get(site) == ending or judge returned ending }
+
   while @children.next() is some(event) {
     match event {
       :output(site, chunk) => {

@@ -425,3 +425,51 @@ test "a daemon that starts on a full disk captures within 30 seconds of there be
     expect started().size == 2
   })
 }
+
+test "all that a command prints is compared, in whatever pieces it comes, and none of its errors" {
+  with_machine(() => {
+    next_capture([:stdout("news\nend\n")])
+    next_capture([:stdout("ne"), :sleep(1s), :stderr("slow\n"), :sleep(1s), :stdout("ws\nend\n")])
+    next_capture([:stdout("more news\n"), :sleep(1s), :stdout("end\n")])
+    _ = start_daemon("--budget 100 --shortest 2m --longest 2m")
+    _ = ask("add http://a.example")
+    wait(3m)
+    expect ask("report").contains("changed in 0 of 1 comparison")
+    wait(2m)
+    expect ask("report").contains("changed in 1 of 2 comparisons")
+  })
+}
+
+test "each pattern counts, even if it's given while the page is being captured" {
+  with_machine(() => {
+    next_capture([:sleep(10s), :stdout("news\nVisitors: 1\nTime: 1\n")])
+    next_capture([:stdout("news\nVisitors: 2\nTime: 2\n")])
+    _ = start_daemon("--budget 100 --shortest 2m --longest 2m")
+    _ = ask("add http://a.example")
+    _ = ask("ignore http://a.example 'Visitors: *' 'Time: *'")
+    wait(3m)
+    expect ask("report").contains("changed in 0 of 1 comparison")
+  })
+}
+
+test "a command that prints too much is stopped without waiting for its time limit" {
+  with_machine(() => {
+    next_capture([:stdout("far too much\n"), :sleep(1h)])
+    _ = start_daemon("--budget 100 --max-bytes 6")
+    _ = ask("add http://a.example")
+    wait(5s)
+    expect ask("report").contains("printed more than --max-bytes")
+  })
+}
+
+test "a command that can't be started has failed, and counts against the budget" {
+  with_machine(() => {
+    _ = start_daemon()
+    Exec.register_once("fetch", Script { runnable: false })
+    _ = ask("add http://a.example")
+    wait(5s)
+    text = ask("report")
+    expect text.starts_with("Budget: 1 of 100 used in the last 24 hours, 0 running")
+    expect text.contains("captured  not yet") and text.contains("couldn't start")
+  })
+}
