@@ -29,3 +29,19 @@ test "an address that a report shows names the same page" (host: Text, path: Tex
   page = parse("http://a{host}/{path}") catch _ { return }
   expect parse(page.url) == page
 }
+
+test "no scheme, port or path moves a page to another site" (port: u16, path: Text) {
+  scheme = each("http", "HTTPS")
+  host = each("example.org", "Example.ORG.", "www.example.org", "WWW.www.example.org")
+  expect parse("{scheme}://{host}:{port}").site == Site("example.org")
+  page = parse("{scheme}://{host}/{path}") catch _ { return }
+  expect page.site == Site("example.org")
+}
+
+// A site's lock file is named for it, and one that couldn't be opened would put all captures on
+// hold.
+test "a site is always a file's name" (host: Text) {
+  site =
+    Text(parse_site("{each("", "www.", "www.www")}{host}{each("", ".", "..")}") catch _ { return })
+  expect site is not "" | "." | ".." and not site.has('/') and site.size <= 255
+}

@@ -473,3 +473,15 @@ test "a command that can't be started has failed, and counts against the budget"
     expect text.contains("captured  not yet") and text.contains("couldn't start")
   })
 }
+
+test "a pause isn't rounded down on its way to the daemon" {
+  with_machine(() => {
+    _ = start_daemon()
+    _ = ask("pause a.example 1900ms")
+    _ = ask("add http://a.example/1 http://a.example/2")
+    wait(11800ms)
+    expect started().size == 1
+    wait(300ms)
+    expect started().size == 2
+  })
+}

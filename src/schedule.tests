@@ -160,3 +160,34 @@ test "however busy the rest are, each quiet page is captured on its site's last 
     }
   }
 }
+
+test "a closing site keeps its priority long after its date" {
+  var world = World {}
+  world.watch(["staying", "lingering"])
+  world.announce("lingering", 1)
+  world.now += 24h * 400
+  world.visit("lingering", showing("one"))
+  world.now += 6h
+  expect world.run(1s, (_, _) => "").map(visit => visit.0) == ["lingering", "staying"]
+}
+
+test "a dead page of a closing site lets other closing sites go first, but stays overdue" {
+  var world = World {}
+  world.watch(["staying", "dead", "later"])
+  world.announce("dead", 9)
+  world.announce("later", 90)
+  world.visit("dead", :failed("down"))
+  world.now += 2h
+  expect world.schedule().overdue().has("http://dead/")
+  expect world.run(1s, (_, _) => "").map(visit => visit.0) == ["later", "dead", "staying"]
+}
+
+test "a site's own pause replaces the usual one, even if it's shorter or is under way" {
+  var world = World {}
+  world.watch(["a/1", "a/2"])
+  world.visit("a/1", showing("one"))
+  world.now += 10s
+  pause = each(15s, 1h)
+  world.state.apply(:set_pause(Site("a"), pause), world.now)
+  expect world.obstacle("a/2") == :site_paused(pause - 10s)
+}
