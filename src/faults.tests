@@ -82,3 +82,26 @@ test "whatever fails, pauses and the budget are kept, and no page that was added
     if was_added { expect run_command("report http://b/1").exit_code == 0 }
   })
 }
+
+// `shown` is in the report only once the change is made.
+table Request | command: Str           | shown: Str {
+  pause       | "pause a 7s"           | "with a pause of 7s"
+  closing     | "closing a 2030-06-30" | "closing on 2030-06-30"
+  staying     | "staying a"            | "no interval is over 1s\n"
+  ignore      | "ignore http://a/2 x*" | "ignoring  x*"
+  remove      | "remove http://a/1"    | "Pages: 1,"
+}
+
+test "whatever fails, a change that a volunteer was told of outlasts a power cut" {
+  with_daemon(() => {
+    request = each(Request.all)
+    expect not run_command("report http://a/2").stdout.contains(request.shown)
+    was_told = simulate(() => run_command(request.command).exit_code == 0)
+    scenarios.power_loss()
+    _ = scenarios.start_command(serve)
+    wait(1s)
+    if was_told {
+      expect run_command("report http://a/2").stdout.contains(request.shown)
+    }
+  })
+}
