@@ -87,10 +87,10 @@ says http://stray/2 'its site has a capture running'
 kill -KILL $daemon
 wait $daemon || true
 start 1m
-"$PROGRAM" add http://unrelated
+"$PROGRAM" add http://stray.unrelated
 wait_for grep -q unrelated others
 sleep 2
-if grep stray others; then exit 1; fi
+if grep stray/ others; then exit 1; fi
 kill "$(cat stray)"
 rm stray
 wait_for grep -q stray/2 others
