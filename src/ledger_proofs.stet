@@ -75,6 +75,8 @@ pub fn visits_to(site: Site, steps: [Step], budget: Size, first: Moment) -> Visi
     invariant starts.size == ends.size + Int(book.ledger.running.has(site))
     invariant book.ledger.last_ends.get(site) == ends.last()
     invariant book.pauses.get(site) == own_pause
+
+    // Those three are why each new start keeps this.
     invariant every i in 1..starts.size { starts[i].at - ends[i - 1] >= starts[i].pause }
 
     match step {

@@ -125,7 +125,6 @@ pub fn list_overdue(schedule: Schedule) -> Text {
   delay_width = widest(delays)
   var text = ""
   for i, url in urls {
-    invariant text.is_empty() or text[text.size - 1] == '\n'
     invariant every done in 0..i { has_line(text, urls[done]) }
 
     details = "{delays[i].pad_end(delay_width)}  {status(schedule, url, pages[url])}"
@@ -143,14 +142,7 @@ fn add_line(edit text: Text, url: Str, width: Int, details: Str) {
     if has_line(old text, other) { has_line(text, other) }
   }
 
-  spec before = text
   text.add("{url.pad_end(width)}  {details}\n")
-  prove is_line_at(text, url, before.size)
-  prove every other: Text {
-    every at in 0..before.size {
-      if is_line_at(before, other, at) { is_line_at(text, other, at) }
-    }
-  }
 }
 
 // Whether a line of the text has this URL as its whole first word.

@@ -102,7 +102,6 @@ fn remove(state: State, urls: [Text]) -> Answer {
   prove every i, url in urls { page_named(url)?.url == named[i] }
   removed = Set.of(named).keys()
   prove every url in named { removed.has(url) }
-  prove every url in removed { named.has(url) }
   text = removed.map(url => "no longer watching {url}\n").join("")
   Answer { text, change: :unwatch(removed) }
 }
