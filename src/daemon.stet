@@ -37,6 +37,11 @@ pub fn run(folder: Path, socket: net.Host, policy: Policy, take options: capture
     budget == policy.budget and pause == (kept.state.pauses.get(target.site) else policy.pause)
   }
 
+  // Every capture that the journal shows as running is taken to have been cut off.
+  claim before Captures.new(_, interrupted) {
+    any Store.open(_) returned opened { interrupted == opened.state.ledger.running.keys() }
+  }
+
   // The store comes first, since its lock is what keeps a second daemon out.
   store = Store.open(folder)
   commands = Captures.new(options, interrupted: store.state.ledger.running.keys())
@@ -59,6 +64,8 @@ pub fn run(folder: Path, socket: net.Host, policy: Policy, take options: capture
 fn Daemon.now(self) -> Moment { @store.now().time }
 
 fn Daemon.schedule(self) -> Schedule {
+  claim any Store.now(_) returned stamp { result.now == stamp.time }
+
   stamp = @store.now()
   Schedule.new(@store.state, @policy, stamp.time, stamp.clocks.date)
 }
@@ -185,6 +192,10 @@ fn Daemon.carry_out(edit self, request: Request) -> Reply {
 
   claim if not result.ok { identical(@store.state, (old @store).state) }
   claim identical(@store.state.ledger, (old @store).state.ledger)
+
+  // It answers from the current state, and has no reasons of its own to refuse.
+  claim before requests.answer(_, plan) { identical(plan.state, (old @store).state) }
+  claim if not result.ok { requests.answer failed _ or Store.commit failed _ }
 
   answer = requests.answer(request, @schedule()) catch refusal {
     return Reply { ok: false, text: refusal.text }
