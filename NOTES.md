@@ -6,6 +6,7 @@
 - **Who marks boilerplate?** Volunteers do, with patterns for each page.
 - **Who keeps the captures?** The capture command does. The daemon keeps only a fingerprint of each page.
 - **Must the whole budget be spent?** No. A page that isn't due is left alone, even if there's budget to spare.
+- **Does a closing site's page keep its place if its extra visit fails?** It stays overdue, and ahead of every site that's staying. But it goes behind the closing pages that haven't had their try, so that a site that's already dead can't use up another's last day.
 
 ## Rules that must always hold
 1. A site never has two captures running at once, even just after a crash.
@@ -22,10 +23,10 @@
 - A site's own pause replaces `--pause`, even if it's shorter. A change to either also applies to a pause that's under way.
 - A site keeps its pause and its closing when its pages are removed, and can be given them before it has any.
 - A closing date begins at midnight UTC. The priority lasts until `staying`, even past that date, since sites often linger. Announcing it again only changes the date.
-- Closing sites aren't held to the even pace, and can take the whole budget. Among them, pages that still need the visit after the announcement or on the last day go first, starting with the site that closes soonest.
+- Closing sites aren't held to the even pace, and can take the whole budget. Among them, pages that haven't been tried since the announcement, or since their last day began, go first, starting with the site that closes soonest.
 - Only http and https URLs are accepted, with a host in ASCII and no user name or password. The fragment is dropped.
 - Adding a page that's already watched changes nothing, not even its patterns. A request with any mistake in it is refused whole.
-- A page is overdue from the moment that it's due until a capture succeeds, so new pages and those being captured are listed too.
+- A page is overdue from the moment that it's due until a capture succeeds, so new pages and those being captured are listed too. In that list, a URL of over 100 characters sticks out of its column.
 - While the disk is full or failing, no capture starts and changes are refused. The daemon tries again every 30 seconds, and dates a result from when it could be saved.
 - A request may have up to 16 MiB. The daemon serves 64 clients at once, and drops one that's silent for 30 seconds.
 - SIGTERM, SIGINT and SIGHUP stop the daemon and its captures, and it exits with 0.

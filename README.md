@@ -59,16 +59,44 @@ A pattern matches a whole line, apart from the spaces around it. `*` stands for 
 - A page that fails is retried after `--shortest`, and then twice as long each time, up to `--longest`.
 
 ## What's proved
-- The ledger that grants captures never lets two overlap on one site, never cuts a pause short, and never grants more than the budget in any 24 hours, over any history in which time doesn't go back.
-- No program is started without a permit, which is good for one run. A permit is only issued once the ledger has allowed it, under the configured budget and that site's pause, and the start has been written to the journal. No request can alter the ledger.
-- A run counts as a capture exactly when it's reported to have exited with 0, and its output is complete, not blank and not flagged as too large. Recording a failure changes no page's evidence, and doesn't move the time that the page is due.
-- The scheduler's overdue list has exactly the pages that are due, which includes any that has had no successful capture for `--longest`.
-- The scheduler never passes over a closing site's page that's ready in favor of a site that's staying, and never waits while it finds a page ready.
+Each part is followed by where its proof stops. What lies beyond is only tested.
 
-## What's only tested
-- That the state and the passage of time carry over a restart, and so that pauses and the budget do. The tests include simulated crashes, power cuts, full disks and changes of date, and real kills.
-- That a capture's processes are all gone before it counts as ended, and that each result reaches the right page.
-- The estimate, boilerplate matching, which site a URL belongs to, when a page is due and ready, the rest of the order, the socket and the wording of the reports.
-- Size: with 100,000 pages, a full report takes about a second, and the daemon under 200 MB.
+**Pauses and the budget**
+- The ledger that grants captures never lets two overlap on one site, never cuts a pause short, and never grants more than the budget in any 24 hours. That holds whatever volunteers add, remove or announce, over any history in which time doesn't go back and the budget stays the same.
+- No program is started without a permit, which is good for one run. A permit is only issued once the ledger has allowed it, under `--budget` and that site's own pause or else `--pause`, and the start has been written to the journal. No request can alter the ledger.
+- A capture is only saved as ended once its site's lock is found free, or the lock's file is gone.
+- *Only tested:* which site a URL belongs to, that each site has a lock of its own, and that a capture's processes hold it until they're all gone.
 
-Setting the date doesn't affect pauses or the budget. But across a reboot the date is all there is to go by, so a machine that boots with its date too far ahead can end a pause or regain budget early.
+**Requests**
+- A request that's accepted makes just the change that it asks for. A site's pause and its closing only change when they're set, and a page only when it's named or its own capture ends. Adding a page again leaves it alone.
+- The daemon only says that a change is made once it's in the journal, and a refusal leaves the running daemon's state as it was. An `add`, `pause`, `closing` or `staying` with no mistake in it is only refused if it can't be saved.
+- *Only tested:* that a good `remove`, `ignore` or `report` is accepted, the socket, and the client.
+
+**Restarts**
+- Replaying an entry of the journal makes the same change, at the same time, as when it was written.
+- The daemon's time goes by the uptime, whatever the date says. It resumes no earlier than the saved time that it's given.
+- *Only tested:* that every entry and checkpoint comes back in order, that the time resumes from the last of them, and how a reboot is bridged. So that pauses, the budget and saved changes outlast a restart is tested as a whole, and only proved in these parts.
+
+**Failures**
+- A run counts as a capture exactly when it's reported to have exited with 0, and its output is complete, not blank and not flagged as too large. One that the journal shows as cut off, or whose site couldn't be locked, has failed.
+- A result goes to the page that was being captured. A failure changes no page's evidence, and doesn't move the time that the page is due. A page only counts as unchanged when two successful captures had the same fingerprint.
+- *Only tested:* gathering a command's output, boilerplate matching, fingerprints and the estimate.
+
+**The overdue list**
+- The scheduler's list has exactly the pages that are due, which includes any that has had no successful capture for `--longest`. The text that answers `overdue` has a line for each of them, whatever it's waiting for.
+- *Only tested:* that the text has no other lines, their order, and the wording of all the reports.
+
+**Closing sites**
+- The daemon only starts what the scheduler has just chosen. That never passes over a closing site's page that's ready in favor of a site that's staying, and never waits while it finds a page ready.
+- A closing site's page is ready exactly when it's due, isn't waiting to be tried again, and its site, the budget and `--jobs` allow a capture. The announcement makes it due, once `--shortest` has passed since its last capture.
+- *Only tested:* when a site's last day begins, the pacing, the rest of the order, and that the daemon wakes in time.
+
+## What's checked as it runs
+The daemon stops with a panic if the schedule picks a capture that the ledger refuses, if a site gets a second process, or if a capture ends that wasn't running. The limits in package.stet say which files, socket and program it may use.
+
+## How it's tested
+- The daemon is compared with a plain record of requests and visits, on generated requests, restarts and changes of date (src/model.tests).
+- It's run through simulated crashes, power cuts and failing disks (src/faults.tests), and with real processes, kills and 64 clients at once (test/).
+- With 100,000 pages, a full report takes about a second, and the daemon under 200 MB.
+
+Setting the date doesn't affect pauses or the budget. But across a reboot the date is all there is to go by, so a pause can end, or budget come back, early by as much as the date has moved ahead since the daemon last noted it. The daemon notes a change of over a second within a minute, and when it's stopped. Where /proc isn't mounted, every restart counts as a reboot.
