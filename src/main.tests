@@ -485,3 +485,27 @@ test "a pause isn't rounded down on its way to the daemon" {
     expect started().size == 2
   })
 }
+
+// Leaves an entry in the journal that was written but not synced. The next daemon has to copy the
+// journal before it can rely on that, and there's no room to.
+fn crash_while_saving_and_fill_disk(request: Str) {
+  set_disk_fault(:slow(1s))
+  _ = start_command(request)
+  wait(500ms)
+  kill()
+  set_disk_fault(:full)
+}
+
+test "after a crash and a long time on a full disk, captures go on within 30 seconds of room" {
+  with_machine(() => {
+    _ = start_daemon()
+    _ = ask("pause a.example 1m")
+    crash_while_saving_and_fill_disk("add http://a.example")
+    _ = start_daemon()
+    wait(20m)
+    expect started().is_empty()
+    set_disk_fault(:ok)
+    wait(31s)
+    expect started() == ["http://a.example/"]
+  })
+}
