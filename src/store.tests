@@ -72,3 +72,28 @@ test "a journal with an entry that can't be read is refused, and not read in par
   Disk.restart(0)
   expect Store.open("state") fails error.Error { cause: :damaged, .. }
 }
+
+// The disk as it's left by a daemon that's killed after this many of the steps of a save.
+fn disk_after_kill(steps: Int) -> FakeDisk {
+  var disk = FakeDisk.new()
+  with Fs, Disk, FileInfo, FileControl = edit disk {
+    var store = Store.open("state")
+    Disk.snapshot_at = steps
+    store.commit(:watch([news], []))
+  }
+
+  var left = disk.at_snapshot()
+  left.kill_process()
+  left
+}
+
+test "however long the disk was full, the first change that has room is saved" (refusals: u8) {
+  var disk = disk_after_kill(each(0..6))
+  disk.fullness = :full
+  with Fs, Disk, FileInfo, FileControl = edit disk {
+    var store = Store.open("state")
+    for _ in 0..refusals { expect store.commit(:set_pause(news.site, 5m)) fails _ }
+    Fs.fullness = :not_full
+    store.commit(:set_pause(news.site, 5m))
+  }
+}
