@@ -123,8 +123,22 @@ fn Store.commit_at(edit self, change: Change, stamp: Stamp) {
   @journal.checkpoint_if_due(put => put(bytes.encode(Entry { stamp, record: :snapshot(@state) })))
 }
 
+// The journal skips up to this many calls of `repair` after one has failed, since it expects a call
+// each second. Here they may be minutes apart.
+const skipped_repairs = 32
+
+// Returns whether a restart would find just the state that's in memory. That's in doubt after a
+// crash or a failed save, until the disk works again.
+fn Store.repair(edit self) -> Bool {
+  for _ in 0..=skipped_repairs {
+    if @journal.repair() { return true }
+  }
+
+  false
+}
+
 fn Store.append(edit self, entry: Entry) {
-  _ = @journal.repair()  // If this doesn't help, the append fails and says why.
+  _ = @repair()  // If this doesn't help, the append fails and says why.
   @journal.append(bytes.encode(entry))
   @last_saved = entry.stamp
 }
