@@ -509,3 +509,20 @@ test "after a crash and a long time on a full disk, captures go on within 30 sec
     expect started() == ["http://a.example/"]
   })
 }
+
+test "a page isn't said to be watched already while a restart could still remove it" {
+  with_machine(() => {
+    _ = start_daemon()
+    _ = ask("add http://a.example")
+    wait(1m)
+
+    // The next save is written, but can then be neither synced nor taken out of the journal again.
+    main_host().edit_disk(disk => { disk.failing_changes = [1] + List.filled(999, 0) })
+    expect run_command("remove http://a.example").stderr.contains("may or may not have been saved")
+    was_told = run_command("add http://a.example").exit_code == 0
+    kill()
+    main_host().edit_disk(disk => { disk.failing_changes = [] })
+    _ = start_daemon()
+    if was_told { _ = ask("report http://a.example") }
+  })
+}
