@@ -1,6 +1,7 @@
 // The event loop. It owns all the state, and handles one thing at a time.
 import net
 import tasks
+import server/wal
 import ./captures { Captures }
 import ./control { Control }
 import ./fingerprint
@@ -188,6 +189,11 @@ fn Daemon.carry_out(edit self, request: Request) -> Reply {
         and result.text == answer.text
         and if answer.change is some(change) { Store.commit(_, change) returned _ }
     }
+  }
+
+  // Even if there's nothing to change, "ok" means that a restart would find it so.
+  claim if result.ok and request is not :report(_) | :overdue {
+    wal.BlockingLog.append returned _ or wal.BlockingLog.repair returned true
   }
 
   claim if not result.ok { identical(@store.state, (old @store).state) }
