@@ -201,7 +201,14 @@ fn Daemon.carry_out(edit self, request: Request) -> Reply {
 
   // It answers from the current state, and has no reasons of its own to refuse.
   claim before requests.answer(_, plan) { identical(plan.state, (old @store).state) }
-  claim if not result.ok { requests.answer failed _ or Store.commit failed _ }
+  claim if not result.ok {
+    requests.answer failed _ or Store.commit failed _ or Store.repair returned false
+  }
+
+  // An answer such as "already watching" saves nothing, but it's a promise all the same.
+  if request is not :report(_) | :overdue and not @store.repair() {
+    return Reply { ok: false, text: "the daemon can't take changes until its disk works again" }
+  }
 
   answer = requests.answer(request, @schedule()) catch refusal {
     return Reply { ok: false, text: refusal.text }

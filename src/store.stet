@@ -129,7 +129,9 @@ const skipped_repairs = 32
 
 // Returns whether a restart would find just the state that's in memory. That's in doubt after a
 // crash or a failed save, until the disk works again.
-fn Store.repair(edit self) -> Bool {
+pub fn Store.repair(edit self) -> Bool {
+  claim result == wal.BlockingLog.repair returned true
+
   for _ in 0..=skipped_repairs {
     if @journal.repair() { return true }
   }
