@@ -526,3 +526,19 @@ test "a page isn't said to be watched already while a restart could still remove
     if was_told { _ = ask("report http://a.example") }
   })
 }
+
+test "while captures are on hold, the overdue list says so" {
+  with_machine(() => {
+    _ = start_daemon("--budget 100 --jobs 2")
+    _ = ask("add http://a.example http://b.example http://c.example")
+    wait(1s)
+    set_disk_fault(:full)
+    wait(1h)
+    expect ask("overdue") == """
+      http://a.example/  1h late  captures are on hold: it can't be saved now: full
+      http://b.example/  1h late  captures are on hold: it can't be saved now: full
+      http://c.example/  1h late  captures are on hold: it can't be saved now: full
+
+      """
+  })
+}
