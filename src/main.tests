@@ -542,3 +542,18 @@ test "while captures are on hold, the overdue list says so" {
       """
   })
 }
+
+test "whenever the disk fails, the reports promise no capture until it works again" (seconds: u8) {
+  with_machine(() => {
+    _ = start_daemon("--budget 100 --shortest 2m --longest 2m")
+    _ = ask("add http://a.example/1 http://a.example/2 http://b.example")
+    wait(1s * seconds)
+    set_disk_fault(each(:full, :error))
+    wait(3m)
+    expect ask("overdue").count("captures are on hold") == 3
+    expect ask("report").count("captures are on hold") == 3
+    set_disk_fault(:ok)
+    wait(31s)
+    expect not ask("report").contains("on hold")
+  })
+}
