@@ -27,7 +27,7 @@
 - Only http and https URLs are accepted, with a host in ASCII and no user name or password. The fragment is dropped.
 - Adding a page that's already watched changes nothing, not even its patterns. A request with any mistake in it is refused whole.
 - A page is overdue from the moment that it's due until a capture succeeds, so new pages and those being captured are listed too. In that list, a URL of over 100 characters sticks out of its column.
-- While the disk is full or failing, no capture starts and changes are refused. The daemon tries again every 30 seconds, and dates a result from when it could be saved.
+- While the disk is full or failing, no capture starts, changes are refused, and each overdue page is shown as on hold. The daemon tries again every 30 seconds, and dates a result from when it could be saved.
 - If a refusal says that a change "may or may not have been saved", a restart may still make it. Until the disk works again, even a request that would change nothing is then refused.
 - A request may have up to 16 MiB. The daemon serves 64 clients at once, and drops one that's silent for 30 seconds.
 - SIGTERM, SIGINT and SIGHUP stop the daemon and its captures, and it exits with 0.

@@ -88,7 +88,7 @@ Each part is followed by where its proof stops. What lies beyond is only tested.
 
 **Closing sites**
 - The daemon only starts what the scheduler has just chosen. That never passes over a closing site's page that's ready in favor of a site that's staying, and never waits while it finds a page ready.
-- A closing site's page is ready exactly when it's due, isn't waiting to be tried again, and its site, the budget and `--jobs` allow a capture. The announcement makes it due, once `--shortest` has passed since its last capture.
+- A closing site's page is ready exactly when it's due, isn't waiting to be tried again, and its site, the budget, `--jobs` and the disk allow a capture. The announcement makes it due, once `--shortest` has passed since its last capture.
 - *Only tested:* when a site's last day begins, the pacing, the rest of the order, and that the daemon wakes in time.
 
 ## What's checked as it runs

@@ -23,9 +23,11 @@ type Daemon {
   captures: Captures,
   // When to go through the pages again. It's none if something has changed since the last time.
   next_look: Moment? = none,
-  // After trouble with the disk, no capture is started or finished before this.
-  disk_retry: Moment? = none,
+  hold: Hold? = none,
 }
+
+// After trouble with the disk, no capture is started or finished until it's time to try again.
+data Hold { until: Moment, reason: Text }
 
 // Runs until the task is canceled. Captures that are cut off then stay in the journal as running,
 // just as after a crash, and the next run records them as failed.
@@ -68,7 +70,7 @@ fn Daemon.schedule(self) -> Schedule {
   claim any Store.now(_) returned stamp { result.now == stamp.time }
 
   stamp = @store.now()
-  Schedule.new(@store.state, @policy, stamp.time, stamp.clocks.date)
+  Schedule.new(@store.state, @policy, stamp.time, stamp.clocks.date, @hold?.reason)
 }
 
 // Waits for a client, a capture or the time limit.
@@ -80,7 +82,8 @@ fn Daemon.wait(edit self, limit: Duration) {
 
 // Finishes and starts what it can, and returns how long it may then sleep.
 fn Daemon.advance(edit self) -> Duration {
-  if @disk_retry is some(retry) and retry > @now() { return retry - @now() }
+  if @hold is some(hold) and hold.until > @now() { return hold.until - @now() }
+  @hold = none
   {
     @store.save_clocks_if_stale()
     @finish_captures()
@@ -88,7 +91,7 @@ fn Daemon.advance(edit self) -> Duration {
     if @captures.ended.is_empty() { next_look - @now() } else { min(next_look - @now(), lock_poll) }
   } catch e {
     Log.line("captures are on hold: {e}")
-    @disk_retry = @now() + disk_retry_delay
+    @hold = Hold { until: @now() + disk_retry_delay, reason: "{e}" }
     disk_retry_delay
   }
 }
@@ -133,6 +136,8 @@ fn Daemon.outcome(self, url: Str, ending: captures.Result) -> Outcome {
 
 // Returns when there may be more to start.
 fn Daemon.start_captures(edit self) -> Moment {
+  proved require @hold is none
+
   claim before Store.start(kept, target, pause, budget) {
     budget == (old @policy).budget
       and pause == (kept.state.pauses.get(target.site) else (old @policy).pause)
@@ -144,6 +149,7 @@ fn Daemon.start_captures(edit self) -> Moment {
       and chosen == target
       and identical(plan.state, kept.state)
       and plan.policy == old @policy
+      and plan.hold is none
   }
 
   if @next_look is some(later) and later > @now() { return later }

@@ -535,9 +535,9 @@ test "while captures are on hold, the overdue list says so" {
     set_disk_fault(:full)
     wait(1h)
     expect ask("overdue") == """
-      http://a.example/  1h late  captures are on hold: it can't be saved now: full
-      http://b.example/  1h late  captures are on hold: it can't be saved now: full
-      http://c.example/  1h late  captures are on hold: it can't be saved now: full
+      http://a.example/  1h late  captures are on hold: it can't be saved now
+      http://b.example/  1h late  captures are on hold: it can't be saved now
+      http://c.example/  1h late  captures are on hold: it can't be saved now
 
       """
   })
@@ -555,5 +555,18 @@ test "whenever the disk fails, the reports promise no capture until it works aga
     set_disk_fault(:ok)
     wait(31s)
     expect not ask("report").contains("on hold")
+  })
+}
+
+test "a lock that can't be opened puts all captures on hold, and the overdue list names it" {
+  with_machine(() => {
+    write_file("state/locks/a.example/in the way", "")
+    _ = start_daemon()
+    _ = ask("add http://a.example")
+    wait(5s)
+    _ = ask("add http://b.example")
+    wait(5m)
+    expect started().is_empty()
+    expect ask("overdue").count("captures are on hold: \"state/locks/a.example\"") == 2
   })
 }

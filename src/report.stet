@@ -97,6 +97,7 @@ fn evidence(page: Page) -> Text {
 
 fn status(schedule: Schedule, url: Str, page: Page) -> Text {
   match schedule.obstacle(url, page) else return "about to start" {
+    :on_hold(reason) => "captures are on hold: {reason}"
     :being_captured => "being captured now"
     :not_due(time) => "due in {rough(time)}"
     :retry_delay(time) => "it failed, and can be tried again in {rough(time)}"

@@ -13,6 +13,7 @@ pub data Policy { budget: Count, jobs: Count, pause: Duration, bounds: Bounds }
 
 // Why a page can't be captured now. A duration says how much longer that will be so.
 pub type Obstacle =
+  | on_hold(reason: Text)
   | being_captured
   | not_due(Duration)
   | retry_delay(Duration)
@@ -29,6 +30,8 @@ pub type Schedule {
   pub readonly state: read State,
   pub readonly policy: Policy,
   pub readonly now: Moment,
+  // Why the daemon can neither start nor finish any capture, if it can't.
+  pub readonly hold: Text?,
   ahead_of_date: Duration,
   // These are the same for every page, and take a pass over the ledger to find.
   budget_wait: Duration,
@@ -38,14 +41,22 @@ pub type Schedule {
   claim if 2 * @state.ledger.spent(@now) < @policy.budget { @pacing_wait <= 0s }
 
 // `now` is the daemon's own time, and `date` is what the system's clock says.
-pub fn Schedule.new(state: State, policy: Policy, now: Moment, date: Moment) -> Schedule {
+pub fn Schedule.new(
+  state: State,
+  policy: Policy,
+  now: Moment,
+  date: Moment,
+  take hold: Text? = none,
+) -> Schedule {
   claim identical(result.state, state) and result.policy == policy and result.now == now
+  claim result.hold == old hold
 
   budget_wait = state.ledger.time_until_room(policy.budget, now)
   Schedule {
     state,
     policy,
     now,
+    hold,
     ahead_of_date: now - date,
     budget_wait,
     pacing_wait: pacing_wait(state, policy.budget, now),
@@ -81,23 +92,26 @@ fn Schedule.calls(self, site: Site) -> Calls? { @state.closings.get(site)?.calls
 
 pub fn Schedule.obstacle(self, url: Str, page: Page) -> Obstacle? {
   claim if result is none {
-    @state.ledger.allows(page.site, @pause(page.site), @policy.budget, @now)
+    @hold is none
+      and @state.ledger.allows(page.site, @pause(page.site), @policy.budget, @now)
       and @is_wanted(page)
       and @state.ledger.running.size < @policy.jobs
   }
 
   // Nothing else holds up a closing site, or any site while under half of the budget is in use.
-  claim if @state.ledger.allows(page.site, @pause(page.site), @policy.budget, @now)
+  claim if @hold is none
+      and @state.ledger.allows(page.site, @pause(page.site), @policy.budget, @now)
       and @is_wanted(page)
       and @state.ledger.running.size < @policy.jobs
       and (@state.closings.has(page.site) or 2 * @state.ledger.spent(@now) < @policy.budget) {
     result is none
   }
 
+  due = @due(page)
+  if @hold is some(reason) and due <= @now { return :on_hold(reason) }
+
   running = @state.ledger.running.get(page.site)
   if running == url { return :being_captured }
-
-  due = @due(page)
   if due > @now { return :not_due(due - @now) }
   if cadence.retry_at(page, @policy.bounds, @calls(page.site)) is some(retry) and retry > @now {
     return :retry_delay(retry - @now)
@@ -126,6 +140,7 @@ fn Obstacle.time_left(self) -> Duration {
       | :site_paused(time)
       | :pacing(time) => time
     :being_captured | :site_busy | :no_free_job => forever  // These last until a capture ends.
+    :on_hold(_) => forever
   }
 }
 
