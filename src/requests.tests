@@ -67,3 +67,20 @@ test "a pause can't be negative, or be for something that isn't a site" {
   expect ask(edit state, `{"command":"pause","site":"a","seconds":90}`)
     == "a (0 pages) has a pause of 1m 30s\n"
 }
+
+fn add_line(pages: Int, patterns: [Text]) -> Text {
+  urls = List.filled_by(pages, n => "http://b/{n}")
+  json.encode(Request.add(protocol.Add { urls, patterns: copy patterns }))
+}
+
+test "a small request can't store a gigabyte of patterns" {
+  var state = State.new()
+  request = json.decode<Request>(add_line(10_000, ["x".repeat(100_000)]))
+  expect answer(request, Schedule.new(state, policy, now, now)) fails Refusal { .. }
+}
+
+test "a page that's named many times is explained once" {
+  var state = with_captured_page()
+  expect ask(edit state, `{"command":"report","urls":["http://a","http://a/#1","http://a/#2"]}`)
+    == ask(edit state, `{"command":"report","urls":["http://a"]}`)
+}
