@@ -16,6 +16,11 @@ pub fn answer(request: Request, schedule: Schedule) -> Answer {
   // Only the daemon itself says that a capture has started or ended.
   claim if succeeds { result.change is not some(:start(_) | :end(_, _)) }
 
+  // No request stores more than 128 MiB of patterns, though each page has a copy of its own.
+  claim if succeeds and result.change is some(:watch(pages, marks)) {
+    pages.size * marks.sum(mark => mark.size + 32) <= 128 << 20
+  }
+
   // Reading changes nothing, and the overdue list is passed on whole.
   claim if succeeds and request is :report(_) | :overdue { result.change is none }
   claim if request is :overdue { succeeds and result.text == report.list_overdue(schedule) }
