@@ -29,5 +29,6 @@
 - A page is overdue from the moment that it's due until a capture succeeds, so new pages and those being captured are listed too. In that list, a URL of over 100 characters sticks out of its column.
 - While the disk is full or failing, no capture starts, changes are refused, and each overdue page is shown as on hold. The daemon tries again every 30 seconds, and dates a result from when it could be saved.
 - If a refusal says that a change "may or may not have been saved", a restart may still make it. Until the disk works again, even a request that would change nothing is then refused.
-- A request may have up to 16 MiB. The daemon serves 64 clients at once, and drops one that's silent for 30 seconds.
+- A request may have up to 16 MiB. Its patterns may come to 128 MiB, counting each as its length plus 32 bytes, once for every URL. That's 16 patterns of 50 bytes for 100,000 pages, and more can be added in several requests.
+- The daemon serves 64 clients at once, and drops one that's silent for 30 seconds.
 - SIGTERM, SIGINT and SIGHUP stop the daemon and its captures, and it exits with 0.

@@ -69,7 +69,7 @@ Each part is followed by where its proof stops. What lies beyond is only tested.
 
 **Requests**
 - A request that's accepted makes just the change that it asks for. A site's pause and its closing only change when they're set, and a page only when it's named or its own capture ends. Adding a page again leaves it alone.
-- The daemon only says that a change is made once it's in the journal, and only says that none is needed while the journal is in order. A refusal leaves the running daemon's state as it was. An `add`, `pause`, `closing` or `staying` with no mistake in it is only refused if it can't be saved.
+- The daemon only says that a change is made once it's in the journal, and only says that none is needed while the journal is in order. A refusal leaves the running daemon's state as it was. An `add`, `pause`, `closing` or `staying` with no mistake in it is only refused if it can't be saved, or if its patterns are over the limit. No request stores more than 128 MiB of patterns.
 - *Only tested:* that a good `remove`, `ignore` or `report` is accepted, the socket, and the client.
 
 **Restarts**

@@ -12,6 +12,11 @@ import ./state { Change, State }
 pub data Answer { text: Text, change: Change? = none }
 pub data Refusal { text: Text }
 
+// Each page keeps a copy of its patterns, so without a limit a small request could use up the
+// memory, and do so again whenever the journal was replayed. An empty pattern takes room too.
+const max_stored_bytes = 128 << 20
+const bytes_per_pattern = 32
+
 pub fn answer(request: Request, schedule: Schedule) -> Answer {
   // Only the daemon itself says that a capture has started or ended.
   claim if succeeds { result.change is not some(:start(_) | :end(_, _)) }
@@ -27,7 +32,9 @@ pub fn answer(request: Request, schedule: Schedule) -> Answer {
 
   // Adding covers each page that's new, and no other, so it never wipes what was learned.
   claim if request is :add(given) {
-    succeeds == every url in given.urls { page_named(url) is not none }
+    succeeds
+      == (given.urls.size * given.patterns.sum(mark => mark.size + 32) <= 128 << 20
+        and every url in given.urls { page_named(url) is not none })
   }
 
   claim if succeeds and request is :add(given) {
@@ -82,6 +89,7 @@ pub fn answer(request: Request, schedule: Schedule) -> Answer {
 fn add(state: State, urls: [Text], marks: [Text]) -> Answer {
   claim if succeeds { adds(result.change, state, urls, marks) }
 
+  check_room(urls.size, marks)
   named = urls.map(url => parse_url(url))
   prove every i, url in urls { page_named(url) == named[i] }
   pages = Set.of(named).keys()
@@ -113,6 +121,7 @@ fn remove(state: State, urls: [Text]) -> Answer {
 
 // What was learned under other marks can't be trusted under these, so the page starts afresh.
 fn ignore(state: State, url: Str, marks: [Text]) -> Answer {
+  check_room(1, marks)
   page = watched_page(state, url)
   if state.pages[page.url].marks == marks {
     return Answer { text: "{page.url} has those patterns already\n" }
@@ -121,6 +130,12 @@ fn ignore(state: State, url: Str, marks: [Text]) -> Answer {
   text =
     "{page.url} has {marks.size.with_noun("pattern", "patterns")}, and will be learned afresh\n"
   Answer { text, change: :watch([page], copy marks) }
+}
+
+fn check_room(pages: Size, marks: [Text]) {
+  if pages > 0 and marks.sum(mark => mark.size + bytes_per_pattern) > max_stored_bytes / pages {
+    fail Refusal { text: "the patterns come to over 128 MiB, with a copy for each page" }
+  }
 }
 
 fn set_pause(schedule: Schedule, site: Site, pause: Duration?) -> Answer {
@@ -159,7 +174,7 @@ fn explain(schedule: Schedule, urls: [Text]) -> Answer {
   chosen = if urls.is_empty() {
     schedule.state.pages.keys().sorted()
   } else {
-    urls.map(url => watched_page(schedule.state, url).url)
+    Set.of(urls.map(url => watched_page(schedule.state, url).url)).keys()
   }
 
   Answer { text: report.explain(schedule, chosen) }

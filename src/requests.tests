@@ -84,3 +84,14 @@ test "a page that's named many times is explained once" {
   expect ask(edit state, `{"command":"report","urls":["http://a","http://a/#1","http://a/#2"]}`)
     == ask(edit state, `{"command":"report","urls":["http://a"]}`)
 }
+
+test "patterns are accepted right up to the limit" {
+  var state = State.new()
+  over = add_line(1024, ["x".repeat((128 << 10) - 31)])
+  expect ask(edit state, over) fails Refusal {
+    text: "the patterns come to over 128 MiB, with a copy for each page",
+  }
+
+  request = json.decode<Request>(add_line(1024, ["x".repeat((128 << 10) - 32)]))
+  expect answer(request, Schedule.new(state, policy, now, now)).change is some(:watch(_, _))
+}

@@ -95,6 +95,8 @@ try:
     assert printed.count("\nhttps://") == PAGES
     timed("remove", lambda: ask("remove", urls=urls))
     assert "Pages: 2," in ask("report")
+    patterns = [f"<p id=counter{n}>*".ljust(50, "x") for n in range(16)]
+    timed("add with the most patterns", lambda: ask("add", urls=urls, patterns=patterns))
 finally:
     daemon.terminate()
     daemon.wait()
