@@ -25,7 +25,7 @@ try:
     while ask("overdue").returncode != 0:
         assert daemon.poll() is None, "the daemon didn't start"
 
-    for length in [0]:
+    for length in [0, 1, 4, 17, 80]:
         url, began = f"http://site{length}/{'x' * length}", time.monotonic()
         assert ask("add", url, *PATTERNS).returncode == 0
         while "due in" not in (report := ask("report", url).stdout):
