@@ -4,17 +4,30 @@ import sha256
 
 pub type Fingerprint = [u8; 32]
 
-// Each mark is a pattern for a whole line of boilerplate, such as "Visitors: *".
-pub fn is_boilerplate(line: [u8], marks: [Text]) -> Bool {
-  marks.any(mark => glob.matches_wildcard(mark.trim(), line.trim()))
+// A pattern for a whole line of boilerplate, such as "Visitors: *". A line of fewer than `min_size`
+// bytes can't match, and isn't tried. Otherwise a site could keep the daemon busy for minutes with
+// millions of short lines.
+type Pattern { text: Str, min_size: Size }
+
+fn Pattern.new(mark: Str) -> Pattern {
+  text = mark.trim()
+  Pattern { text, min_size: text.bytes.count(byte => byte is not '*' | '\\') }
+}
+
+fn is_boilerplate(line: [u8], patterns: [Pattern]) -> Bool {
+  trimmed = line.trim()
+  patterns.any(
+    pattern => trimmed.size >= pattern.min_size and glob.matches_wildcard(pattern.text, trimmed)
+  )
 }
 
 // Two captures have the same fingerprint if they have the same lines apart from boilerplate. The
 // content needn't be text.
 pub fn of(content: [u8], marks: [Text]) -> Fingerprint {
+  patterns = marks.map(mark => Pattern.new(mark))
   var hash = sha256.Sha256.new()
   for line in (content.strip_suffix("\n") else content).split('\n') {
-    if is_boilerplate(line, marks) { continue }
+    if is_boilerplate(line, patterns) { continue }
     hash.add(line)
     hash.add("\n")
   }

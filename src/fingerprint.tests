@@ -29,3 +29,27 @@ test "pages match exactly when their other lines do" (a: List<Line>, b: List<Lin
   expect is_same(page_of(a), page_of(b))
     == (a.filter(line => line.is_content) == b.filter(line => line.is_content))
 }
+
+table Symbol | text: Str {
+  letter     | "a"
+  accented   | "é"
+  space      | " "
+  star       | "*"
+  question   | "?"
+  backslash  | `\`
+}
+
+type Symbols = List<Symbol> where it.size <= 4
+
+fn spell(symbols: Symbols) -> Text { symbols.map(symbol => symbol.text).join("") }
+
+test "a line is ignored exactly when the pattern matches it" (pattern: Symbols, line: Symbols) {
+  (mark, content) = (spell(pattern), "{spell(line)}\n")
+  expect (of(content, [mark]) != of(content, []))
+    == glob.matches_wildcard(mark.trim(), content.trim())
+}
+
+// Fingerprints are saved, so one that came out differently would make every page look changed.
+test "a fingerprint is the SHA-256 of the lines that are kept" {
+  expect of(" news\r\n\nVisitors: 1\nend", marks) == sha256.sha256(" news\r\n\nend\n")
+}
