@@ -45,3 +45,8 @@ test "a site is always a file's name" (host: Text) {
     Text(parse_site("{each("", "www.", "www.www")}{host}{each("", ".", "..")}") catch _ { return })
   expect site is not "" | "." | ".." and not site.has('/') and site.size <= 255
 }
+
+test "two spellings of one IP address are one site" {
+  expect parse_site("[2001:db8:0::01]") == parse_site("[2001:db8::1]")
+  expect parse_site("[::ffff:192.0.2.1]") == parse_site("192.0.2.1")
+}
