@@ -50,3 +50,14 @@ test "two spellings of one IP address are one site" {
   expect parse_site("[2001:db8:0::01]") == parse_site("[2001:db8::1]")
   expect parse_site("[::ffff:192.0.2.1]") == parse_site("192.0.2.1")
 }
+
+fn spell_ipv6(groups: [u16], width: Int) -> Text {
+  "[{groups.map(group => Int(group).hex(width)).join(":")}]"
+}
+
+test "IPv6 addresses are one site exactly when they're equal" (a: [u16; 8], b: [u16; 8]) {
+  site = parse_site(spell_ipv6(a, 1))
+  expect parse_site(spell_ipv6(a, 4).upper_ascii()) == site
+  expect parse_site(Text(site)) == site
+  expect (parse_site(spell_ipv6(b, 1)) == site) == (a == b)
+}
