@@ -2,7 +2,7 @@
 
 ## Open questions about the spec
 - **What is a day?** The spec doesn't name a time zone. The budget holds for *any* 24 hours, and so for every calendar day everywhere. It doesn't reset at midnight.
-- **What is a site?** A host name, whatever its case, scheme or port, and with or without `www.`. Two other names for one server count as two sites.
+- **What is a site?** A host name, whatever its case, scheme or port, and with or without `www.`. An IP address is one site however it's written. Two other names for one server count as two sites.
 - **Who marks boilerplate?** Volunteers do, with patterns for each page.
 - **Who keeps the captures?** The capture command does. The daemon keeps only a fingerprint of each page.
 - **Must the whole budget be spent?** No. A page that isn't due is left alone, even if there's budget to spare.

@@ -1,8 +1,9 @@
 // The addresses of pages, and the sites that they belong to. Each has one spelling here, so that a
 // second spelling can't get round a site's pause.
+import addr
 import url
 
-// A host name in lower case, without "www.".
+// A host name in lower case, without "www.", or an IP address in its usual form.
 pub type Site = distinct Text
 
 pub data Address { url: Text, site: Site }
@@ -32,6 +33,12 @@ pub fn parse(text: Str) -> Address {
 }
 
 fn site_of(host: Str) -> Site {
+  // An IPv6 address has many spellings. `url.parse` allows only one for IPv4.
+  if addr.parse(host.trim_prefix("[").trim_suffix("]")) is some(ip) {
+    plain = ip.unmapped()
+    return Site(if plain is :v4(_) { "{plain}" } else { "[{plain}]" })
+  }
+
   var name = host[..]
   while name.strip_prefix("www.") is some(rest) { name = rest }
   Site(copy name)
