@@ -191,3 +191,18 @@ test "a site's own pause replaces the usual one, even if it's shorter or is unde
   world.state.apply(:set_pause(Site("a"), pause), world.now)
   expect world.obstacle("a/2") == :site_paused(pause - 10s)
 }
+
+// Returns how many of the closing site's pages are captured on its last day. Each of the other
+// pages has a site of its own.
+fn saved_on_last_day(closing_pages: Int, other_pages: Int, policy: Policy) -> Int {
+  var world = World { policy }
+  for n in 0..other_pages { world.watch(["other{n}"]) }
+  for n in 0..closing_pages { world.watch(["closing/{n}"]) }
+  world.announce("closing", 1)
+  _ = world.run(24h, (_, _) => "")
+  world.state.pages.count((_, page) => page.site == Site("closing") and page.evidence is not none)
+}
+
+test "other sites don't spend the budget that a closing site needs while it has its pause" {
+  expect saved_on_last_day(100, 100, usual) == 100
+}
