@@ -206,3 +206,22 @@ fn saved_on_last_day(closing_pages: Int, other_pages: Int, policy: Policy) -> In
 test "other sites don't spend the budget that a closing site needs while it has its pause" {
   expect saved_on_last_day(100, 100, usual) == 100
 }
+
+type Few = Int where 1 <= it <= 24
+
+test "a closing site that can keep up with the even pace has first call on the budget" (
+  closing_pages: Few,
+  other_pages: Few,
+  budget: Few,
+) {
+  policy = Policy { ..usual, budget, pause: each(0s, 1m, 24h / budget) }
+  expect saved_on_last_day(closing_pages, other_pages, policy) == min(closing_pages, budget)
+}
+
+test "a closing site that can't keep up leaves the rest of the budget to others" {
+  var world = World { policy: Policy { ..usual, budget: 24, pause: 6h } }
+  for n in 0..30 { world.watch(["other{n}", "closing/{n}"]) }
+  world.announce("closing", none)
+  visits = world.run(24h, (_, _) => "")
+  expect visits.size == 24 and visits.count(visit => visit.0 == "closing") >= 3
+}
