@@ -54,7 +54,7 @@ A pattern matches a whole line, apart from the spaces around it. `*` stands for 
 
 ## How it chooses
 - A page is due once it has an even chance of having changed, going by its last 20 comparisons. That interval starts as a day, and stays between `--shortest` (an hour) and `--longest` (30 days).
-- When several pages are due, new ones go first, and then those most likely to have changed. Once half the budget is in use, the rest is spread evenly over the day.
+- When several pages are due, new ones go first, and then those most likely to have changed. Once half the budget is in use, or closing sites need all that's left, the rest is spread evenly over the day.
 - A closing site goes ahead of all others, and gets a quarter of the interval. Each of its pages is also due once after the announcement, and once on the day before it closes.
 - A page that fails is retried after `--shortest`, and then twice as long each time, up to `--longest`.
 

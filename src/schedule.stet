@@ -38,7 +38,14 @@ pub type Schedule {
   pacing_wait: Duration,
 }
   claim (@budget_wait > 0s) == (@state.ledger.spent(@now) >= @policy.budget)
-  claim if 2 * @state.ledger.spent(@now) < @policy.budget { @pacing_wait <= 0s }
+  claim if has_ample_budget(@state, @policy.budget, @now) { @pacing_wait <= 0s }
+
+// Under half of the budget is in use, and the rest would more than cover the closing sites' pages.
+spec fn has_ample_budget(state: State, budget: Count, now: Moment) -> Bool {
+  spent = state.ledger.spent(now)
+  2 * spent < budget
+    and spent + state.pages.count((_, page) => state.closings.has(page.site)) < budget
+}
 
 // `now` is the daemon's own time, and `date` is what the system's clock says.
 pub fn Schedule.new(
@@ -51,24 +58,40 @@ pub fn Schedule.new(
   claim identical(result.state, state) and result.policy == policy and result.now == now
   claim result.hold == old hold
 
+  ahead_of_date = now - date
+  reserved = closing_backlog(state, policy.bounds, now, ahead_of_date)
   budget_wait = state.ledger.time_until_room(policy.budget, now)
   Schedule {
     state,
     policy,
     now,
     hold,
-    ahead_of_date: now - date,
+    ahead_of_date,
     budget_wait,
-    pacing_wait: pacing_wait(state, policy.budget, now),
+    pacing_wait: pacing_wait(state, policy.budget, reserved, now),
   }
 }
 
+// How many pages of closing sites are due, and aren't waiting to be tried again after a failure.
+fn closing_backlog(state: State, bounds: Bounds, now: Moment, ahead_of_date: Duration) -> Size {
+  claim result <= state.pages.count((_, page) => state.closings.has(page.site))
+
+  state.pages.count((_, page) => {
+    calls = state.closings.get(page.site)?.calls(ahead_of_date)
+    calls is not none
+      and cadence.due(page, bounds, calls) <= now
+      and (cadence.retry_at(page, bounds, calls) else now) <= now
+  })
+}
+
 // Half of the budget may be spent at any speed, and the rest only at an even pace. Otherwise a
-// backlog would spend it all in one burst each day, and busy pages would be seen only then.
-fn pacing_wait(state: State, budget: Count, now: Moment) -> Duration {
+// backlog would spend it all in one burst each day, and busy pages would be seen only then. A burst
+// also stops short of what the closing sites need, since their pauses keep them from taking it
+// first.
+fn pacing_wait(state: State, budget: Count, reserved: Size, now: Moment) -> Duration {
   last_start = state.last_start else return 0s
   spent = state.ledger.spent(now)
-  if spent < budget - spent { 0s } else { ledger.day / budget - (now - last_start) }
+  if budget - spent > max(spent, reserved) { 0s } else { ledger.day / budget - (now - last_start) }
 }
 
 pub fn Schedule.pause(self, site: Site) -> Duration { @state.pauses.get(site) else @policy.pause }
@@ -98,12 +121,12 @@ pub fn Schedule.obstacle(self, url: Str, page: Page) -> Obstacle? {
       and @state.ledger.running.size < @policy.jobs
   }
 
-  // Nothing else holds up a closing site, or any site while under half of the budget is in use.
+  // Nothing else holds up a closing site, or any site while the budget is ample.
   claim if @hold is none
       and @state.ledger.allows(page.site, @pause(page.site), @policy.budget, @now)
       and @is_wanted(page)
       and @state.ledger.running.size < @policy.jobs
-      and (@state.closings.has(page.site) or 2 * @state.ledger.spent(@now) < @policy.budget) {
+      and (@state.closings.has(page.site) or has_ample_budget(@state, @policy.budget, @now)) {
     result is none
   }
 

@@ -225,3 +225,15 @@ test "a closing site that can't keep up leaves the rest of the budget to others"
   visits = world.run(24h, (_, _) => "")
   expect visits.size == 24 and visits.count(visit => visit.0 == "closing") >= 3
 }
+
+test "a closing site's pages hold up nobody once they've been captured, or have failed" {
+  var world = World { policy: Policy { ..usual, budget: 12 } }
+  outcome = each(showing("one"), :failed("down"))
+  for n in 0..12 { world.watch(["closing/{n}"]) }
+  world.announce("closing", none)
+  for n in 0..12 { world.visit("closing/{n}", outcome) }
+  world.policy.bounds = Bounds { shortest: 48h, longest: 48h }
+  world.now += 24h
+  world.watch(["a", "b", "c"])
+  expect world.run(1s, (_, _) => "").size == 3
+}
