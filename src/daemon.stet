@@ -40,6 +40,9 @@ pub fn run(folder: Path, socket: net.Host, policy: Policy, take options: capture
     budget == policy.budget and pause == (kept.state.pauses.get(target.site) else policy.pause)
   }
 
+  claim before requests.answer(_, plan) { plan.policy == policy }
+  claim before Schedule.decide(plan) { plan.policy == policy }
+
   // Every capture that the journal shows as running is taken to have been cut off.
   claim before Captures.new(_, interrupted) {
     any Store.open(_) returned opened { interrupted == opened.state.ledger.running.keys() }
@@ -206,7 +209,12 @@ fn Daemon.carry_out(edit self, request: Request) -> Reply {
   claim identical(@store.state.ledger, (old @store).state.ledger)
 
   // It answers from the current state, and has no reasons of its own to refuse.
-  claim before requests.answer(_, plan) { identical(plan.state, (old @store).state) }
+  claim before requests.answer(_, plan) {
+    identical(plan.state, (old @store).state)
+      and plan.policy == old @policy
+      and plan.hold == (old @hold)?.reason
+  }
+
   claim if not result.ok {
     requests.answer failed _ or Store.commit failed _ or Store.repair returned false
   }

@@ -65,7 +65,11 @@ Add is cli.Cli { ignore as "--ignore PATTERN" }
 
 fn serve(socket: net.Host, options: Serve) -> u8 {
   claim before daemon.run(_, _, policy, _) {
-    policy.budget == options.budget and policy.pause == options.pause
+    policy.budget == options.budget
+      and policy.pause == options.pause
+      and policy.jobs == options.jobs
+      and policy.bounds.shortest == options.shortest
+      and policy.bounds.longest == options.longest
   }
 
   Serve { budget, jobs, pause, shortest, longest, timeout, max_bytes, .. } = options

@@ -74,6 +74,10 @@ pub fn answer(request: Request, schedule: Schedule) -> Answer {
       and if succeeds { result.change == :set_closing(site, none) }
   }
 
+  // A name that isn't a site's changes nothing.
+  claim if succeeds and request is :closing(given) { address.parse_site(given.site) returns _ }
+  claim if succeeds and request is :staying(given) { address.parse_site(given.site) returns _ }
+
   match request {
     :add(given) => add(schedule.state, given.urls, given.patterns)
     :remove(given) => remove(schedule.state, given.urls)
