@@ -25,6 +25,7 @@ case $1 in
   http://hangs/) echo hello; sleep 60 ;;
   http://litters/) echo hello; setsid sleep 60 > /dev/null 2>&1 & ;;
   http://slow/) setsid sleep 60 & echo $! > helper; wait ;;
+  http://tidy/) trap 'sleep 1; echo done > tidied; exit 0' TERM; echo hello; echo $$ > tidying; sleep 60 & wait ;;
   http://stray/1) echo $PPID > tracker; setsid sleep 60 > /dev/null 2>&1 & echo $! > stray; wait ;;
   *) echo "$1" >> others; echo hello ;;
 esac
@@ -75,6 +76,16 @@ for signal in TERM KILL; do
   start 1m
   wait_for says http://slow 'the daemon was stopped'
 done
+
+# A capture that a shutdown cuts off has time to tidy up, and has failed even if it exits with 0.
+"$PROGRAM" add http://tidy
+wait_for test -s tidying
+kill $daemon
+wait $daemon
+test -s tidied
+start 1m
+wait_for says http://tidy 'the daemon was stopped'
+"$PROGRAM" remove http://tidy
 
 # If the process that tracks a capture is killed, a helper gets away. Its site stays busy until it
 # has gone, even across a restart, and other sites carry on.
