@@ -6,7 +6,11 @@
 - **Who marks boilerplate?** Volunteers do, with patterns for each page.
 - **Who keeps the captures?** The capture command does. The daemon keeps only a fingerprint of each page.
 - **Must the whole budget be spent?** No. A page that isn't due is left alone, even if there's budget to spare.
-- **Does a closing site's page keep its place if its extra visit fails?** It stays overdue, and ahead of every site that's staying. But it goes behind the closing pages that haven't had their try, so that a site that's already dead can't use up another's last day.
+- **Does a closing site's page keep its place if its extra visit fails?** It stays overdue, and ahead of every site that's staying. But it goes behind the closing pages that haven't had their try, so that a site that's already dead can't use up another's last day. Its retries slow down like any page's, so one that has often failed may get only one try on the last day. They could be kept within its interval instead, at the cost of budget spent on dead sites.
+- **Should a reboot trust the date?** It does, for how long the machine was off. If the date jumps ahead while the daemon is down, or in the minute before a power cut, a pause can end and budget come back early. If the machine boots with an old date, the time that it was off is lost, and pages fall due that much later. Counting only uptime for pauses and the budget would close the first gap, but a machine that's off at night would then get its budget less than once a day.
+- **Is a capture that's all boilerplate a success?** Yes, and two of them count as unchanged. So a pattern that swallows a one-line page, or a broken command that still prints its marked header and exits with 0, makes a page look quiet. It could count as a failure, as a blank one does, but then a page that's really empty would stay overdue.
+- **Should one site's bad lock file stop every capture?** It does, like any other trouble with the state folder, until someone mends the file that `overdue` names. Holding up only that site would keep the rest going, but be easier to miss.
+- **When was a page captured, if its result had to wait for the disk?** When it could be saved. After days on a full disk, up to `--jobs` pages look that much fresher than they are. Keeping the true time as well would need a new layout for the journal.
 
 ## Rules that must always hold
 1. A site never has two captures running at once, even just after a crash.
@@ -27,7 +31,7 @@
 - Only http and https URLs are accepted, with a host in ASCII and no user name or password. The fragment is dropped.
 - Adding a page that's already watched changes nothing, not even its patterns. A request with any mistake in it is refused whole.
 - A page is overdue from the moment that it's due until a capture succeeds, so new pages and those being captured are listed too. In that list, a URL of over 100 characters sticks out of its column.
-- While the disk is full or failing, no capture starts, changes are refused, and each overdue page is shown as on hold. The daemon tries again every 30 seconds, and dates a result from when it could be saved.
+- While the disk is full or failing, no capture starts, changes are refused, and each overdue page is shown as on hold. The daemon tries again every 30 seconds.
 - If a refusal says that a change "may or may not have been saved", a restart may still make it. Until the disk works again, even a request that would change nothing is then refused.
 - A request may have up to 16 MiB. Its patterns may come to 128 MiB, counting each as its length plus 32 bytes, once for every URL. That's 16 patterns of 50 bytes for 100,000 pages, and more can be added in several requests.
 - The daemon serves 64 clients at once, and drops one that's silent for 30 seconds.

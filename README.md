@@ -46,7 +46,7 @@ With the usual settings, a page's entry in the report looks like this:
 | `report [URL...]` | Explains each page's interval |
 | `overdue` | Lists the pages that are past their time, and what each is waiting for |
 
-A pattern matches a whole line, apart from the spaces around it. `*` stands for anything, `?` for one character, and `\` makes the next one literal. The exit code is 1 if a request is refused or the daemon can't start, 2 for a bad command line, and 3 if the daemon doesn't answer.
+A pattern matches a whole line, apart from the spaces around it. `*` stands for anything, `?` for one character, and `\` makes the next one literal. The exit code is 1 if a request is refused or the daemon can't start, 2 for a bad command line, and 3 if the daemon doesn't answer or its answer can't be printed.
 
 **The capture command** gets the URL as its one argument, archives the page however you like, and prints what's to be compared. It has failed unless it exits with 0, prints something, stays within `--timeout` and `--max-bytes`, and leaves no process behind. So pass `--fail` to curl, or an error page counts as content. It should leave descriptor 3 open, which holds the lock on its site.
 
@@ -89,7 +89,7 @@ Each part is followed by where its proof stops. What lies beyond is only tested.
 **Closing sites**
 - The daemon only starts what the scheduler has just chosen. That never passes over a closing site's page that's ready in favor of a site that's staying, and never waits while it finds a page ready.
 - A closing site's page is ready exactly when it's due, isn't waiting to be tried again, and its site, the budget, `--jobs` and the disk allow a capture. The announcement makes it due, once `--shortest` has passed since its last capture.
-- *Only tested:* when a site's last day begins, the pacing, the rest of the order, and that the daemon wakes in time.
+- *Only tested:* when a site's last day begins, the pacing, that other sites leave it the budget it needs while it has its pause, the rest of the order, and that the daemon wakes in time.
 
 ## What's checked as it runs
 The daemon stops with a panic if the schedule picks a capture that the ledger refuses, if a site gets a second process, or if a capture ends that wasn't running. The limits in package.stet say which files, socket and program it may use.
@@ -97,6 +97,7 @@ The daemon stops with a panic if the schedule picks a capture that the ledger re
 ## How it's tested
 - The daemon is compared with a plain record of requests and visits, on generated requests, restarts and changes of date (src/model.tests).
 - It's run through simulated crashes, power cuts and failing disks (src/faults.tests), and with real processes, kills and 64 clients at once (test/).
-- With 100,000 pages, a full report takes about a second, and the daemon under 200 MB.
+- With 100,000 pages, a full report takes about a second, and the daemon under 200 MB. Each page's patterns add to that.
+- The daemon answers nobody while it compares a capture. For 64 MiB and 20 ordinary patterns, that's up to 4 seconds.
 
-Setting the date doesn't affect pauses or the budget. But across a reboot the date is all there is to go by, so a pause can end, or budget come back, early by as much as the date has moved ahead since the daemon last noted it. The daemon notes a change of over a second within a minute, and when it's stopped. Where /proc isn't mounted, every restart counts as a reboot.
+Setting the date doesn't affect pauses or the budget. But across a reboot the date is all there is to go by, so a pause can end, or budget come back, early by as much as the date has moved ahead since the daemon last noted it. The daemon notes a change of over a second within a minute, and when it's stopped. If it starts after a reboot with a date that's behind, pages fall due late by up to the time that it was down. Where /proc isn't mounted, every restart counts as a reboot.

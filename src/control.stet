@@ -1,4 +1,4 @@
-// The daemon's end of the socket. A slow or silent client holds up nobody else.
+// The daemon's end of the socket. A slow or silent client only takes up one of its connections.
 import conns { Conns }
 import json
 import net
