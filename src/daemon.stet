@@ -40,6 +40,7 @@ pub fn run(folder: Path, socket: net.Host, policy: Policy, take options: capture
     budget == policy.budget and pause == (kept.state.pauses.get(target.site) else policy.pause)
   }
 
+  // The reports and the choice of captures both go by the operator's settings.
   claim before requests.answer(_, plan) { plan.policy == policy }
   claim before Schedule.decide(plan) { plan.policy == policy }
 
@@ -208,7 +209,7 @@ fn Daemon.carry_out(edit self, request: Request) -> Reply {
   claim if not result.ok { identical(@store.state, (old @store).state) }
   claim identical(@store.state.ledger, (old @store).state.ledger)
 
-  // It answers from the current state, and has no reasons of its own to refuse.
+  // It answers from the current state, and its only reason of its own to refuse is the disk.
   claim before requests.answer(_, plan) {
     identical(plan.state, (old @store).state)
       and plan.policy == old @policy
