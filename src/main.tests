@@ -570,3 +570,71 @@ test "a lock that can't be opened puts all captures on hold, and the overdue lis
     expect ask("overdue").count("captures are on hold: \"state/locks/a.example\"") == 2
   })
 }
+
+test "a capture of nothing but boilerplate and blank lines has failed, and is tried again" {
+  with_machine(() => {
+    for content in ["Fetched 1\nNews\n", "Fetched 2\n\n  \n", "Fetched 3\nNews\n"] {
+      next_capture([:stdout(copy content)])
+    }
+
+    daemon = start_daemon()
+    _ = ask("add http://a.example --ignore 'Fetched *'")
+    wait(24h + 30m)
+    expect daemon.stderr().contains("printed nothing but boilerplate")
+    if each(true, false) {
+      reboot()
+      _ = start_daemon()
+    }
+
+    failed = ask("report")
+    expect failed.starts_with("Budget: 1 of 100 used") and failed.contains("evidence  none")
+    expect failed.contains("failures  1 in a row")
+    expect failed.contains("ago: printed nothing but boilerplate\n")
+    expect ask("overdue").starts_with("http://a.example/  30m late  it failed")
+
+    wait(1h)
+    mended = ask("report")
+    expect mended.contains("changed in 0 of 1 comparison") and not mended.contains("failures")
+    expect ask("overdue") == ""
+  })
+}
+
+test "a page that a pattern swallows whole isn't captured until the pattern is taken away" {
+  with_machine(() => {
+    for _ in 0..2 { next_capture([:stdout("<html>News Visitors: 7</html>")]) }
+    _ = start_daemon()
+    _ = ask("add http://a.example --ignore '*Visitors: *'")
+    wait(5s)
+    text = ask("report")
+    expect text.contains("captured  not yet") and text.contains("printed nothing but boilerplate")
+
+    _ = ask("ignore http://a.example")
+    wait(5s)
+    expect ask("report").contains("captured  5s ago") and ask("overdue") == ""
+  })
+}
+
+test "the other failures keep their reasons, even if every line is boilerplate" {
+  with_machine(() => {
+    (content, code, reason) = each(("\n", 0, "printed nothing"), ("News", 1, "exit code 1"))
+    next_capture([:stdout(copy content)], code)
+    _ = start_daemon()
+    _ = ask("add http://a.example --ignore '*'")
+    wait(5s)
+    expect ask("report").contains("ago: {reason}\n")
+  })
+}
+
+test "whether a capture is all boilerplate goes by the patterns when it ends" {
+  with_machine(() => {
+    _ = start_daemon()
+    _ = ask("add http://a.example")
+    _ = ask("add http://b.example --ignore hello")
+    wait(5s)
+    _ = ask("ignore http://a.example hello")
+    _ = ask("ignore http://b.example")
+    wait(10s)
+    expect ask("report http://a.example").contains("printed nothing but boilerplate")
+    expect ask("report http://b.example").contains("captured  5s ago")
+  })
+}
