@@ -9,6 +9,7 @@ import ./page { Outcome }
 import ./protocol { Reply, Request }
 import ./requests
 import ./schedule { Policy, Schedule }
+import ./state { State }
 import ./store { Store }
 
 // A timer stands still while the machine is suspended, so no sleep is longer than this.
@@ -101,13 +102,14 @@ fn Daemon.advance(edit self) -> Duration {
 }
 
 fn Daemon.finish_captures(edit self) {
-  // A capture only ends once its command has ended and its site's lock is free, and one that failed
-  // is saved as a failure.
-  claim before Store.commit(_, change) {
+  // A capture only ends once its command has ended and its site's lock is free. It's saved as a
+  // success exactly when it shows something of its page.
+  claim before Store.commit(kept, change) {
     change is :end(site, outcome)
       and last Captures.is_lingering(_, site) returned false
       and (old @captures).ended.get(site) is some(ending)
-      and (outcome is :failed(_)) == (ending is :failed(_))
+      and kept.state.ledger.running.get(site) is some(url)
+      and (outcome is :captured(_)) == shows_page(ending, kept.state, url)
   }
 
   for site in @captures.ended.keys() {
@@ -126,10 +128,16 @@ fn Daemon.finish_captures(edit self) {
   }
 }
 
+// The run succeeded, and printed more than blank lines and this page's boilerplate.
+spec fn shows_page(ending: captures.Result, state: State, url: Str) -> Bool {
+  ending is :content(content)
+    and fingerprint.has_substance(content, state.pages.get(url)?.marks else [])
+}
+
 // The fingerprint uses the page's marks as they are now, which may not be as they were at the
 // start.
 fn Daemon.outcome(self, url: Str, ending: captures.Result) -> Outcome {
-  claim (result is :failed(_)) == (ending is :failed(_))
+  claim (result is :captured(_)) == shows_page(ending, @store.state, url)
 
   match ending {
     :content(content) =>

@@ -21,6 +21,14 @@ fn is_boilerplate(line: [u8], patterns: [Pattern]) -> Bool {
   )
 }
 
+// Whether any line is neither blank nor boilerplate.
+pub spec fn has_substance(content: [u8], marks: [Text]) -> Bool {
+  patterns = marks.map(mark => Pattern.new(mark))
+  any line in content.split('\n').list() {
+    not line.trim().is_empty() and not is_boilerplate(line, patterns)
+  }
+}
+
 // Two captures have the same fingerprint if they have the same lines apart from boilerplate. The
 // content needn't be text.
 pub fn of(content: [u8], marks: [Text]) -> Fingerprint {

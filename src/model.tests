@@ -10,12 +10,14 @@ import ./main
 
 type Host = a | b | c
 
-table Page | host: Host | url: Str          | is_down: Bool {
-  news     | :a         | "http://a/1"      | false
-  about    | :a         | "https://www.a/2" | false
-  events   | :b         | "http://b/1"      | false
-  gone     | :b         | "http://b/2"      | true
-  contact  | :c         | "http://c/1"      | false
+// A capture prints a line of boilerplate, a blank line and then the body.
+table Page | host: Host | url: Str          | body: Str | is_down: Bool {
+  news     | :a         | "http://a/1"      | "hello"   | false
+  about    | :a         | "https://www.a/2" | "hello"   | false
+  events   | :b         | "http://b/1"      | "hello"   | false
+  gone     | :b         | "http://b/2"      | "hello"   | true
+  contact  | :c         | "http://c/1"      | "hello"   | false
+  empty    | :c         | "http://c/2"      | ""        | false
 }
 
 table Length | time: Duration {
@@ -60,8 +62,9 @@ fn Visits.arrive(edit self, page: Page, now: MonotonicTime) -> Int {
 }
 
 fn Visits.leave(edit self, visit: Int, now: MonotonicTime) {
+  page = @visits[visit].page
   @visits[visit].end = now
-  @visits[visit].is_good = not @visits[visit].page.is_down
+  @visits[visit].is_good = not page.is_down and not page.body.is_empty()
 }
 
 fn Visits.cut_off(edit self, now: MonotonicTime) {
@@ -77,7 +80,7 @@ fn fetch() -> u8 {
   page = Page.all.first_where(known => known.url == url) else panic("it was given another URL")
   visit = Sites.arrive(page, Clock.monotonic())
   if tasks.sleep(10s) is not :woke { return 1 }
-  Console.print("hello")
+  Console.print("Fetched {visit}\n\n{page.body}")
   Sites.leave(visit, Clock.monotonic())
   if page.is_down { 22 } else { 0 }
 }
@@ -173,7 +176,7 @@ fn Model.act(edit self, action: Action) {
   match action {
     :add(page) => {
       _ = @added.get_or_insert(page, Clock.monotonic())
-      _ = ask("add {page.url}")
+      _ = ask("add {page.url} --ignore 'Fetched *'")
     }
     :remove(page) => {
       was_watched = @added.swap_remove(page) is not none
