@@ -8,7 +8,6 @@
 - **Must the whole budget be spent?** No. A page that isn't due is left alone, even if there's budget to spare.
 - **Does a closing site's page keep its place if its extra visit fails?** It stays overdue, and ahead of every site that's staying. But it goes behind the closing pages that haven't had their try, so that a site that's already dead can't use up another's last day. Its retries slow down like any page's, so one that has often failed may get only one try on the last day. They could be kept within its interval instead, at the cost of budget spent on dead sites.
 - **Should a reboot trust the date?** It does, for how long the machine was off. If the date jumps ahead while the daemon is down, or in the minute before a power cut, a pause can end and budget come back early. If the machine boots with an old date, the time that it was off is lost, and pages fall due that much later. Counting only uptime for pauses and the budget would close the first gap, but a machine that's off at night would then get its budget less than once a day.
-- **Is a capture that's all boilerplate a success?** Yes, and two of them count as unchanged. So a pattern that swallows a one-line page, or a broken command that still prints its marked header and exits with 0, makes a page look quiet. It could count as a failure, as a blank one does, but then a page that's really empty would stay overdue.
 - **Should one site's bad lock file stop every capture?** It does, like any other trouble with the state folder, until someone mends the file that `overdue` names. Holding up only that site would keep the rest going, but be easier to miss.
 - **When was a page captured, if its result had to wait for the disk?** When it could be saved. After days on a full disk, up to `--jobs` pages look that much fresher than they are. Keeping the true time as well would need a new layout for the journal.
 
@@ -20,10 +19,12 @@
 5. Every page that's past its time is on the overdue list.
 6. A page of a closing site that's ready for a capture goes before any page of a site that isn't closing.
 7. What the daemon has told me it saved is still there after a crash or a power cut.
+8. A capture with nothing in it but boilerplate and blank lines never makes a page look unchanged or up to date.
 
 ## Other rules
 - A capture counts against the budget from its start until 24 hours after its end, even if its command couldn't be started.
 - A capture that a shutdown or a crash cuts off has failed. Its site's pause begins when the next daemon finds its processes gone.
+- A capture that's all boilerplate and blank lines, going by the page's patterns when its end is saved, fails with `printed nothing but boilerplate`. Nothing from its standard error is added to that. If it's wholly blank the reason is `printed nothing`, and any other failure's reason comes before either.
 - A site's own pause replaces `--pause`, even if it's shorter. A change to either also applies to a pause that's under way.
 - A site keeps its pause and its closing when its pages are removed, and can be given them before it has any.
 - A closing date begins at midnight UTC. The priority lasts until `staying`, even past that date, since sites often linger. Announcing it again only changes the date.

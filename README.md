@@ -48,7 +48,7 @@ With the usual settings, a page's entry in the report looks like this:
 
 A pattern matches a whole line, apart from the spaces around it. `*` stands for anything, `?` for one character, and `\` makes the next one literal. The exit code is 1 if a request is refused or the daemon can't start, 2 for a bad command line, and 3 if the daemon doesn't answer or its answer can't be printed.
 
-**The capture command** gets the URL as its one argument, archives the page however you like, and prints what's to be compared. It has failed unless it exits with 0, prints something, stays within `--timeout` and `--max-bytes`, and leaves no process behind. So pass `--fail` to curl, or an error page counts as content. It should leave descriptor 3 open, which holds the lock on its site.
+**The capture command** gets the URL as its one argument, archives the page however you like, and prints what's to be compared. It has failed unless it exits with 0, prints a line that's neither blank nor boilerplate, stays within `--timeout` and `--max-bytes`, and leaves no process behind. So pass `--fail` to curl, or an error page counts as content. A page that's really empty, or that a pattern swallows whole, stays overdue. It should leave descriptor 3 open, which holds the lock on its site.
 
 **The socket** is `--socket`, or `$LOOKAGAIN_SOCKET`, or ./lookagain.sock. Anyone who may write to it can use every command, and so have the capture command run on any URL. Its mode follows the umask, so to share it with a group, start the daemon under `umask 007` with the socket in that group's setgid folder. Other programs can send it a line of JSON, as src/protocol.stet describes.
 
@@ -78,7 +78,7 @@ Each part is followed by where its proof stops. What lies beyond is only tested.
 - *Only tested:* that every entry and checkpoint comes back in order, that the time resumes from the last of them, and how a reboot is bridged. So that pauses, the budget and saved changes outlast a restart is tested as a whole, and only proved in these parts.
 
 **Failures**
-- A run counts as a capture exactly when it's reported to have exited with 0, and its output is complete, not blank and not flagged as too large. One that the journal shows as cut off, or whose site couldn't be locked, has failed.
+- A run counts as a capture exactly when it's reported to have exited with 0, and its output is complete, isn't flagged as too large, and has a line that's neither blank nor boilerplate under the patterns that its page has when the result is saved. One that the journal shows as cut off, or whose site couldn't be locked, has failed.
 - A result goes to the page that was being captured. A failure changes no page's evidence, and doesn't move the time that the page is due. A page only counts as unchanged when two successful captures had the same fingerprint.
 - *Only tested:* gathering a command's output, boilerplate matching, fingerprints and the estimate.
 

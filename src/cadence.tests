@@ -1,5 +1,5 @@
+import sha256
 import ./address { Site }
-import ./fingerprint
 
 const bounds = Bounds { shortest: 1h, longest: 24h * 30 }
 
@@ -10,7 +10,7 @@ fn new_page() -> Page { Page.new(Site("example.org"), [], at(0s)) }
 fn intervals(visits: Int, content: fn(Int) -> Text) -> List<Int> {
   var watched = new_page(), minutes = List<Int>()
   for visit in 0..visits {
-    watched.record(:captured(fingerprint.of(content(visit), [])), due(watched, bounds, none))
+    watched.record(:captured(sha256.sha256(content(visit))), due(watched, bounds, none))
     minutes.push((interval(watched, bounds, none) + 30s) / 1m)
   }
 

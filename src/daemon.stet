@@ -140,8 +140,11 @@ fn Daemon.outcome(self, url: Str, ending: captures.Result) -> Outcome {
   claim (result is :captured(_)) == shows_page(ending, @store.state, url)
 
   match ending {
-    :content(content) =>
-      :captured(fingerprint.of(content, @store.state.pages.get(url)?.marks else []))
+    :content(content) => {
+      marks = @store.state.pages.get(url)?.marks else []
+      seen = fingerprint.of(content, marks) else return :failed("printed nothing but boilerplate")
+      :captured(seen)
+    }
     :failed(reason) => :failed(reason)
   }
 }

@@ -24,21 +24,32 @@ fn is_boilerplate(line: [u8], patterns: [Pattern]) -> Bool {
 // Whether any line is neither blank nor boilerplate.
 pub spec fn has_substance(content: [u8], marks: [Text]) -> Bool {
   patterns = marks.map(mark => Pattern.new(mark))
-  any line in content.split('\n').list() {
-    not line.trim().is_empty() and not is_boilerplate(line, patterns)
+  any line in (content.strip_suffix("\n") else content).split('\n').remaining() {
+    is_substance(line, patterns)
   }
 }
 
+spec fn is_substance(line: [u8], patterns: [Pattern]) -> Bool {
+  not line.trim().is_empty() and not is_boilerplate(line, patterns)
+}
+
 // Two captures have the same fingerprint if they have the same lines apart from boilerplate. The
-// content needn't be text.
-pub fn of(content: [u8], marks: [Text]) -> Fingerprint {
+// content needn't be text. One with only boilerplate and blank lines has none, since it would look
+// the same whatever became of the page.
+pub fn of(content: [u8], marks: [Text]) -> Fingerprint? {
+  claim (result is not none) == has_substance(content, marks)
+
   patterns = marks.map(mark => Pattern.new(mark))
-  var hash = sha256.Sha256.new()
+  var hash = sha256.Sha256.new(), is_blank = true
   for line in (content.strip_suffix("\n") else content).split('\n') {
+    invariant has_substance(content, marks)
+      == (not is_blank or any later in _rest.remaining() { is_substance(later, patterns) })
+
     if is_boilerplate(line, patterns) { continue }
+    is_blank = is_blank and line.trim().is_empty()
     hash.add(line)
     hash.add("\n")
   }
 
-  hash.digest()
+  if is_blank { none } else { hash.digest() }
 }

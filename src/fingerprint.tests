@@ -44,9 +44,21 @@ type Symbols = List<Symbol> where it.size <= 4
 fn spell(symbols: Symbols) -> Text { symbols.map(symbol => symbol.text).join("") }
 
 test "a line is ignored exactly when the pattern matches it" (pattern: Symbols, line: Symbols) {
-  (mark, content) = (spell(pattern), "{spell(line)}\n")
-  expect (of(content, [mark]) != of(content, []))
-    == glob.matches_wildcard(mark.trim(), content.trim())
+  mark = spell(pattern)
+  lines: List<Text> = ["title\n", "{spell(line)}\n"]
+  kept = lines.filter(text => not glob.matches_wildcard(mark.trim(), text.trim()))
+  expect of(lines.join(""), [mark]) == of(kept.join(""), [])
+}
+
+test "a capture has no fingerprint exactly when each line is blank or matches a pattern" (
+  patterns: List<Symbols>,
+  lines: List<Symbols>,
+) {
+  (given, texts) = (patterns.map(spell), lines.map(spell))
+  content = texts.join(each("\n", "\r\n")) + each("", "\n")
+  expect (of(content, given) is none) == texts.all(
+    text => text.is_blank() or given.any(mark => glob.matches_wildcard(mark.trim(), text.trim()))
+  )
 }
 
 // Fingerprints are saved, so one that came out differently would make every page look changed.

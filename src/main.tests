@@ -609,7 +609,7 @@ test "a page that a pattern swallows whole isn't captured until the pattern is t
     expect text.contains("captured  not yet") and text.contains("printed nothing but boilerplate")
 
     _ = ask("ignore http://a.example")
-    wait(5s)
+    wait(1m)  // The site gets its pause first.
     expect ask("report").contains("captured  5s ago") and ask("overdue") == ""
   })
 }

@@ -1,6 +1,6 @@
+import sha256
 import time
 import ./closing { Closing }
-import ./fingerprint
 import ./page { Outcome }
 
 const usual = Policy {
@@ -17,7 +17,7 @@ fn page_at(name: Str) -> Address {
   address.parse("http://{name}") catch _ { panic("it's a URL") }
 }
 
-fn showing(content: Str) -> Outcome { :captured(fingerprint.of(content, [])) }
+fn showing(content: Str) -> Outcome { :captured(sha256.sha256(content)) }
 fn World.schedule(self) -> Schedule { Schedule.new(@state, @policy, @now, date: @now) }
 fn World.decide(self) -> Decision { @schedule().decide() }
 fn World.start(edit self, name: Str) { @state.apply(:start(page_at(name)), @now) }
