@@ -1,6 +1,7 @@
 // These tests run the real daemon and its clients on a simulated machine.
 import exec { Script }
 import tasks
+import time
 import server/scenarios {
   CommandResult, kill, main_host, move_clock, power_loss, run_command, set_disk_fault,
   start_command, wait, write_file,
@@ -636,5 +637,87 @@ test "whether a capture is all boilerplate goes by the patterns when it ends" {
     wait(10s)
     expect ask("report http://a.example").contains("printed nothing but boilerplate")
     expect ask("report http://b.example").contains("captured  5s ago")
+  })
+}
+
+fn set_date(date: Str) {
+  move_clock((time.parse(date) else panic("it's a time")) - Clock.now())
+}
+
+// Announces in May that a.example closes on 2030-06-30, and adds its page at this time. The site is
+// down, and captures take no time.
+fn watch_closing_site_from(date: Str) {
+  Exec.register("fetch", Script { code: 22 }, ["http://a.example/"])
+  set_date("2030-05-01T00:00:00Z")
+  _ = start_daemon()
+  _ = ask("closing a.example 2030-06-30")
+  reboot()
+  set_date(date)
+  _ = start_daemon()
+  _ = ask("add http://a.example")
+}
+
+// Waits this many hours, and returns which of them saw a capture start, counting from 1.
+fn hours_with_tries(hours: Int) -> List<Int> {
+  var found = List<Int>()
+  for hour in 1..=hours {
+    before = started().size
+    wait(1h)
+    found.grow_by(started().size - before, hour)
+  }
+
+  found
+}
+
+// Ends just after 00:00 on June 29. The page has failed then, and six times up to 12:00 on June 28.
+fn fail_into_last_day() {
+  watch_closing_site_from("2030-06-27T05:00:00Z")
+  wait(10s)
+  expect hours_with_tries(43) == [1, 3, 7, 15, 31, 43]
+}
+
+test "a site that comes back on its last day is captured, however often it had failed" {
+  with_machine(() => {
+    fail_into_last_day()
+    expect hours_with_tries(5) == [4]
+    if each(true, false) {
+      stop(each(Stop.all))
+      _ = start_daemon()
+    }
+
+    for command in ["report", "overdue"] {
+      expect ask(command).contains("can be tried again in 2h 59m\n")
+    }
+
+    expect hours_with_tries(5) == [3]
+    Exec.register_once("fetch", Script { steps: [:stdout("News\n")] }, ["http://a.example/"])
+    expect hours_with_tries(2) == [2] and ask("overdue") == ""
+  })
+}
+
+test "a site that never comes back is tried every four hours, until its last day is over" {
+  with_machine(() => {
+    fail_into_last_day()
+    expect hours_with_tries(36) == [4, 8, 12, 16, 20, 24]
+    expect ask("overdue").contains("can be tried again in 29d 11h\n")
+  })
+}
+
+test "a page has its usual delay again once it's no longer its site's last day" {
+  with_machine(() => {
+    fail_into_last_day()
+    expect hours_with_tries(5) == [4]
+    _ = ask(each("staying a.example", "closing a.example 2030-12-31"))
+    text = ask("report")
+    expect text.contains("8 in a row") and text.contains("can be tried again in 5d 6h\n")
+    expect hours_with_tries(127) == [127]
+  })
+}
+
+test "a page that first fails on its site's last day keeps the delays that are under four hours" {
+  with_machine(() => {
+    watch_closing_site_from("2030-06-29T00:00:00Z")
+    wait(10s)
+    expect hours_with_tries(36) == [1, 3, 7, 11, 15, 19, 23, 27]
   })
 }

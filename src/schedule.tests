@@ -2,6 +2,7 @@ import sha256
 import time
 import ./closing { Closing }
 import ./page { Outcome }
+import ./report
 
 const usual = Policy {
   budget: 100,
@@ -236,4 +237,20 @@ test "a closing site's pages hold up nobody once they've been captured, or have 
   world.now += 24h
   world.watch(["a", "b", "c"])
   expect world.run(1s, (_, _) => "").size == 3
+}
+
+test "a retry on the last day goes behind a closing page that hasn't had its try" {
+  var world = World { policy: Policy { ..usual, budget: 2 } }
+  world.watch(["flaky", "untried"])
+  world.announce("flaky", 3)
+  world.announce("untried", 3)
+  for _ in 0..5 { world.visit("flaky", :failed("down")) }
+  world.visit("untried", each(showing("one"), :failed("down")))
+  world.now += 48h
+  world.visit("flaky", :failed("down"))
+  world.now += 4h
+  expect world.obstacle("flaky") is none and world.obstacle("untried") is none
+  expect world.run(1s, (_, _) => "").map(visit => visit.0) == ["untried"]
+  expect report.list_overdue(world.schedule())
+    == "http://flaky/  2d 4h late  the budget is spent, and has room again in 19h 59m\n"
 }
