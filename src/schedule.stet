@@ -56,7 +56,7 @@ pub fn Schedule.new(
   take hold: Text? = none,
 ) -> Schedule {
   claim identical(result.state, state) and result.policy == policy and result.now == now
-  claim result.hold == old hold
+  claim result.hold == old hold and result.ahead_of_date == now - date
 
   ahead_of_date = now - date
   reserved = closing_backlog(state, policy.bounds, now, ahead_of_date)
@@ -130,6 +130,13 @@ pub fn Schedule.obstacle(self, url: Str, page: Page) -> Obstacle? {
     result is none
   }
 
+  // However often a page has failed, its site's last day isn't spent waiting to try it again.
+  claim if page.failures is some(latest) and @is_last_day(page.site, latest.at) {
+    limit = latest.at + @policy.bounds.shortest * 4
+    (if result is some(:retry_delay(wait)) { @now + wait <= limit })
+      and if limit <= @now and @due(page) <= @now { @is_wanted(page) }
+  }
+
   due = @due(page)
   if @hold is some(reason) and due <= @now { return :on_hold(reason) }
 
@@ -153,6 +160,12 @@ pub fn Schedule.obstacle(self, url: Str, page: Page) -> Obstacle? {
 spec fn Schedule.is_wanted(self, page: Page) -> Bool {
   retry = cadence.retry_at(page, @policy.bounds, @calls(page.site))
   @due(page) <= @now and (retry else @now) <= @now
+}
+
+// At this time, the site's closing date hadn't begun, and was at most 24 hours away.
+spec fn Schedule.is_last_day(self, site: Site, time: Moment) -> Bool {
+  @state.closings.get(site)?.date is some(date)
+    and 0s < date.start_of_day() - time + @ahead_of_date <= 24h
 }
 
 fn Obstacle.time_left(self) -> Duration {

@@ -254,3 +254,34 @@ test "a retry on the last day goes behind a closing page that hasn't had its try
   expect report.list_overdue(world.schedule())
     == "http://flaky/  2d 4h late  the budget is spent, and has room again in 19h 59m\n"
 }
+
+test "a failure's delay is cut short on its site's last day, and on no other" (
+  failures: Few,
+  shortest_hours: Few,
+  longest_days: Few,
+  hours_ahead_of_date: i8,
+) {
+  bounds = Bounds { shortest: 1h * shortest_hours, longest: 24h * longest_days }
+  var world = World { policy: Policy { ..usual, bounds } }
+  has_date = each(true, false)
+  world.watch(["flaky"])
+  world.announce("flaky", if has_date { 100 } else { none })
+
+  time_left = each(24h * 50, 30h, 24h + 1us, 24h, 12h, 1us, 0s, -30h)
+  date = Moment.epoch() + 24h * 100 - time_left
+  world.now = date + 1h * hours_ahead_of_date
+  for _ in 0..failures { world.visit("flaky", :failed("down")) }
+
+  doubled = min(bounds.shortest * (1 << (failures - 1)), bounds.longest)
+  delay = if not has_date or time_left <= 0s {
+    doubled
+  } else if time_left <= 24h {
+    min(doubled, bounds.shortest * 4)
+  } else {
+    min(doubled, max(time_left - 24h, bounds.shortest))  // It's tried as the last day begins.
+  }
+
+  url = page_at("flaky").url
+  schedule = Schedule.new(world.state, world.policy, world.now, date)
+  expect schedule.obstacle(url, world.state.pages[url]) == :retry_delay(delay)
+}
