@@ -6,7 +6,6 @@
 - **Who marks boilerplate?** Volunteers do, with patterns for each page.
 - **Who keeps the captures?** The capture command does. The daemon keeps only a fingerprint of each page.
 - **Must the whole budget be spent?** No. A page that isn't due is left alone, even if there's budget to spare.
-- **Does a closing site's page keep its place if its extra visit fails?** It stays overdue, and ahead of every site that's staying. But it goes behind the closing pages that haven't had their try, so that a site that's already dead can't use up another's last day. Its retries slow down like any page's, so one that has often failed may get only one try on the last day. They could be kept within its interval instead, at the cost of budget spent on dead sites.
 - **Should a reboot trust the date?** It does, for how long the machine was off. If the date jumps ahead while the daemon is down, or in the minute before a power cut, a pause can end and budget come back early. If the machine boots with an old date, the time that it was off is lost, and pages fall due that much later. Counting only uptime for pauses and the budget would close the first gap, but a machine that's off at night would then get its budget less than once a day.
 - **Should one site's bad lock file stop every capture?** It does, like any other trouble with the state folder, until someone mends the file that `overdue` names. Holding up only that site would keep the rest going, but be easier to miss.
 - **When was a page captured, if its result had to wait for the disk?** When it could be saved. After days on a full disk, up to `--jobs` pages look that much fresher than they are. Keeping the true time as well would need a new layout for the journal.
@@ -20,6 +19,7 @@
 6. A page of a closing site that's ready for a capture goes before any page of a site that isn't closing.
 7. What the daemon has told me it saved is still there after a crash or a power cut.
 8. A capture with nothing in it but boilerplate and blank lines never makes a page look unchanged or up to date.
+9. A page that fails on its site's last day may be tried again within four times `--shortest`, and its site's pause and the budget hold as ever.
 
 ## Other rules
 - A capture counts against the budget from its start until 24 hours after its end, even if its command couldn't be started.
@@ -29,6 +29,8 @@
 - A site keeps its pause and its closing when its pages are removed, and can be given them before it has any.
 - A closing date begins at midnight UTC. The priority lasts until `staying`, even past that date, since sites often linger. Announcing it again only changes the date.
 - Closing sites aren't held to the even pace, and can take the whole budget. Among them, pages that haven't been tried since the announcement, or since their last day began, go first, starting with the site that closes soonest.
+- A closing site's page that fails stays overdue, and ahead of every site that's staying. But its retries go behind the closing pages that haven't had their try, even on its last day.
+- Whether a failure was on the last day goes by when it was saved, and by the closing date as it stands now. So `staying` or a new date changes a delay that's under way. Failures on that day still count toward the delays after it.
 - Only http and https URLs are accepted, with a host in ASCII and no user name or password. The fragment is dropped.
 - Adding a page that's already watched changes nothing, not even its patterns. A request with any mistake in it is refused whole.
 - A page is overdue from the moment that it's due until a capture succeeds, so new pages and those being captured are listed too. In that list, a URL of over 100 characters sticks out of its column.

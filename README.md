@@ -56,7 +56,7 @@ A pattern matches a whole line, apart from the spaces around it. `*` stands for 
 - A page is due once it has an even chance of having changed, going by its last 20 comparisons. That interval starts as a day, and stays between `--shortest` (an hour) and `--longest` (30 days).
 - When several pages are due, new ones go first, and then those most likely to have changed. Once half the budget is in use, or closing sites need all that's left, the rest is spread evenly over the day.
 - A closing site goes ahead of all others, and gets a quarter of the interval. Each of its pages is also due once after the announcement, and once on the day before it closes.
-- A page that fails is retried after `--shortest`, and then twice as long each time, up to `--longest`.
+- A page that fails is retried after `--shortest`, and then twice as long each time, up to `--longest`. After a failure on its site's last day, it waits at most four times `--shortest`. That day is the 24 hours before the closing date begins in UTC, including their first moment.
 
 ## What's proved
 Each part is followed by where its proof stops. What lies beyond is only tested.
@@ -89,7 +89,8 @@ Each part is followed by where its proof stops. What lies beyond is only tested.
 **Closing sites**
 - The daemon only starts what the scheduler has just chosen. That never passes over a closing site's page that's ready in favor of a site that's staying, and never waits while it finds a page ready.
 - A closing site's page is ready exactly when it's due, isn't waiting to be tried again, and its site, the budget, `--jobs` and the disk allow a capture. The announcement makes it due, once `--shortest` has passed since its last capture.
-- *Only tested:* when a site's last day begins, the pacing, that other sites leave it the budget it needs while it has its pause, the rest of the order, and that the daemon wakes in time.
+- A page that's due and last failed on its site's last day stops waiting to be tried again within four times `--shortest` of that failure.
+- *Only tested:* the exact delays after failures, that the scheduler is given the right date, that the last day makes a page due, the pacing, that other sites leave it the budget it needs while it has its pause, the rest of the order, and that the daemon wakes in time.
 
 ## What's checked as it runs
 The daemon stops with a panic if the schedule picks a capture that the ledger refuses, if a site gets a second process, or if a capture ends that wasn't running. The limits in package.stet say which files, socket and program it may use.

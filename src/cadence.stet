@@ -12,6 +12,9 @@ pub const first_guess = 24h
 // How many times as often a closing site's pages are visited.
 pub const closing_speedup = 4
 
+// The longest delay after a failure on a site's last day, as a multiple of the shortest interval.
+const last_day_backoff = 4
+
 // A page is worth a visit once it has an even chance of having changed.
 pub fn ideal_interval(page: Page) -> Duration { page.evidence?.half_life else first_guess }
 
@@ -42,7 +45,7 @@ pub fn due(page: Page, bounds: Bounds, closing: Calls?) -> Moment {
 }
 
 // When a page that has failed may be tried again. The delay doubles with each failure, so that dead
-// pages don't use up the budget.
+// pages don't use up the budget. It stays short on a site's last day, which is the last chance.
 pub fn retry_at(page: Page, bounds: Bounds, closing: Calls?) -> Moment? {
   // A page that keeps failing is neither hammered nor given up on.
   claim (result is none) == (page.failures is none)
@@ -55,6 +58,10 @@ pub fn retry_at(page: Page, bounds: Bounds, closing: Calls?) -> Moment? {
   for _ in 1..failures.count {
     if delay >= bounds.longest { break }
     delay *= 2
+  }
+
+  if closing is some(calls) and calls.is_last_day(failures.at) {
+    delay = min(delay, bounds.shortest * last_day_backoff)
   }
 
   next_visit(failures.at, min(delay, bounds.longest), bounds, closing)

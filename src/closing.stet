@@ -18,3 +18,7 @@ pub fn Calls.first_after(self, visit: Moment) -> Moment? {
   if visit < @announced { return @announced }
   if @last_day is some(last_day) and visit < last_day { last_day } else { none }
 }
+
+pub fn Calls.is_last_day(self, moment: Moment) -> Bool {
+  @last_day is some(start) and 0s <= moment - start < 24h
+}
