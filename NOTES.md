@@ -1,14 +1,7 @@
 # Notes
 
 ## Open questions about the spec
-- **What is a day?** The spec doesn't name a time zone. The budget holds for *any* 24 hours, and so for every calendar day everywhere. It doesn't reset at midnight.
-- **What is a site?** A host name, whatever its case, scheme or port, and with or without `www.`. An IP address is one site however it's written. Two other names for one server count as two sites.
-- **Who marks boilerplate?** Volunteers do, with patterns for each page.
-- **Who keeps the captures?** The capture command does. The daemon keeps only a fingerprint of each page.
-- **Must the whole budget be spent?** No. A page that isn't due is left alone, even if there's budget to spare.
-- **Should a reboot trust the date?** It does, for how long the machine was off. If the date jumps ahead while the daemon is down, or in the minute before a power cut, a pause can end and budget come back early. If the machine boots with an old date, the time that it was off is lost, and pages fall due that much later. Counting only uptime for pauses and the budget would close the first gap, but a machine that's off at night would then get its budget less than once a day.
-- **Should one site's bad lock file stop every capture?** It does, like any other trouble with the state folder, until someone mends the file that `overdue` names. Holding up only that site would keep the rest going, but be easier to miss.
-- **When was a page captured, if its result had to wait for the disk?** When it could be saved. After days on a full disk, up to `--jobs` pages look that much fresher than they are. Keeping the true time as well would need a new layout for the journal.
+None.
 
 ## Rules that must always hold
 1. A site never has two captures running at once, even just after a crash.
@@ -22,6 +15,12 @@
 9. A page that fails on its site's last day may be tried again within four times `--shortest`, and its site's pause and the budget hold as ever.
 
 ## Other rules
+- The budget holds for any 24 hours, and so for every calendar day everywhere. It doesn't reset at midnight.
+- A page that isn't due is left alone, even if there's budget to spare.
+- A site is a host name, whatever its case, scheme or port, and with or without `www.`. An IP address is one site however it's written. Two other names for one server count as two sites.
+- Volunteers mark boilerplate, with patterns for each page.
+- The capture command keeps the captures. The daemon keeps only a fingerprint of each page.
+- A reboot trusts the date for how long the machine was off. If the date jumps ahead while the daemon is down, or in the minute before a power cut, a pause can end and budget come back early. If the machine boots with an old date, the time that it was off is lost, and pages fall due that much later.
 - A capture counts against the budget from its start until 24 hours after its end, even if its command couldn't be started.
 - A capture that a shutdown or a crash cuts off has failed. Its site's pause begins when the next daemon finds its processes gone.
 - A capture that's all boilerplate and blank lines, going by the page's patterns when its end is saved, fails with `printed nothing but boilerplate`. Nothing from its standard error is added to that. If it's wholly blank the reason is `printed nothing`, and any other failure's reason comes before either.
@@ -35,6 +34,8 @@
 - Adding a page that's already watched changes nothing, not even its patterns. A request with any mistake in it is refused whole.
 - A page is overdue from the moment that it's due until a capture succeeds, so new pages and those being captured are listed too. In that list, a URL of over 100 characters sticks out of its column.
 - While the disk is full or failing, no capture starts, changes are refused, and each overdue page is shown as on hold. The daemon tries again every 30 seconds.
+- One site's bad lock file holds up every capture, until someone mends the file that `overdue` names.
+- A result is dated from when it's saved. After days on a full disk, up to `--jobs` pages look that much fresher than they are.
 - If a refusal says that a change "may or may not have been saved", a restart may still make it. Until the disk works again, even a request that would change nothing is then refused.
 - A request may have up to 16 MiB. Its patterns may come to 128 MiB, counting each as its length plus 32 bytes, once for every URL. That's 16 patterns of 50 bytes for 100,000 pages, and more can be added in several requests.
 - The daemon serves 64 clients at once, and drops one that's silent for 30 seconds.

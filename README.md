@@ -98,7 +98,7 @@ The daemon stops with a panic if the schedule picks a capture that the ledger re
 ## How it's tested
 - The daemon is compared with a plain record of requests and visits, on generated requests, restarts and changes of date (src/model.tests).
 - It's run through simulated crashes, power cuts and failing disks (src/faults.tests), and with real processes, kills and 64 clients at once (test/).
-- With 100,000 pages, a full report takes about a second, and the daemon under 200 MB. Each page's patterns add to that.
-- The daemon answers nobody while it compares a capture. For 64 MiB and 20 ordinary patterns, that's up to 4 seconds.
+- With 100,000 pages, a full report takes about a second, and the daemon under 200 MB. Each page's patterns add to that. Many requests together can store more patterns than fit in memory.
+- The daemon answers nobody while it compares a capture. For 64 MiB and 20 ordinary patterns, that's up to 4 seconds. Very short patterns make a huge capture slow to compare: 60 MiB of one-letter lines, under 20 patterns like `*b*`, takes about 20 seconds in an ordinary build.
 
 Setting the date doesn't affect pauses or the budget. But across a reboot the date is all there is to go by, so a pause can end, or budget come back, early by as much as the date has moved ahead since the daemon last noted it. The daemon notes a change of over a second within a minute, and when it's stopped. If it starts after a reboot with a date that's behind, pages fall due late by up to the time that it was down. Where /proc isn't mounted, every restart counts as a reboot.
