@@ -1,7 +1,7 @@
 # Notes
 
 ## Open questions about the spec
-None.
+- **Should last-day retries leave budget for another closing site that's in its pause?** They don't: they only go behind pages that are ready. So a dead site can spend what a slow, live one needs. In a simulation with a budget of 100 and two sites of 50 pages that closed on the same day, one of them dead, the live one had 50 pages captured on its last day with a pause of 5m, but 36 with 10m and 14 with 20m. Without the shorter delays it had all 50 each time. Retries could wait while untried closing pages need all that's left, but a flaky site would then sometimes wait over four times `--shortest` with budget unspent.
 
 ## Rules that must always hold
 1. A site never has two captures running at once, even just after a crash.
