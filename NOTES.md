@@ -1,7 +1,7 @@
 # Notes
 
 ## Open questions about the spec
-- **Should last-day retries leave budget for another closing site that's in its pause?** They don't: they only go behind pages that are ready. So a dead site can spend what a slow, live one needs. In a simulation with a budget of 100 and two sites of 50 pages that closed on the same day, one of them dead, the live one had 50 pages captured on its last day with a pause of 5m, but 36 with 10m and 14 with 20m. Without the shorter delays it had all 50 each time. Retries could wait while untried closing pages need all that's left, but a flaky site would then sometimes wait over four times `--shortest` with budget unspent.
+- **Should a new pattern that swallows a page's last capture whole make the page due at once?** It doesn't. The page keeps that capture and its time, as with any change of patterns, so the mistake only shows when its next capture fails with `printed nothing but boilerplate`. Until then `changes` may say `no change`. So rule 8 goes by the patterns that a capture had when it was saved. To notice sooner, `ignore-site` would have to read a capture of every page of the site.
 
 ## Rules that must always hold
 1. A site never has two captures running at once, even just after a crash.
@@ -13,19 +13,28 @@
 7. What the daemon has told me it saved is still there after a crash or a power cut.
 8. A capture with nothing in it but boilerplate and blank lines never makes a page look unchanged or up to date.
 9. A page that fails on its site's last day may be tried again within four times `--shortest`, and its site's pause and the budget hold as ever.
+10. `changes` only shows lines of that page's last two successful captures, the same two that the report goes by, even after a crash or a power cut. A failed capture never replaces one.
+11. Two captures are only compared under the same patterns, so changing patterns never makes an unchanged page count as changed.
 
 ## Other rules
 - The budget holds for any 24 hours, and so for every calendar day everywhere. It doesn't reset at midnight.
 - A page that isn't due is left alone, even if there's budget to spare.
 - A site is a host name, whatever its case, scheme or port, and with or without `www.`. An IP address is one site however it's written. Two other names for one server count as two sites.
-- Volunteers mark boilerplate, with patterns for each page.
-- The capture command keeps the captures. The daemon keeps only a fingerprint of each page.
+- Volunteers mark boilerplate, with patterns for a page or for a whole site. A page's patterns are its own and its site's together, for every rule.
+- `ignore` and `ignore-site` answer with the number of patterns that they were given, even if those are the same as before. Two patterns are the same only if they're spelled the same.
+- If a page's patterns stay the same as a set, nothing else about it changes. Otherwise it keeps its last capture and that capture's time. It keeps its comparisons only if patterns were just added and none of them found a change. It keeps its failures unless the latest was `printed nothing but boilerplate`.
+- After its patterns change, a page's next successful capture is compared with the last under the patterns as they then stand. If the last wasn't kept, there's no comparison, even if the patterns have changed back. If the last is now all boilerplate, the page has changed.
+- The daemon keeps each page's last two successful captures whole. One of over 1 MiB counts as ever, but isn't kept. One that's missing, damaged or can't be read counts as not kept.
+- A capture that can't be written to disk waits for room, like any other result.
+- `remove` deletes a page's captures before it answers. If that fails, the page is still removed, and the daemon logs why and tries again about once a minute. After a crash, the next daemon deletes them.
+- `changes` counts a blank line as a line. A tab inside a line, and a mark that changes the direction of text, are shown as `�` like any control character.
+- `noisy` needs five comparisons to list a page. It orders pages by their exact intervals, which it rounds to show them.
 - A reboot trusts the date for how long the machine was off. If the date jumps ahead while the daemon is down, or in the minute before a power cut, a pause can end and budget come back early. If the machine boots with an old date, the time that it was off is lost, and pages fall due that much later.
 - A capture counts against the budget from its start until 24 hours after its end, even if its command couldn't be started.
 - A capture that a shutdown or a crash cuts off has failed. Its site's pause begins when the next daemon finds its processes gone.
 - A capture that's all boilerplate and blank lines, going by the page's patterns when its end is saved, fails with `printed nothing but boilerplate`. Nothing from its standard error is added to that. If it's wholly blank the reason is `printed nothing`, and any other failure's reason comes before either.
 - A site's own pause replaces `--pause`, even if it's shorter. A change to either also applies to a pause that's under way.
-- A site keeps its pause and its closing when its pages are removed, and can be given them before it has any.
+- A site keeps its pause, its patterns and its closing when its pages are removed, and can be given them before it has any.
 - A closing date begins at midnight UTC. The priority lasts until `staying`, even past that date, since sites often linger. Announcing it again only changes the date.
 - Closing sites aren't held to the even pace, and can take the whole budget. Among them, pages that haven't been tried since the announcement, or since their last day began, go first, starting with the site that closes soonest.
 - A closing site's page that fails stays overdue, and ahead of every site that's staying. But its retries go behind the closing pages that haven't had their try, even on its last day.
@@ -37,6 +46,6 @@
 - One site's bad lock file holds up every capture, until someone mends the file that `overdue` names.
 - A result is dated from when it's saved. After days on a full disk, up to `--jobs` pages look that much fresher than they are.
 - If a refusal says that a change "may or may not have been saved", a restart may still make it. Until the disk works again, even a request that would change nothing is then refused.
-- A request may have up to 16 MiB. Its patterns may come to 128 MiB, counting each as its length plus 32 bytes, once for every URL. That's 16 patterns of 50 bytes for 100,000 pages, and more can be added in several requests.
+- A request may have up to 16 MiB. Its patterns may come to 128 MiB, counting each as its length plus 32 bytes, once for every URL, or just once for a site. That's 16 patterns of 50 bytes for 100,000 pages, and more can be added in several requests.
 - The daemon serves 64 clients at once, and drops one that's silent for 30 seconds.
 - SIGTERM, SIGINT and SIGHUP stop the daemon and its captures, and it exits with 0.
