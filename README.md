@@ -57,6 +57,7 @@ A pattern matches a whole line, apart from the spaces around it. `*` stands for 
 - When several pages are due, new ones go first, and then those most likely to have changed. Once half the budget is in use, or closing sites need all that's left, the rest is spread evenly over the day.
 - A closing site goes ahead of all others, and gets a quarter of the interval. Each of its pages is also due once after the announcement, and once on the day before it closes.
 - A page that fails is retried after `--shortest`, and then twice as long each time, up to `--longest`. After a failure on its site's last day, it waits at most four times `--shortest`. That day is the 24 hours before the closing date begins in UTC, including their first moment.
+- Those last-day retries leave no budget for another closing site that's in its pause. So a dead site can spend what a slow, live one needs. `staying` or `remove` stops it.
 
 ## What's proved
 Each part is followed by where its proof stops. What lies beyond is only tested.
