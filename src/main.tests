@@ -6,39 +6,9 @@ import server/scenarios {
   CommandResult, kill, main_host, move_clock, power_loss, run_command, set_disk_fault,
   start_command, wait, write_file,
 }
+import ./machine { Stop, ask, next_capture, reboot, start_daemon, started, stop, with_machine }
 
 with scenarios
-
-// Unless a test says otherwise, a capture takes ten seconds and always prints the same.
-fn with_machine(scene: fn()) {
-  scenarios.run(main, autostart: false, files: [(boot_id, "first")], () => {
-    Exec.register("fetch", Script { steps: [:sleep(10s), :stdout("hello\n")] })
-    scene()
-  })
-}
-
-const boot_id = "/proc/sys/kernel/random/boot_id"
-
-fn reboot() {
-  power_loss()
-  write_file(boot_id, "booted at {Clock.now()}")
-}
-
-// The URL of each capture that has been started.
-fn started() -> List<Text> { Exec.calls.map(words => words[1]) }
-
-fn start_daemon(options: Str = "--budget 100") -> scenarios.HostProcess {
-  daemon = start_command("serve --capture fetch --state state {options}")
-  expect scenarios.becomes_true(5s, () => daemon.stderr().contains("watching"))
-  daemon
-}
-
-// Runs a command that has to succeed, and returns what it printed.
-fn ask(arguments: Str) -> Text {
-  result = run_command(arguments)
-  expect result.exit_code == 0 and result.stderr == ""
-  result.stdout
-}
 
 test "a page that was added outlasts a power cut" {
   with_machine(() => {
@@ -113,16 +83,6 @@ test "sites are captured side by side, and one site's pages a pause apart" {
     wait(2s)
     expect started().last() == "https://www.a.example/2"
   })
-}
-
-type Stop = signal | crash | power_cut
-
-fn stop(how: Stop) {
-  match how {
-    :signal => main_host().send_sigterm()
-    :crash => kill()
-    :power_cut => reboot()
-  }
 }
 
 test "a pause outlasts a restart, even if the date is set" {
@@ -202,10 +162,6 @@ test "the daemon doesn't start without its capture command" {
     Exec.only_scripts = true
     expect run_command("serve --capture missing --state state --budget 1").exit_code == 1
   })
-}
-
-fn next_capture(take steps: List<exec.ScriptStep>, code: Int = 0) {
-  Exec.register_once("fetch", Script { steps, code })
 }
 
 test "a change in boilerplate isn't a change, and any other is" {

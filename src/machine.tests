@@ -1,0 +1,51 @@
+// Helpers for the tests that run the real daemon and its clients on a simulated machine.
+import exec { Script }
+import server/scenarios { kill, main_host, power_loss, run_command, start_command, write_file }
+import ./main
+
+with scenarios
+
+// Unless a test says otherwise, a capture takes ten seconds and always prints the same.
+pub fn with_machine(scene: fn()) {
+  scenarios.run(main.main, autostart: false, files: [(boot_id, "first")], () => {
+    Exec.register("fetch", Script { steps: [:sleep(10s), :stdout("hello\n")] })
+    scene()
+  })
+}
+
+pub const boot_id = "/proc/sys/kernel/random/boot_id"
+
+pub fn reboot() {
+  power_loss()
+  write_file(boot_id, "booted at {Clock.now()}")
+}
+
+// The URL of each capture that has been started.
+pub fn started() -> List<Text> { Exec.calls.map(words => words[1]) }
+
+pub fn start_daemon(options: Str = "--budget 100") -> scenarios.HostProcess {
+  daemon = start_command("serve --capture fetch --state state {options}")
+  expect scenarios.becomes_true(5s, () => daemon.stderr().contains("watching"))
+  daemon
+}
+
+// Runs a command that has to succeed, and returns what it printed.
+pub fn ask(arguments: Str) -> Text {
+  result = run_command(arguments)
+  expect result.exit_code == 0 and result.stderr == ""
+  result.stdout
+}
+
+pub type Stop = signal | crash | power_cut
+
+pub fn stop(how: Stop) {
+  match how {
+    :signal => main_host().send_sigterm()
+    :crash => kill()
+    :power_cut => reboot()
+  }
+}
+
+pub fn next_capture(take steps: List<exec.ScriptStep>, code: Int = 0) {
+  Exec.register_once("fetch", Script { steps, code })
+}
