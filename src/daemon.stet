@@ -213,7 +213,7 @@ fn Daemon.carry_out(edit self, request: Request) -> Reply {
   }
 
   // Even if there's nothing to change, "ok" means that a restart would find it so.
-  claim if result.ok and request is not :report(_) | :overdue {
+  claim if result.ok and request is not :report(_) | :overdue | :noisy {
     wal.BlockingLog.append returned _ or wal.BlockingLog.repair returned true
   }
 
@@ -232,7 +232,7 @@ fn Daemon.carry_out(edit self, request: Request) -> Reply {
   }
 
   // An answer such as "already watching" saves nothing, but it's a promise all the same.
-  if request is not :report(_) | :overdue and not @store.repair() {
+  if not request.only_reads() and not @store.repair() {
     return Reply { ok: false, text: "the daemon can't take changes until its disk works again" }
   }
 

@@ -38,6 +38,7 @@ type Command =
   | staying(site: Text)  // take back a closing
   | report(urls: List<Text>)  // explain the interval of these pages, or of all
   | overdue  // list the pages that are past their time
+  | noisy  // list the pages whose last five comparisons all found a change
 
 data Serve {
   state: cli.File,             // where to keep what's learned
@@ -125,6 +126,7 @@ fn main() -> u8 {
     :staying(site) => :staying(protocol.Staying { site })
     :report(urls) => :report(protocol.Report { urls })
     :overdue => :overdue
+    :noisy => :noisy
   }
 
   send(socket, request)

@@ -7,6 +7,9 @@ import ./fingerprint { Fingerprint }
 // Older comparisons are dropped, so that the estimate follows a page whose habits change.
 pub const remembered_comparisons = 20
 
+// A page is noisy once this many comparisons in a row have found a change.
+const noisy_streak = 5
+
 pub type Outcome = captured(Fingerprint) | failed(reason: Text)
 
 // What the successful captures have shown. `captured` and `fingerprint` are the latest one's.
@@ -35,6 +38,11 @@ pub fn Page.new(site: Site, marks: [Text], now: Moment) -> Page {
 }
 
 pub fn Page.last_try(self) -> Moment? { @failures?.at else @evidence?.captured }
+
+pub fn Page.is_noisy(self) -> Bool {
+  latest = (@evidence?.comparisons else []).last_items(noisy_streak)
+  latest.size == noisy_streak and latest.all(comparison => comparison.changed)
+}
 
 pub fn Page.record(edit self, outcome: Outcome, now: Moment) {
   claim if outcome is :failed(_) { identical(self, Page { ..old self, failures: @failures }) }

@@ -9,6 +9,7 @@ pub type Request =
   | ignore(Ignore)
   | report(Report)
   | overdue
+  | noisy
   | pause(Pause)
   | closing(Closing)
   | staying(Staying)
@@ -25,6 +26,8 @@ pub data Closing { site: Text, date: time.Date? = none }
 pub data Staying { site: Text }
 
 pub Request is Json { tag = :member("command") }
+
+pub fn Request.only_reads(self) -> Bool { self is :report(_) | :overdue | :noisy }
 
 // `text` is for a person to read, and has no control characters but line breaks.
 pub data Reply { ok: Bool, text: Text }

@@ -135,6 +135,24 @@ pub fn list_overdue(schedule: Schedule) -> Text {
   text
 }
 
+// One line for each noisy page, with the one that's visited most often first.
+pub fn list_noisy(schedule: Schedule) -> Text {
+  rows = schedule.state.pages
+    .filter_map((url, page) => if page.is_noisy() {
+      (schedule.interval(page), copy url)
+    } else {
+      none
+    })
+    .sorted()
+  url_width = min(widest(rows.map(((_, url)) => copy url)), max_url_column)
+  var text = ""
+  for (interval, url) in rows {
+    add_line(edit text, url, url_width, "every {rough(interval)}")
+  }
+
+  text
+}
+
 fn add_line(edit text: Text, url: Str, width: Int, details: Str) {
   proved require text.is_empty() or text[text.size - 1] == '\n'
   claim text.size > 0 and text[text.size - 1] == '\n'

@@ -116,3 +116,44 @@ test "a page is listed whatever it's waiting for" {
       """
   }
 }
+
+// Adds a page with a comparison for each letter of `history`, which is x for a change.
+fn add_history(edit state: State, url: Str, history: Str, gap: Duration = 24h) {
+  state.apply(:watch([address.parse(url)], []), at(0s))
+  for visits in 0..=history.size {
+    version = u8(history[..visits].count("x"))
+    visit(edit state, url, gap * visits, :captured([version; 32]))
+  }
+}
+
+test "a page is noisy if its last five comparisons all found a change" {
+  var state = State.new()
+  add_history(edit state, "http://b/", "xxxx")
+  add_history(edit state, "http://c/", "xxxxx.")
+  add_history(edit state, "http://d/", "xxxxx.xxxx")
+  state.apply(:watch([address.parse("http://e/")], []), at(0s))
+  expect list_noisy(schedule_at(state, 999h)) == ""
+
+  add_history(edit state, "http://a/", ".xxxxx")
+  visit(edit state, "http://a/", 200h, :failed("exit code 22"))
+  expect list_noisy(schedule_at(state, 999h)) == "http://a/  every 10h 47m\n"
+}
+
+test "noisy pages are listed by interval, and then by address" {
+  var state = State.new()
+  add_history(edit state, "http://a/", "xxxxx")
+  add_history(edit state, "http://d/news", "xxxxx", gap: 1m)
+  add_history(edit state, "http://c/", "xxxxx", gap: 2m)
+  add_history(edit state, "http://b/", "xxxxx")
+  state.apply(:set_closing(address.Site("b"), Closing { announced: at(0s), date: none }), at(0s))
+  expect list_noisy(schedule_at(state, 999h)) == """
+    http://c/      every 1h
+    http://d/news  every 1h
+    http://b/      every 1h 40m
+    http://a/      every 6h 41m
+
+    """
+
+  add_history(edit state, "http://e/{"x".repeat(5000)}", "xxxxx")
+  expect list_noisy(schedule_at(state, 999h)).starts_with("{"http://c/".pad_end(100)}  every 1h\n")
+}

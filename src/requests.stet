@@ -27,7 +27,7 @@ pub fn answer(request: Request, schedule: Schedule) -> Answer {
   }
 
   // Reading changes nothing, and the overdue list is passed on whole.
-  claim if succeeds and request is :report(_) | :overdue { result.change is none }
+  claim if succeeds and request is :report(_) | :overdue | :noisy { result.change is none }
   claim if request is :overdue { succeeds and result.text == report.list_overdue(schedule) }
 
   // Adding covers each page that's new, and no other, so it never wipes what was learned.
@@ -87,6 +87,7 @@ pub fn answer(request: Request, schedule: Schedule) -> Answer {
     :staying(given) => cancel_closing(schedule.state, parse_site(given.site))
     :report(given) => explain(schedule, given.urls)
     :overdue => Answer { text: report.list_overdue(schedule) }
+    :noisy => Answer { text: report.list_noisy(schedule) }
   }
 }
 
