@@ -1,5 +1,6 @@
 import sha256
 import ./address { Site }
+import ./page { Capture }
 
 const bounds = Bounds { shortest: 1h, longest: 24h * 30 }
 
@@ -10,7 +11,10 @@ fn new_page() -> Page { Page.new(Site("example.org"), [], at(0s)) }
 fn intervals(visits: Int, content: fn(Int) -> Text) -> List<Int> {
   var watched = new_page(), minutes = List<Int>()
   for visit in 0..visits {
-    watched.record(:captured(sha256.sha256(content(visit))), due(watched, bounds, none))
+    watched.record(
+      :captured(Capture { fingerprint: sha256.sha256(content(visit)) }),
+      due(watched, bounds, none),
+    )
     minutes.push((interval(watched, bounds, none) + 30s) / 1m)
   }
 
@@ -43,7 +47,7 @@ test "the delay doubles with each failure, up to the longest interval, and the p
 
 fn captured_at(time: Duration) -> Page {
   var watched = new_page()
-  watched.record(:captured([0; 32]), at(time))
+  watched.record(:captured(Capture { fingerprint: [0; 32] }), at(time))
   watched
 }
 

@@ -2,10 +2,11 @@
 import net
 import tasks
 import server/wal
+import ./archive { Archive }
 import ./captures { Captures }
 import ./control { Control }
 import ./fingerprint
-import ./page { Outcome }
+import ./page { Capture, Outcome }
 import ./protocol { Reply, Request }
 import ./requests
 import ./schedule { Policy, Schedule }
@@ -20,6 +21,7 @@ const disk_retry_delay = 30s
 type Daemon {
   policy: Policy,
   store: Store,
+  archive: Archive,
   control: Control,
   captures: Captures,
   // When to go through the pages again. It's none if something has changed since the last time.
@@ -53,7 +55,14 @@ pub fn run(folder: Path, socket: net.Host, policy: Policy, take options: capture
   // The store comes first, since its lock is what keeps a second daemon out.
   store = Store.open(folder)
   commands = Captures.new(options, interrupted: store.state.ledger.running.keys())
-  var daemon = Daemon { policy, store, captures: commands, control: Control.listen(socket) }
+  var daemon = Daemon {
+    policy,
+    store,
+    archive: Archive { folder: "{folder}/kept" },
+    captures: commands,
+    control: Control.listen(socket),
+  }
+
   Log.line("watching {daemon.store.state.pages.size} pages")
   while not tasks.is_canceled() {
     daemon.wait(daemon.advance())
@@ -120,6 +129,7 @@ fn Daemon.finish_captures(edit self) {
     outcome = @outcome(url, @captures.ended[site])
     @store.commit(:end(site, outcome))
     @captures.forget(site)
+    @tidy([copy url])
     @next_look = none
     match outcome {
       :captured(_) => Log.line("captured {url}")
@@ -137,16 +147,23 @@ spec fn shows_page(ending: captures.Result, state: State, url: Str) -> Bool {
 // The fingerprint uses the page's marks as they are now, which may not be as they were at the
 // start.
 fn Daemon.outcome(self, url: Str, ending: captures.Result) -> Outcome {
-  claim (result is :captured(_)) == shows_page(ending, @store.state, url)
+  claim if succeeds {
+    (result is :captured(_)) == shows_page(ending, @store.state, url)
+  }
 
   match ending {
     :content(content) => {
       marks = @store.state.pages.get(url)?.marks else []
       seen = fingerprint.of(content, marks) else return :failed("printed nothing but boilerplate")
-      :captured(seen)
+      :captured(Capture { fingerprint: seen, kept: @archive.keep(@store.state, url, content) })
     }
     :failed(reason) => :failed(reason)
   }
+}
+
+// Call this just after a commit.
+fn Daemon.tidy(edit self, urls: [Text]) {
+  @archive.tidy(@store.state, urls) catch e { Log.line("a capture couldn't be deleted: {e}") }
 }
 
 // Returns when there may be more to start.
@@ -247,6 +264,7 @@ fn Daemon.carry_out(edit self, request: Request) -> Reply {
     }
 
     @next_look = none
+    if change is :unwatch(urls) { @tidy(urls) }
   }
 
   Reply { ok: true, text: answer.text }

@@ -49,3 +49,13 @@ pub fn stop(how: Stop) {
 pub fn next_capture(take steps: List<exec.ScriptStep>, code: Int = 0) {
   Exec.register_once("fetch", Script { steps, code })
 }
+
+// Each page is captured every two minutes.
+pub const often = "--budget 1000 --pause 0s --shortest 2m --longest 2m"
+
+// Has the next capture print this, and waits until it's over.
+pub fn capture(content: Str, code: Int = 0) {
+  before = started().size
+  next_capture([:stdout(copy content)], code)
+  while started().size == before { scenarios.wait(1m) }
+}

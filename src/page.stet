@@ -10,14 +10,28 @@ pub const remembered_comparisons = 20
 // A page is noisy once this many comparisons in a row have found a change.
 const noisy_streak = 5
 
-pub type Outcome = captured(Fingerprint) | failed(reason: Text)
+pub type Outcome = captured(Capture) | failed(reason: Text)
 
-// What the successful captures have shown. `captured` and `fingerprint` are the latest one's.
+pub data Capture { fingerprint: Fingerprint, kept: Kept? = none }
+
+pub Capture is Bytes {
+  version = 2
+  fn upgrade(take old: Fingerprint) -> Capture { Capture { fingerprint: old } }
+}
+
+// Which of its page's files a capture was put in, and the SHA-256 of all its bytes.
+pub data Kept { slot: Slot, digest: [u8; 32] }
+pub type Slot = u8 where it < 3
+
+// What the successful captures have shown. `captured`, `fingerprint` and `kept` are the latest
+// one's.
 pub data Evidence {
   captured: Moment,
   fingerprint: Fingerprint,
   comparisons: List<Comparison> = [],
   half_life: Duration? = none,
+  kept: Kept? = none,
+  kept_before: Kept? = none,
 }
 
 // The failures since the last success. `at` and `reason` are the latest one's.
@@ -39,6 +53,10 @@ pub fn Page.new(site: Site, marks: [Text], now: Moment) -> Page {
 
 pub fn Page.last_try(self) -> Moment? { @failures?.at else @evidence?.captured }
 
+pub fn Page.uses(self, slot: Slot) -> Bool {
+  @evidence is some(seen) and (seen.kept?.slot == slot or seen.kept_before?.slot == slot)
+}
+
 pub fn Page.is_noisy(self) -> Bool {
   latest = (@evidence?.comparisons else []).last_items(noisy_streak)
   latest.size == noisy_streak and latest.all(comparison => comparison.changed)
@@ -47,15 +65,24 @@ pub fn Page.is_noisy(self) -> Bool {
 pub fn Page.record(edit self, outcome: Outcome, now: Moment) {
   claim if outcome is :failed(_) { identical(self, Page { ..old self, failures: @failures }) }
   claim if outcome is :captured(seen) {
-    @evidence is some(after) and after.captured == now and after.fingerprint == seen
+    @evidence is some(after) and after.captured == now and after.fingerprint == seen.fingerprint
+  }
+
+  // Each success takes the place of the older of the last two, even if it isn't kept.
+  claim if outcome is :captured(seen) {
+    @evidence?.kept == seen.kept and @evidence?.kept_before == (old @evidence)?.kept
   }
 
   // A page only counts as unchanged if two captures that succeeded had the same fingerprint.
   claim if outcome is :captured(seen) and @evidence is some(after) {
     if old @evidence is some(before) {
       after.comparisons
-        == before.comparisons.last_items(remembered_comparisons - 1)
-          + [Comparison { gap: now - before.captured, changed: seen != before.fingerprint }]
+        == before.comparisons.last_items(remembered_comparisons - 1) + [
+          Comparison {
+            gap: now - before.captured,
+            changed: seen.fingerprint != before.fingerprint,
+          },
+        ]
     } else {
       after.comparisons.is_empty()
     }
@@ -74,15 +101,22 @@ pub fn Page.record(edit self, outcome: Outcome, now: Moment) {
       @evidence = if @evidence is some(before) {
         before.followed_by(seen, now)
       } else {
-        Evidence { captured: now, fingerprint: seen }
+        Evidence { captured: now, fingerprint: seen.fingerprint, kept: seen.kept }
       }
     }
   }
 }
 
-fn Evidence.followed_by(self, seen: Fingerprint, now: Moment) -> Evidence {
+fn Evidence.followed_by(self, seen: Capture, now: Moment) -> Evidence {
   var comparisons = copy @comparisons.last_items(remembered_comparisons - 1)
-  comparisons.push(Comparison { gap: now - @captured, changed: seen != @fingerprint })
+  comparisons.push(Comparison { gap: now - @captured, changed: seen.fingerprint != @fingerprint })
   half_life = estimate.half_life(comparisons)
-  Evidence { captured: now, fingerprint: seen, comparisons, half_life }
+  Evidence {
+    captured: now,
+    fingerprint: seen.fingerprint,
+    comparisons,
+    half_life,
+    kept: seen.kept,
+    kept_before: @kept,
+  }
 }

@@ -1,7 +1,7 @@
 import sha256
 
 fn at(time: Duration) -> Moment { Moment.epoch() + time }
-fn showing(content: Str) -> Outcome { :captured(sha256.sha256(content)) }
+fn showing(content: Str) -> Outcome { :captured(Capture { fingerprint: sha256.sha256(content) }) }
 fn new_page() -> Page { Page.new(Site("example.org"), [], at(0s)) }
 fn Page.comparisons(self) -> List<Comparison> { copy @evidence?.comparisons else [] }
 

@@ -1,6 +1,6 @@
 import ./address
 import ./cadence { Bounds }
-import ./page { Outcome }
+import ./page { Capture, Outcome }
 import ./schedule { Policy }
 import ./state { State }
 
@@ -28,8 +28,11 @@ fn example() -> State {
   state.apply(:watch([address.parse("http://a/news")], ["Visitors: *"]), at(0s))
   state.apply(:watch([address.parse("http://a/about"), address.parse("http://b/")], []), at(0s))
   for days in 0..2 {
-    visit(edit state, "http://a/news", 24h * days, :captured([u8(days); 32]))
-    visit(edit state, "http://a/about", 24h * days, :captured([0; 32]))
+    visit(edit state, "http://a/news", 24h * days, :captured(Capture {
+      fingerprint: [u8(days); 32],
+    }))
+
+    visit(edit state, "http://a/about", 24h * days, :captured(Capture { fingerprint: [0; 32] }))
   }
 
   visit(edit state, "http://b/", 37h, :failed("exit code 22"))
@@ -99,7 +102,7 @@ test "a page is listed whatever it's waiting for" {
   var state = State.new()
   urls = ["http://a/1", "http://a/2", "http://b/1", "http://b/2", "http://c/"]
   state.apply(:watch(urls.map(url => address.parse(url)), []), at(0s))
-  visit(edit state, "http://b/1", 0s, :captured([0; 32]))
+  visit(edit state, "http://b/1", 0s, :captured(Capture { fingerprint: [0; 32] }))
   state.apply(:start(address.parse("http://a/1")), at(0s))
   for (budget, jobs, last_reason) in [
     (9, 1, "as many captures are running as --jobs allows"),
@@ -122,7 +125,7 @@ fn add_history(edit state: State, url: Str, history: Str, gap: Duration = 24h) {
   state.apply(:watch([address.parse(url)], []), at(0s))
   for visits in 0..=history.size {
     version = u8(history[..visits].count("x"))
-    visit(edit state, url, gap * visits, :captured([version; 32]))
+    visit(edit state, url, gap * visits, :captured(Capture { fingerprint: [version; 32] }))
   }
 }
 

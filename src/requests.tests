@@ -1,5 +1,6 @@
 import json
 import ./cadence { Bounds }
+import ./page { Capture }
 import ./schedule { Policy }
 
 const policy = Policy {
@@ -21,7 +22,11 @@ fn ask(edit state: State, line: Str) -> Text {
 fn with_captured_page() -> State {
   var state = State.new()
   page = address.parse("http://a/")
-  for change in [Change.watch([page], ["x*"]), :start(page), :end(page.site, :captured([0; 32]))] {
+  for change in [
+    Change.watch([page], ["x*"]),
+    :start(page),
+    :end(page.site, :captured(Capture { fingerprint: [0; 32] })),
+  ] {
     state.apply(change, now)
   }
 

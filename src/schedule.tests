@@ -1,7 +1,7 @@
 import sha256
 import time
 import ./closing { Closing }
-import ./page { Outcome }
+import ./page { Capture, Outcome }
 import ./report
 
 const usual = Policy {
@@ -18,7 +18,7 @@ fn page_at(name: Str) -> Address {
   address.parse("http://{name}") catch _ { panic("it's a URL") }
 }
 
-fn showing(content: Str) -> Outcome { :captured(sha256.sha256(content)) }
+fn showing(content: Str) -> Outcome { :captured(Capture { fingerprint: sha256.sha256(content) }) }
 fn World.schedule(self) -> Schedule { Schedule.new(@state, @policy, @now, date: @now) }
 fn World.decide(self) -> Decision { @schedule().decide() }
 fn World.start(edit self, name: Str) { @state.apply(:start(page_at(name)), @now) }

@@ -4,6 +4,7 @@ import system { FakeDisk, FakeLog }
 import tasks
 import unix { FakeProcess }
 import ./closing { Closing }
+import ./page { Capture }
 
 with Fs, Disk, FileInfo, FileControl = FakeDisk.new(),
   Clock = FakeClock.new(),
@@ -23,7 +24,7 @@ fn fill(checkpoint_bytes: Int) -> State {
   for visit in 0..10 {
     _ = tasks.sleep(1m)
     expect store.start(news, 0s, 99) is not none
-    store.commit(:end(news.site, :captured([u8(visit / 2); 32])))
+    store.commit(:end(news.site, :captured(Capture { fingerprint: [u8(visit / 2); 32] })))
   }
 
   expect store.start(news, 0s, 99) is not none

@@ -1,0 +1,57 @@
+// Keeps whole captures, each in a file of its own.
+//
+// The journal says which files count. A file is synced before the entry that names it is written,
+// and is only deleted once the journal no longer names it. So whenever the daemon is cut off, the
+// worst that can be left is a spare file.
+import codec
+import error
+import io
+import sha256
+import ./page { Kept, Slot }
+import ./state { State }
+
+const max_kept_bytes = 1 << 20
+
+// A page has files for its last two captures, and room for the next one until that's in the
+// journal.
+const slots: List<Slot> = [0, 1, 2]
+
+pub data Archive { folder: Path }
+
+// Returns none if the capture is too large to keep, or its page has been removed.
+pub fn Archive.keep(self, state: State, url: Str, content: [u8]) -> Kept? {
+  if content.size > max_kept_bytes { return none }
+  page = try state.pages.get(url)
+  slot = slots.first_where(slot => not page.uses(slot)) else panic("a page uses at most two")
+  {
+    io.make_folders(@folder)
+    io.save(@path(url, slot), content)
+  } catch e {
+    // As with the journal, the details are for the operator and not for the reports.
+    Log.line("a capture couldn't be kept: {e}")
+    fail error.other("it can't be saved now")
+  }
+
+  Kept { slot, digest: sha256.sha256(content) }
+}
+
+// Deletes the files of these pages that aren't in use. The journal has to be in order, or a restart
+// could still need them.
+pub fn Archive.tidy(self, state: State, urls: [Text]) {
+  for url in urls {
+    for slot in slots {
+      if not is_in_use(state, url, slot) { io.remove(@path(url, slot), durable: false) }
+    }
+  }
+
+  io.sync(@folder)
+}
+
+fn is_in_use(state: State, url: Str, slot: Slot) -> Bool {
+  state.pages.get(url) is some(page) and page.uses(slot)
+}
+
+fn Archive.path(self, url: Str, slot: Slot) -> Path { "{@folder}/{file_name(url, slot)}" }
+
+// A URL may be too long for a name.
+fn file_name(url: Str, slot: Slot) -> Text { "{codec.hex(sha256.sha256(url))}.{slot}" }
