@@ -46,6 +46,7 @@ With the usual settings, a page's entry in the report looks like this:
 | `report [URL...]` | Explains each page's interval |
 | `overdue` | Lists the pages that are past their time, and what each is waiting for |
 | `noisy` | Lists the pages whose last five comparisons all found a change |
+| `changes URL` | Shows the lines that differ between a page's last two captures |
 
 A pattern matches a whole line, apart from the spaces around it. `*` stands for anything, `?` for one character, and `\` makes the next one literal. The exit code is 1 if a request is refused or the daemon can't start, 2 for a bad command line, and 3 if the daemon doesn't answer or its answer can't be printed.
 

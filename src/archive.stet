@@ -35,6 +35,22 @@ pub fn Archive.keep(self, state: State, url: Str, content: [u8]) -> Kept? {
   Kept { slot, digest: sha256.sha256(content) }
 }
 
+// Returns none if the capture wasn't kept, or if its file is missing or damaged.
+pub fn Archive.read(self, url: Str, kept: Kept?) -> List<u8>? {
+  Kept { slot, digest } = try kept
+  content = io.read(@path(url, slot), max_kept_bytes) catch e {
+    Log.line("a capture of {url} can't be read: {e}")
+    return none
+  }
+
+  if sha256.sha256(content) != digest {
+    Log.line("a capture of {url} is damaged")
+    return none
+  }
+
+  content
+}
+
 // Deletes the files of these pages that aren't in use. The journal has to be in order, or a restart
 // could still need them.
 pub fn Archive.tidy(self, state: State, urls: [Text]) {

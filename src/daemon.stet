@@ -44,7 +44,7 @@ pub fn run(folder: Path, socket: net.Host, policy: Policy, take options: capture
   }
 
   // The reports and the choice of captures both go by the operator's settings.
-  claim before requests.answer(_, plan) { plan.policy == policy }
+  claim before requests.answer(_, plan, _) { plan.policy == policy }
   claim before Schedule.decide(plan) { plan.policy == policy }
 
   // Every capture that the journal shows as running is taken to have been cut off.
@@ -222,7 +222,7 @@ fn Daemon.answer_requests(edit self) {
 fn Daemon.carry_out(edit self, request: Request) -> Reply {
   // It says "ok" only once the change is saved, and a request that's refused changes nothing.
   claim if result.ok {
-    any requests.answer(asked, _) returned answer {
+    any requests.answer(asked, _, _) returned answer {
       asked == request
         and result.text == answer.text
         and if answer.change is some(change) { Store.commit(_, change) returned _ }
@@ -230,7 +230,7 @@ fn Daemon.carry_out(edit self, request: Request) -> Reply {
   }
 
   // Even if there's nothing to change, "ok" means that a restart would find it so.
-  claim if result.ok and request is not :report(_) | :overdue | :noisy {
+  claim if result.ok and request is not :report(_) | :overdue | :noisy | :changes(_) {
     wal.BlockingLog.append returned _ or wal.BlockingLog.repair returned true
   }
 
@@ -238,7 +238,7 @@ fn Daemon.carry_out(edit self, request: Request) -> Reply {
   claim identical(@store.state.ledger, (old @store).state.ledger)
 
   // It answers from the current state, and its only reason of its own to refuse is the disk.
-  claim before requests.answer(_, plan) {
+  claim before requests.answer(_, plan, _) {
     identical(plan.state, (old @store).state)
       and plan.policy == old @policy
       and plan.hold == (old @hold)?.reason
@@ -253,7 +253,7 @@ fn Daemon.carry_out(edit self, request: Request) -> Reply {
     return Reply { ok: false, text: "the daemon can't take changes until its disk works again" }
   }
 
-  answer = requests.answer(request, @schedule()) catch refusal {
+  answer = requests.answer(request, @schedule(), @archive) catch refusal {
     return Reply { ok: false, text: refusal.text }
   }
 

@@ -21,6 +21,13 @@ fn is_boilerplate(line: [u8], patterns: [Pattern]) -> Bool {
   )
 }
 
+// The lines that a fingerprint is made of.
+pub fn lines(content: [u8], marks: [Text]) -> List<List<u8>> {
+  patterns = marks.map(mark => Pattern.new(mark))
+  (content.strip_suffix("\n") else content).split('\n')
+    .filter_map(line => if is_boilerplate(line, patterns) { none } else { copy line })
+}
+
 // Whether any line is neither blank nor boilerplate.
 pub spec fn has_substance(content: [u8], marks: [Text]) -> Bool {
   patterns = marks.map(mark => Pattern.new(mark))

@@ -59,3 +59,10 @@ pub fn capture(content: Str, code: Int = 0) {
   next_capture([:stdout(copy content)], code)
   while started().size == before { scenarios.wait(1m) }
 }
+
+// Adds a page, and waits for its first capture, which prints this.
+pub fn watch(arguments: Str, content: Str) {
+  next_capture([:stdout(copy content)])
+  _ = ask("add {arguments}")
+  scenarios.wait(1s)
+}

@@ -39,6 +39,7 @@ type Command =
   | report(urls: List<Text>)  // explain the interval of these pages, or of all
   | overdue  // list the pages that are past their time
   | noisy  // list the pages whose last five comparisons all found a change
+  | changes(url: Text)  // show the lines that differ between a page's last two captures
 
 data Serve {
   state: cli.File,             // where to keep what's learned
@@ -127,6 +128,7 @@ fn main() -> u8 {
     :report(urls) => :report(protocol.Report { urls })
     :overdue => :overdue
     :noisy => :noisy
+    :changes(url) => :changes(protocol.Changes { url })
   }
 
   send(socket, request)

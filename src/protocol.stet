@@ -10,6 +10,7 @@ pub type Request =
   | report(Report)
   | overdue
   | noisy
+  | changes(Changes)
   | pause(Pause)
   | closing(Closing)
   | staying(Staying)
@@ -18,6 +19,7 @@ pub data Add { urls: List<Text>, patterns: List<Text> = [] }
 pub data Remove { urls: List<Text> }
 pub data Ignore { url: Text, patterns: List<Text> }
 pub data Report { urls: List<Text> = [] }  // With none, it covers every page.
+pub data Changes { url: Text }
 
 // Without `seconds`, the site goes back to the daemon's usual pause.
 pub data Pause { site: Text, seconds: time.Seconds? = none }
@@ -27,7 +29,7 @@ pub data Staying { site: Text }
 
 pub Request is Json { tag = :member("command") }
 
-pub fn Request.only_reads(self) -> Bool { self is :report(_) | :overdue | :noisy }
+pub fn Request.only_reads(self) -> Bool { self is :report(_) | :overdue | :noisy | :changes(_) }
 
 // `text` is for a person to read, and has no control characters but line breaks.
 pub data Reply { ok: Bool, text: Text }

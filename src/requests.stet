@@ -3,6 +3,8 @@
 import printf
 import time
 import ./address { Address, Site }
+import ./archive { Archive }
+import ./changes
 import ./closing { Closing }
 import ./protocol { Request }
 import ./report
@@ -17,7 +19,7 @@ pub data Refusal { text: Text }
 const max_stored_bytes = 128 << 20
 const bytes_per_pattern = 32
 
-pub fn answer(request: Request, schedule: Schedule) -> Answer {
+pub fn answer(request: Request, schedule: Schedule, archive: Archive) -> Answer {
   // Only the daemon itself says that a capture has started or ended.
   claim if succeeds { result.change is not some(:start(_) | :end(_, _)) }
 
@@ -27,7 +29,10 @@ pub fn answer(request: Request, schedule: Schedule) -> Answer {
   }
 
   // Reading changes nothing, and the overdue list is passed on whole.
-  claim if succeeds and request is :report(_) | :overdue | :noisy { result.change is none }
+  claim if succeeds and request is :report(_) | :overdue | :noisy | :changes(_) {
+    result.change is none
+  }
+
   claim if request is :overdue { succeeds and result.text == report.list_overdue(schedule) }
 
   // Adding covers each page that's new, and no other, so it never wipes what was learned.
@@ -88,6 +93,7 @@ pub fn answer(request: Request, schedule: Schedule) -> Answer {
     :report(given) => explain(schedule, given.urls)
     :overdue => Answer { text: report.list_overdue(schedule) }
     :noisy => Answer { text: report.list_noisy(schedule) }
+    :changes(given) => show_changes(schedule.state, archive, given.url)
   }
 }
 
@@ -183,6 +189,17 @@ fn explain(schedule: Schedule, urls: [Text]) -> Answer {
   }
 
   Answer { text: report.explain(schedule, chosen) }
+}
+
+fn show_changes(state: State, archive: Archive, given: Str) -> Answer {
+  url = watched_page(state, given).url
+  page = state.pages[url]
+  if archive.read(url, page.evidence?.kept_before) is some(older)
+      and archive.read(url, page.evidence?.kept) is some(newer) {
+    return Answer { text: changes.describe(older, newer, page.marks) }
+  }
+
+  Answer { text: "there aren't two captures to compare\n" }
 }
 
 fn parse_url(url: Str) -> Address {

@@ -1,4 +1,5 @@
 import json
+import system { FakeDisk, FakeLog }
 import ./cadence { Bounds }
 import ./page { Capture }
 import ./schedule { Policy }
@@ -11,10 +12,13 @@ const policy = Policy {
 }
 
 const now = Moment.epoch()
+const kept = Archive { folder: "kept" }
+
+with Fs, Disk, FileInfo, FileControl = FakeDisk.new(), Log = FakeLog.new()
 
 fn ask(edit state: State, line: Str) -> Text {
   request = json.decode_strict<Request>(line) catch e { panic("the test's request is wrong: {e}") }
-  Answer { text, change } = answer(request, Schedule.new(state, policy, now, now))
+  Answer { text, change } = answer(request, Schedule.new(state, policy, now, now), kept)
   if change is some(made) { state.apply(made, now) }
   text
 }
@@ -81,7 +85,7 @@ fn add_line(pages: Int, patterns: [Text]) -> Text {
 test "a small request can't store a gigabyte of patterns" {
   var state = State.new()
   request = json.decode<Request>(add_line(10_000, ["x".repeat(100_000)]))
-  expect answer(request, Schedule.new(state, policy, now, now)) fails Refusal { .. }
+  expect answer(request, Schedule.new(state, policy, now, now), kept) fails Refusal { .. }
 }
 
 test "a page that's named many times is explained once" {
@@ -98,5 +102,5 @@ test "patterns are accepted right up to the limit" {
   }
 
   request = json.decode<Request>(add_line(1024, ["x".repeat((128 << 10) - 32)]))
-  expect answer(request, Schedule.new(state, policy, now, now)).change is some(:watch(_, _))
+  expect answer(request, Schedule.new(state, policy, now, now), kept).change is some(:watch(_, _))
 }
