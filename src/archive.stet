@@ -63,6 +63,28 @@ pub fn Archive.tidy(self, state: State, urls: [Text]) {
   io.sync(@folder)
 }
 
+// Deletes every file that isn't in use, such as those left by a crash. The journal has to be in
+// order for this too.
+pub fn Archive.sweep(self, state: State) {
+  names = io.list_names(@folder) catch io.Error { reason: :missing, .. } { return }
+  var in_use = Set<Text>(), trouble: io.Error? = none
+  for url, page in state.pages {
+    for slot in slots {
+      if page.uses(slot) { in_use.add(file_name(url, slot)) }
+    }
+  }
+
+  for name in names {
+    if in_use.has(name) { continue }
+
+    // One file that can't be deleted mustn't keep the others there.
+    io.remove("{@folder}/{name}", durable: false) catch e { trouble = e }
+  }
+
+  io.sync(@folder)
+  if trouble is some(e) { fail e }
+}
+
 fn is_in_use(state: State, url: Str, slot: Slot) -> Bool {
   state.pages.get(url) is some(page) and page.uses(slot)
 }

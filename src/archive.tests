@@ -1,5 +1,5 @@
 import server/scenarios { count_files_containing, main_host, set_disk_fault, wait }
-import ./machine { Stop, ask, capture, often, start_daemon, stop, with_machine }
+import ./machine { Stop, ask, capture, often, start_daemon, stop, watch, with_machine }
 
 with scenarios
 
@@ -41,5 +41,40 @@ test "a removal that's refused deletes nothing" {
     set_disk_fault(:full)
     expect scenarios.run_command("remove http://a.example").exit_code == 1
     expect on_disk("hello") == "hello"
+  })
+}
+
+test "a page's captures are deleted in the end, wherever its removal is cut off" {
+  with_machine(() => {
+    _ = start_daemon(often)
+    watch("http://a.example", "apple")
+    capture("banana")
+    set_disk_fault(:error_after(each(0..8)), optional: true)
+    _ = scenarios.run_command("remove http://a.example")
+    if each(true, false) {
+      stop(each(Stop.crash, Stop.power_cut))
+      set_disk_fault(:ok)
+      _ = start_daemon(often)
+    } else {
+      set_disk_fault(:ok)
+      wait(61s)
+    }
+
+    if ask("report").contains("Pages: 0,") {
+      expect on_disk("apple banana") == ""
+    } else {
+      expect ask("changes http://a.example") == "- apple\n+ banana\n"
+    }
+  })
+}
+
+test "a file that can't be deleted holds up neither the others nor the captures" {
+  with_machine(() => {
+    scenarios.write_file("state/kept/0/in the way", "")
+    scenarios.write_file("state/kept/1", "apple")
+    daemon = start_daemon()
+    watch("http://a.example", "banana")
+    expect on_disk("apple banana") == "banana"
+    expect daemon.stderr().contains("a capture couldn't be deleted: \"state/kept/0\"")
   })
 }

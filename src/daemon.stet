@@ -27,6 +27,8 @@ type Daemon {
   // When to go through the pages again. It's none if something has changed since the last time.
   next_look: Moment? = none,
   hold: Hold? = none,
+  // When to look for spare files in the archive. It's none if there can't be any.
+  next_sweep: Moment?,
 }
 
 // After trouble with the disk, no capture is started or finished until it's time to try again.
@@ -57,6 +59,7 @@ pub fn run(folder: Path, socket: net.Host, policy: Policy, take options: capture
   commands = Captures.new(options, interrupted: store.state.ledger.running.keys())
   var daemon = Daemon {
     policy,
+    next_sweep: store.now().time,
     store,
     archive: Archive { folder: "{folder}/kept" },
     captures: commands,
@@ -98,6 +101,7 @@ fn Daemon.wait(edit self, limit: Duration) {
 fn Daemon.advance(edit self) -> Duration {
   if @hold is some(hold) and hold.until > @now() { return hold.until - @now() }
   @hold = none
+  @sweep_if_due()
   {
     @store.save_clocks_if_stale()
     @finish_captures()
@@ -106,6 +110,7 @@ fn Daemon.advance(edit self) -> Duration {
   } catch e {
     Log.line("captures are on hold: {e}")
     @hold = Hold { until: @now() + disk_retry_delay, reason: "{e}" }
+    @next_sweep = @now()
     disk_retry_delay
   }
 }
@@ -163,7 +168,22 @@ fn Daemon.outcome(self, url: Str, ending: captures.Result) -> Outcome {
 
 // Call this just after a commit.
 fn Daemon.tidy(edit self, urls: [Text]) {
-  @archive.tidy(@store.state, urls) catch e { Log.line("a capture couldn't be deleted: {e}") }
+  @archive.tidy(@store.state, urls) catch e {
+    Log.line("a capture couldn't be deleted: {e}")
+    @next_sweep = @now()
+  }
+}
+
+fn Daemon.sweep_if_due(edit self) {
+  if @next_sweep is not some(time) or time > @now() { return }
+  @next_sweep = @now() + disk_retry_delay
+  if not @store.repair() { return }
+  @archive.sweep(@store.state) catch e {
+    Log.line("a capture couldn't be deleted: {e}")
+    return
+  }
+
+  @next_sweep = none
 }
 
 // Returns when there may be more to start.

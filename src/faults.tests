@@ -27,7 +27,7 @@ fn fetch() -> u8 {
     Sites.stay(visit, Clock.monotonic())
   }
 
-  Console.print("hello")
+  Console.print("hello\n<visit {visit}>")
   0
 }
 
@@ -103,5 +103,32 @@ test "whatever fails, a change that a volunteer was told of outlasts a power cut
     if was_told {
       expect run_command("report http://a/2").stdout.contains(request.shown)
     }
+  })
+}
+
+// Which visits' captures are anywhere on the disk.
+fn visits_on_disk() -> List<Int> {
+  List
+    .filled_by(5, visit => visit)
+    .filter(visit => scenarios.count_files_containing("<visit {visit}>") > 0)
+}
+
+test "whatever fails, the captures that are shown and kept are the last two in the report" {
+  with_daemon(() => {
+    // This leaves one page, which has had four of the five visits.
+    expect run_command("remove http://a/2").exit_code == 0
+    wait(23s)
+    expect run_command("changes http://a/1").stdout == "- <visit 2>\n+ <visit 3>\n"
+
+    simulate(() => wait(5s))
+    wait(3m)
+    scenarios.power_loss()
+    _ = scenarios.start_command(serve)
+    wait(1s)
+    report = run_command("report").stdout
+    last = if report.contains("changed in 4 of 4") { 4 } else { 3 }
+    expect report.contains("changed in {last} of {last}")
+    expect run_command("changes http://a/1").stdout == "- <visit {last - 1}>\n+ <visit {last}>\n"
+    expect visits_on_disk() == [last - 1, last]
   })
 }
