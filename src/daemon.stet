@@ -159,11 +159,20 @@ fn Daemon.outcome(self, url: Str, ending: captures.Result) -> Outcome {
   match ending {
     :content(content) => {
       marks = @store.state.pages.get(url)?.marks else []
-      seen = fingerprint.of(content, marks) else return :failed("printed nothing but boilerplate")
-      :captured(Capture { fingerprint: seen, kept: @archive.keep(@store.state, url, content) })
+      seen = fingerprint.of(content, marks) else return :failed(page.only_boilerplate)
+      differs_from_kept = @reread(url).map(last => fingerprint.of(last, marks) != seen)
+      kept = @archive.keep(@store.state, url, content)
+      :captured(Capture { fingerprint: seen, kept, differs_from_kept })
     }
     :failed(reason) => :failed(reason)
   }
+}
+
+// Returns the page's last capture if its fingerprint is stale. Putting this off until it's needed
+// lets patterns change without a file being read.
+fn Daemon.reread(self, url: Str) -> List<u8>? {
+  last = try @store.state.pages.get(url)?.evidence
+  if last.is_stale { @archive.read(url, last.kept) } else { none }
 }
 
 // Call this just after a commit.

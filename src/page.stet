@@ -3,6 +3,7 @@ import bytes { Bytes }
 import ./address { Site }
 import ./estimate { Comparison }
 import ./fingerprint { Fingerprint }
+import ./patterns { Shift }
 
 // Older comparisons are dropped, so that the estimate follows a page whose habits change.
 pub const remembered_comparisons = 20
@@ -12,7 +13,15 @@ const noisy_streak = 5
 
 pub type Outcome = captured(Capture) | failed(reason: Text)
 
-pub data Capture { fingerprint: Fingerprint, kept: Kept? = none }
+// This reason for a failure is saved, and is recognized by its words.
+pub const only_boilerplate = "printed nothing but boilerplate"
+
+pub data Capture {
+  fingerprint: Fingerprint,
+  kept: Kept? = none,
+  // If the page's fingerprint was stale, this is what a comparison with its kept capture found.
+  differs_from_kept: Bool? = none,
+}
 
 pub Capture is Bytes {
   version = 2
@@ -32,6 +41,8 @@ pub data Evidence {
   half_life: Duration? = none,
   kept: Kept? = none,
   kept_before: Kept? = none,
+  // Whether the patterns have changed since the fingerprint was made, so that it can't be compared.
+  is_stale: Bool = false,
 }
 
 // The failures since the last success. `at` and `reason` are the latest one's.
@@ -73,19 +84,27 @@ pub fn Page.record(edit self, outcome: Outcome, now: Moment) {
     @evidence?.kept == seen.kept and @evidence?.kept_before == (old @evidence)?.kept
   }
 
-  // A page only counts as unchanged if two captures that succeeded had the same fingerprint.
+  // A page only counts as unchanged if two captures that succeeded had the same fingerprint. A
+  // stale one is never used.
   claim if outcome is :captured(seen) and @evidence is some(after) {
-    if old @evidence is some(before) {
-      after.comparisons
-        == before.comparisons.last_items(remembered_comparisons - 1) + [
-          Comparison {
-            gap: now - before.captured,
-            changed: seen.fingerprint != before.fingerprint,
-          },
-        ]
-    } else {
-      after.comparisons.is_empty()
-    }
+    not after.is_stale
+      and if old @evidence is some(before) {
+        found = if before.is_stale {
+          seen.differs_from_kept
+        } else {
+          seen.fingerprint != before.fingerprint
+        }
+
+        after.comparisons
+          == if found is some(changed) {
+            before.comparisons.last_items(remembered_comparisons - 1)
+              + [Comparison { gap: now - before.captured, changed }]
+          } else {
+            before.comparisons
+          }
+      } else {
+        after.comparisons.is_empty()
+      }
   }
 
   claim (@failures is none) == (outcome is :captured(_))
@@ -108,8 +127,14 @@ pub fn Page.record(edit self, outcome: Outcome, now: Moment) {
 }
 
 fn Evidence.followed_by(self, seen: Capture, now: Moment) -> Evidence {
-  var comparisons = copy @comparisons.last_items(remembered_comparisons - 1)
-  comparisons.push(Comparison { gap: now - @captured, changed: seen.fingerprint != @fingerprint })
+  found = if @is_stale { seen.differs_from_kept } else { seen.fingerprint != @fingerprint }
+  comparisons = if found is some(changed) {
+    @comparisons.last_items(remembered_comparisons - 1)
+      + [Comparison { gap: now - @captured, changed }]
+  } else {
+    copy @comparisons
+  }
+
   half_life = estimate.half_life(comparisons)
   Evidence {
     captured: now,
@@ -118,5 +143,25 @@ fn Evidence.followed_by(self, seen: Capture, now: Moment) -> Evidence {
     half_life,
     kept: seen.kept,
     kept_before: @kept,
+    is_stale: false,
+  }
+}
+
+pub fn Page.set_marks(edit self, marks: [Text]) {
+  @adapt(patterns.shift(@marks, marks))
+  @marks = copy marks
+}
+
+// Forgets what can't be trusted now that the page's patterns have shifted.
+fn Page.adapt(edit self, shift: Shift) {
+  if shift is :same { return }
+  if @failures is some(latest) and latest.reason == only_boilerplate { @failures = none }
+  edit seen = @evidence else return
+  seen.is_stale = true
+
+  // Two captures that were the same are still the same with more of their lines left out.
+  if shift is :some_dropped or seen.comparisons.any(comparison => comparison.changed) {
+    seen.comparisons = []
+    seen.half_life = none
   }
 }

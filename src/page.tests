@@ -45,3 +45,30 @@ test "the evidence is the same with the failures as without them" (results: List
 
   expect with_failures.evidence == without.evidence
 }
+
+test "comparisons outlast the same patterns, and added ones unless they found a change" {
+  second = each("a", "b")
+  (marks, is_kept): (List<Text>, Bool) = each(
+    (["y", "x", "y"], true),
+    (["x", "y", "z"], second == "a"),
+    (["x", "z"], false),
+    (["x"], false),
+  )
+
+  var page = Page.new(Site("example.org"), ["x", "y"], at(0s))
+  for hour, content in ["a", second, second] { page.record(showing(content), at(1h * hour)) }
+  page.set_marks(marks)
+  expect page.marks == marks and page.evidence?.captured == at(2h)
+  expect page.comparisons().size == if is_kept { 2 } else { 0 }
+  expect (page.evidence?.half_life is not none) == is_kept
+}
+
+test "new patterns clear the failures only if the latest was for boilerplate" {
+  (first, latest) = each(("down", only_boilerplate), (only_boilerplate, "down"))
+  var page = Page.new(Site("example.org"), ["x"], at(0s))
+  for reason in [first, latest] { page.record(:failed(reason), at(1h)) }
+  page.set_marks(["x", "x"])
+  expect page.failures?.count == 2
+  page.set_marks(["x", "y"])
+  expect page.failures?.count == if latest == "down" { 2 } else { none }
+}

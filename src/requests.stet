@@ -28,6 +28,10 @@ pub fn answer(request: Request, schedule: Schedule, archive: Archive) -> Answer 
     pages.size * marks.sum(mark => mark.size + 32) <= 128 << 20
   }
 
+  claim if succeeds and result.change is some(:set_marks(_, marks)) {
+    marks.sum(mark => mark.size + 32) <= 128 << 20
+  }
+
   // Reading changes nothing, and the overdue list is passed on whole.
   claim if succeeds and request is :report(_) | :overdue | :noisy | :changes(_) {
     result.change is none
@@ -54,7 +58,7 @@ pub fn answer(request: Request, schedule: Schedule, archive: Archive) -> Answer 
       and if watched.marks == given.patterns {
         result.change is none
       } else {
-        result.change is some(:watch(new, marks)) and new == [page] and marks == given.patterns
+        result.change == :set_marks(page.url, given.patterns)
       }
   }
 
@@ -130,17 +134,17 @@ fn remove(state: State, urls: [Text]) -> Answer {
   Answer { text, change: :unwatch(removed) }
 }
 
-// What was learned under other marks can't be trusted under these, so the page starts afresh.
 fn ignore(state: State, url: Str, marks: [Text]) -> Answer {
   check_room(1, marks)
   page = watched_page(state, url)
-  if state.pages[page.url].marks == marks {
-    return Answer { text: "{page.url} has those patterns already\n" }
+  Answer {
+    text: "{page.url} has {marks.size.with_noun("pattern", "patterns")}\n",
+    change: if state.pages[page.url].marks == marks {
+      none
+    } else {
+      :set_marks(page.url, copy marks)
+    },
   }
-
-  text =
-    "{page.url} has {marks.size.with_noun("pattern", "patterns")}, and will be learned afresh\n"
-  Answer { text, change: :watch([page], copy marks) }
 }
 
 fn check_room(pages: Size, marks: [Text]) {

@@ -60,13 +60,15 @@ test "one bad address refuses the whole request" {
   expect state.pages.is_empty()
 }
 
-test "new marks start a page afresh, and the same marks don't" {
+test "new marks keep a page's last capture, and the same marks change nothing" {
   var state = with_captured_page()
-  _ = ask(edit state, `{"command":"ignore","url":"http://a","patterns":["x*"]}`)
+  expect ask(edit state, `{"command":"ignore","url":"http://a","patterns":["x*"]}`)
+    == "http://a/ has 1 pattern\n"
   expect state == with_captured_page()
   expect ask(edit state, `{"command":"ignore","url":"http://a","patterns":["y*"]}`)
-    == "http://a/ has 1 pattern, and will be learned afresh\n"
-  expect state.pages["http://a/"].marks == ["y*"] and state.pages["http://a/"].evidence is none
+    == "http://a/ has 1 pattern\n"
+  expect state.pages["http://a/"].marks == ["y*"]
+  expect state.pages["http://a/"].evidence?.captured == now
 }
 
 test "a pause can't be negative, or be for something that isn't a site" {

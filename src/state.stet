@@ -16,13 +16,14 @@ pub type State {
 pub State is Bytes
 
 pub type Change =
-  // A page that's watched already starts afresh.
+  // A page that's watched already starts afresh. Older journals have that for `ignore`.
   | watch(pages: List<Address>, marks: List<Text>)
   | unwatch(urls: List<Text>)
   | set_pause(Site, Duration?)
   | set_closing(Site, Closing?)
   | start(Address)
   | end(Site, Outcome)
+  | set_marks(url: Text, marks: List<Text>)
 
 pub fn State.new() -> State { State {} }
 
@@ -101,6 +102,7 @@ pub fn State.apply(edit self, change: Change, now: Moment) {
   match change {
     :watch(pages, marks) => for new in pages { @pages[new.url] = Page.new(new.site, marks, now) }
     :unwatch(urls) => for url in urls { @pages.swap_remove(url) }
+    :set_marks(url, marks) => if edit @pages.get(url) is some(watched) { watched.set_marks(marks) }
     :set_pause(site, some(pause)) => @pauses[site] = pause
     :set_pause(site, none) => _ = @pauses.swap_remove(site)
     :set_closing(site, some(closing)) => @closings[site] = closing
@@ -122,6 +124,7 @@ spec fn concerns(change: Change, url: Text, ledger: Ledger) -> Bool {
   match change {
     :watch(pages, _) => any new in pages { new.url == url }
     :unwatch(urls) => urls.has(url)
+    :set_marks(named, _) => named == url
     :end(site, _) => ledger.running.get(site) == url
     :set_pause(_, _) | :set_closing(_, _) | :start(_) => false
   }
