@@ -40,7 +40,8 @@ With the usual settings, a page's entry in the report looks like this:
 | `serve --state FOLDER --capture PROGRAM --budget N` | Runs the daemon. `serve --help` lists its other settings |
 | `add URL... [--ignore PATTERN]...` | Starts watching pages |
 | `remove URL...` | Stops watching pages |
-| `ignore URL [PATTERN...]` | Replaces a page's boilerplate patterns |
+| `ignore URL [PATTERN...]` | Replaces a page's own boilerplate patterns |
+| `ignore-site SITE [PATTERN...]` | Replaces the patterns that apply to all of a site's pages |
 | `pause SITE [DURATION]` | Gives a site its own pause, or the usual one again |
 | `closing SITE [YYYY-MM-DD]`, `staying SITE` | Announces that a site is closing, or takes that back |
 | `report [URL...]` | Explains each page's interval |

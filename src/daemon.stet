@@ -145,8 +145,7 @@ fn Daemon.finish_captures(edit self) {
 
 // The run succeeded, and printed more than blank lines and this page's boilerplate.
 spec fn shows_page(ending: captures.Result, state: State, url: Str) -> Bool {
-  ending is :content(content)
-    and fingerprint.has_substance(content, state.pages.get(url)?.marks else [])
+  ending is :content(content) and fingerprint.has_substance(content, state.all_marks(url))
 }
 
 // The fingerprint uses the page's marks as they are now, which may not be as they were at the
@@ -158,7 +157,7 @@ fn Daemon.outcome(self, url: Str, ending: captures.Result) -> Outcome {
 
   match ending {
     :content(content) => {
-      marks = @store.state.pages.get(url)?.marks else []
+      marks = @store.state.all_marks(url)
       seen = fingerprint.of(content, marks) else return :failed(page.only_boilerplate)
       differs_from_kept = @reread(url).map(last => fingerprint.of(last, marks) != seen)
       kept = @archive.keep(@store.state, url, content)

@@ -89,6 +89,7 @@ table Request | command: Str           | shown: Str {
   closing     | "closing a 2030-06-30" | "closing on 2030-06-30"
   staying     | "staying a"            | "no interval is over 1s\n"
   ignore      | "ignore http://a/2 x*" | "ignoring  x*"
+  ignore_site | "ignore-site a x*"     | "x* (whole site)"
   remove      | "remove http://a/1"    | "Pages: 1,"
 }
 

@@ -33,6 +33,7 @@ type Command =
   | add(urls: Urls, Add)  // start watching pages
   | remove(urls: Urls)  // stop watching pages
   | ignore(url: Text, patterns: List<Text>)  // replace a page's boilerplate patterns
+  | ignore_site(site: Text, patterns: List<Text>)  // replace the patterns for all of a site's pages
   | pause(site: Text, duration: Pause?)  // give a site its own pause, or the usual one again
   | closing(site: Text, date: time.Date?)  // give priority to a site that's closing, on YYYY-MM-DD
   | staying(site: Text)  // take back a closing
@@ -122,6 +123,7 @@ fn main() -> u8 {
     :add(urls, given) => :add(protocol.Add { urls, patterns: given.ignore })
     :remove(urls) => :remove(protocol.Remove { urls })
     :ignore(url, patterns) => :ignore(protocol.Ignore { url, patterns })
+    :ignore_site(site, patterns) => :ignore_site(protocol.IgnoreSite { site, patterns })
     :pause(site, duration) => :pause(protocol.Pause { site, seconds: duration })
     :closing(site, date) => :closing(protocol.Closing { site, date })
     :staying(site) => :staying(protocol.Staying { site })

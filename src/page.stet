@@ -3,7 +3,7 @@ import bytes { Bytes }
 import ./address { Site }
 import ./estimate { Comparison }
 import ./fingerprint { Fingerprint }
-import ./patterns { Shift }
+import ./patterns { Replacement, Shift }
 
 // Older comparisons are dropped, so that the estimate follows a page whose habits change.
 pub const remembered_comparisons = 20
@@ -147,13 +147,13 @@ fn Evidence.followed_by(self, seen: Capture, now: Moment) -> Evidence {
   }
 }
 
-pub fn Page.set_marks(edit self, marks: [Text]) {
-  @adapt(patterns.shift(@marks, marks))
+pub fn Page.set_marks(edit self, marks: [Text], site_marks: [Text]) {
+  @adapt(Replacement.new(@marks, marks).shift(site_marks))
   @marks = copy marks
 }
 
 // Forgets what can't be trusted now that the page's patterns have shifted.
-fn Page.adapt(edit self, shift: Shift) {
+pub fn Page.adapt(edit self, shift: Shift) {
   if shift is :same { return }
   if @failures is some(latest) and latest.reason == only_boilerplate { @failures = none }
   edit seen = @evidence else return

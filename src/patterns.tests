@@ -1,3 +1,4 @@
+import exec { Script }
 import server/scenarios { wait }
 import ./machine { Stop, ask, capture, often, start_daemon, stop, watch, with_machine }
 
@@ -81,4 +82,90 @@ test "a damaged capture isn't compared under new patterns" {
     capture("News\nVisitors: 3\n")
     expect reports("changed in 0 of 2 comparisons")
   })
+}
+
+test "a counter can be marked for a whole site, and unmarked" {
+  with_machine(() => {
+    _ = start_daemon()
+    watch(url, "News\nVisitors: 41\n")
+    capture("News\nVisitors: 42\n")
+    capture("Oops\n", code: 1)
+    expect reports("captured  12h")
+
+    expect ask("ignore-site www.choir.example 'Visitors: *'")
+      == "choir.example (1 page) has 1 pattern\n"
+    stop(each(Stop.all))
+    _ = start_daemon()
+    expect ask("changes {url}") == "no change\n"
+    for words in ["captured  12h", "failures  1 in a row", "evidence  none", "interval  1d,"] {
+      expect reports(words)
+    }
+
+    expect reports("  ignoring  Visitors: * (whole site)\n")
+    capture("News\nVisitors: 43\n")
+    expect reports("changed in 0 of 1 comparison")
+    expect ask("ignore-site choir.example") == "choir.example (1 page) has 0 patterns\n"
+    expect ask("changes {url}") == "- Visitors: 42\n+ Visitors: 43\n"
+  })
+}
+
+fn next_line() -> Text {
+  copy ask("report {url}").lines().filter(line => line.contains("due in"))[0]
+}
+
+test "comparisons last until a pattern is neither the page's nor its site's" {
+  with_machine(() => {
+    _ = start_daemon()
+    watch(url, "Title\nFooter\n")
+    for _ in 0..3 { capture("Title\nFooter\n") }
+    due = next_line()
+    _ = ask("ignore {url} Footer")
+    expect reports("changed in 0 of 3 comparisons") and next_line() == due
+    capture("Title\nFooter\n")
+    expect reports("changed in 0 of 4 comparisons")
+
+    _ = ask("ignore-site choir.example Footer")
+    expect ask("ignore {url}") == "{url} has 0 patterns\n"
+    expect reports("changed in 0 of 4 comparisons")
+    _ = ask("ignore-site choir.example")
+    expect reports("evidence  none")
+    capture("Title\nFooter\n")
+    expect reports("changed in 0 of 1 comparison")
+  })
+}
+
+test "taking away a site's pattern frees the page that it swallowed, and no other" {
+  with_machine(() => {
+    Exec.register("fetch", Script { steps: [:stdout("<p>News Visitors: 7</p>\n")] }, [url])
+    Exec.register("fetch", Script { code: 1 }, ["https://choir.example/gone"])
+    _ = start_daemon()
+    expect ask("ignore-site choir.example '*Visitors: *'")
+      == "choir.example (0 pages) has 1 pattern\n"
+    _ = ask("add {url} https://choir.example/gone")
+    for _ in 0..31 { wait(1h) }  // A short wait keeps exact time.
+    wait(90s)
+    expect ask("report").count("6 in a row") == 2 and reports("printed nothing but boilerplate")
+
+    _ = ask("ignore-site choir.example")
+    expect not reports("failures") and reports("its site's pause ends in 30s")
+    wait(31s)
+    expect reports("captured  1s ago")
+    other = ask("report https://choir.example/gone")
+    expect other.contains("6 in a row") and other.contains("can be tried again in 1d 7h")
+  })
+}
+
+type Mark = u8 where it < 4
+
+fn spell(marks: [Mark]) -> List<Text> { marks.map(mark => "{mark}") }
+
+test "a shift goes by both lists together, as sets" (
+  before: List<Mark>,
+  after: List<Mark>,
+  others: List<Mark>,
+) {
+  (had, has) = (before + others, after + others)
+  shift = Replacement.new(spell(before), spell(after)).shift(spell(others))
+  expect (shift is :some_dropped) == had.any(mark => not has.has(mark))
+  expect (shift is :same) == (Set.of(had) == Set.of(has))
 }

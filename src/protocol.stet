@@ -7,6 +7,7 @@ pub type Request =
   | add(Add)
   | remove(Remove)
   | ignore(Ignore)
+  | ignore_site(IgnoreSite)
   | report(Report)
   | overdue
   | noisy
@@ -18,6 +19,7 @@ pub type Request =
 pub data Add { urls: List<Text>, patterns: List<Text> = [] }
 pub data Remove { urls: List<Text> }
 pub data Ignore { url: Text, patterns: List<Text> }
+pub data IgnoreSite { site: Text, patterns: List<Text> }
 pub data Report { urls: List<Text> = [] }  // With none, it covers every page.
 pub data Changes { url: Text }
 
@@ -27,7 +29,10 @@ pub data Pause { site: Text, seconds: time.Seconds? = none }
 pub data Closing { site: Text, date: time.Date? = none }
 pub data Staying { site: Text }
 
-pub Request is Json { tag = :member("command") }
+pub Request is Json {
+  tag = :member("command")
+  ignore_site as "ignore-site"
+}
 
 pub fn Request.only_reads(self) -> Bool { self is :report(_) | :overdue | :noisy | :changes(_) }
 

@@ -53,6 +53,10 @@ fn explain_page(schedule: Schedule, url: Str) -> Text {
   lateness = if late >= 0s { "overdue by {rough(late)}: " } else { "" }
   text += line("next", lateness + status(schedule, url, page))
   for mark in page.marks { text += line("ignoring", printf.replace_control_chars(mark)) }
+  for mark in schedule.state.marks_of_site(page.site) {
+    text += line("ignoring", "{printf.replace_control_chars(mark)} (whole site)")
+  }
+
   text
 }
 

@@ -28,7 +28,7 @@ pub fn answer(request: Request, schedule: Schedule, archive: Archive) -> Answer 
     pages.size * marks.sum(mark => mark.size + 32) <= 128 << 20
   }
 
-  claim if succeeds and result.change is some(:set_marks(_, marks)) {
+  claim if succeeds and result.change is some(:set_marks(_, marks) | :set_site_marks(_, marks)) {
     marks.sum(mark => mark.size + 32) <= 128 << 20
   }
 
@@ -62,6 +62,15 @@ pub fn answer(request: Request, schedule: Schedule, archive: Archive) -> Answer 
       }
   }
 
+  claim if request is :ignore_site(given) {
+    if address.parse_site(given.site) returns site
+        and given.patterns.sum(mark => mark.size + 32) <= 128 << 20 {
+      succeeds and result.change == :set_site_marks(site, given.patterns)
+    } else {
+      fails
+    }
+  }
+
   claim if request is :pause(given) {
     if address.parse_site(given.site) returns site and (given.seconds else 0s) >= 0s {
       succeeds and result.change == :set_pause(site, given.seconds)
@@ -91,6 +100,7 @@ pub fn answer(request: Request, schedule: Schedule, archive: Archive) -> Answer 
     :add(given) => add(schedule.state, given.urls, given.patterns)
     :remove(given) => remove(schedule.state, given.urls)
     :ignore(given) => ignore(schedule.state, given.url, given.patterns)
+    :ignore_site(given) => ignore_site(schedule.state, parse_site(given.site), given.patterns)
     :pause(given) => set_pause(schedule, parse_site(given.site), given.seconds)
     :closing(given) => announce_closing(schedule, parse_site(given.site), given.date)
     :staying(given) => cancel_closing(schedule.state, parse_site(given.site))
@@ -147,6 +157,14 @@ fn ignore(state: State, url: Str, marks: [Text]) -> Answer {
   }
 }
 
+fn ignore_site(state: State, site: Site, marks: [Text]) -> Answer {
+  check_room(1, marks)
+  Answer {
+    text: "{describe(state, site)} has {marks.size.with_noun("pattern", "patterns")}\n",
+    change: :set_site_marks(site, copy marks),
+  }
+}
+
 fn check_room(pages: Size, marks: [Text]) {
   if pages > 0 and marks.sum(mark => mark.size + bytes_per_pattern) > max_stored_bytes / pages {
     fail Refusal { text: "the patterns come to over 128 MiB, with a copy for each page" }
@@ -200,7 +218,7 @@ fn show_changes(state: State, archive: Archive, given: Str) -> Answer {
   page = state.pages[url]
   if archive.read(url, page.evidence?.kept_before) is some(older)
       and archive.read(url, page.evidence?.kept) is some(newer) {
-    return Answer { text: changes.describe(older, newer, page.marks) }
+    return Answer { text: changes.describe(older, newer, state.all_marks(url)) }
   }
 
   Answer { text: "there aren't two captures to compare\n" }

@@ -106,3 +106,18 @@ test "patterns are accepted right up to the limit" {
   request = json.decode<Request>(add_line(1024, ["x".repeat((128 << 10) - 32)]))
   expect answer(request, Schedule.new(state, policy, now, now), kept).change is some(:watch(_, _))
 }
+
+test "a site's patterns reach its own pages alone, and are listed after theirs" {
+  var state = with_captured_page()
+  expect ask(edit state, `{"command":"ignore-site","site":"a b","patterns":[]}`) fails Refusal {
+    ..,
+  }
+
+  expect ask(edit state, `{"command":"ignore-site","site":"b","patterns":["y*","z*"]}`)
+    == "b (0 pages) has 2 patterns\n"
+  expect state.pages == with_captured_page().pages and state.all_marks("http://a/") == ["x*"]
+
+  _ = ask(edit state, `{"command":"ignore-site","site":"a","patterns":["\u001b*"]}`)
+  expect ask(edit state, `{"command":"report"}`)
+    .ends_with("  ignoring  x*\n  ignoring  �* (whole site)\n")
+}

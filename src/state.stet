@@ -4,6 +4,7 @@ import ./address { Address, Site }
 import ./closing { Closing }
 import ./ledger { Ledger }
 import ./page { Outcome, Page }
+import ./patterns { Replacement }
 
 pub type State {
   pub readonly pages: Map<Text, Page> = Map(),       // by URL
@@ -11,6 +12,7 @@ pub type State {
   pub readonly closings: Map<Site, Closing> = Map(),
   pub readonly ledger: Ledger = Ledger.new(),
   pub readonly last_start: Moment? = none,
+  pub readonly site_marks: Map<Site, List<Text>> = Map(),
 }
 
 pub State is Bytes
@@ -24,11 +26,21 @@ pub type Change =
   | start(Address)
   | end(Site, Outcome)
   | set_marks(url: Text, marks: List<Text>)
+  | set_site_marks(Site, List<Text>)
 
 pub fn State.new() -> State { State {} }
 
+pub fn State.marks_of_site(self, site: Site) -> [Text] { @site_marks.get(site) else [] }
+
+// The page's own patterns, and then its site's.
+pub fn State.all_marks(self, url: Str) -> List<Text> {
+  page = @pages.get(url) else return []
+  page.marks + @marks_of_site(page.site)
+}
+
 pub fn State.apply(edit self, change: Change, now: Moment) {
-  // A site's own pause only changes when that site's pause is set, and likewise its closing.
+  // A site's own pause only changes when that site's pause is set, and likewise its closing and its
+  // patterns.
   claim every site: Site {
     @pauses.get(site) == match change {
       :set_pause(named, pause) if named == site => pause
@@ -43,9 +55,17 @@ pub fn State.apply(edit self, change: Change, now: Moment) {
     }
   }
 
-  // A page is only changed by a request that names it, or by the end of its own capture.
+  claim every site: Site {
+    @marks_of_site(site) == match change {
+      :set_site_marks(named, marks) if named == site => marks
+      else => (old self).marks_of_site(site)
+    }
+  }
+
+  // A page is only changed by a request that names it or sets its site's patterns, or by the end of
+  // its own capture.
   claim every url: Text {
-    if not concerns(change, url, old @ledger) { @pages.get(url) == (old @pages).get(url) }
+    if not concerns(change, url, old self) { @pages.get(url) == (old @pages).get(url) }
   }
 
   claim if change is :watch(pages, marks) {
@@ -102,7 +122,10 @@ pub fn State.apply(edit self, change: Change, now: Moment) {
   match change {
     :watch(pages, marks) => for new in pages { @pages[new.url] = Page.new(new.site, marks, now) }
     :unwatch(urls) => for url in urls { @pages.swap_remove(url) }
-    :set_marks(url, marks) => if edit @pages.get(url) is some(watched) { watched.set_marks(marks) }
+    :set_marks(url, marks) => if edit @pages.get(url) is some(watched) {
+      watched.set_marks(marks, @site_marks.get(watched.site) else [])
+    }
+    :set_site_marks(site, marks) => @set_site_marks(site, marks)
     :set_pause(site, some(pause)) => @pauses[site] = pause
     :set_pause(site, none) => _ = @pauses.swap_remove(site)
     :set_closing(site, some(closing)) => @closings[site] = closing
@@ -120,12 +143,22 @@ pub fn State.apply(edit self, change: Change, now: Moment) {
   }
 }
 
-spec fn concerns(change: Change, url: Text, ledger: Ledger) -> Bool {
+fn State.set_site_marks(edit self, site: Site, marks: [Text]) {
+  replacement = Replacement.new(@marks_of_site(site), marks)
+  for _, edit page in @pages {
+    if page.site == site { page.adapt(replacement.shift(page.marks)) }
+  }
+
+  if marks.is_empty() { @site_marks.swap_remove(site) } else { @site_marks[site] = copy marks }
+}
+
+spec fn concerns(change: Change, url: Text, state: State) -> Bool {
   match change {
     :watch(pages, _) => any new in pages { new.url == url }
     :unwatch(urls) => urls.has(url)
     :set_marks(named, _) => named == url
-    :end(site, _) => ledger.running.get(site) == url
+    :set_site_marks(site, _) => state.pages.get(url)?.site == site
+    :end(site, _) => state.ledger.running.get(site) == url
     :set_pause(_, _) | :set_closing(_, _) | :start(_) => false
   }
 }
