@@ -24,8 +24,8 @@ pub fn Archive.keep(self, state: State, url: Str, content: [u8]) -> Kept? {
   page = try state.pages.get(url)
   slot = slots.first_where(slot => not page.uses(slot)) else panic("a page uses at most two")
   {
-    io.make_folders(@folder)
-    io.save(@path(url, slot), content)
+    io.make_private_folders(@folder)
+    io.save_private(@path(url, slot), content)
   } catch e {
     // As with the journal, the details are for the operator and not for the reports.
     Log.line("a capture couldn't be kept: {e}")
