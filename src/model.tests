@@ -29,6 +29,9 @@ table Length | time: Duration {
 type Action =
   | add(Page)
   | remove(Page)
+  // These give or take away a pattern that matches nothing.
+  | ignore(Page, has_spare: Bool)
+  | ignore_site(Host, has_spare: Bool)
   | pause(Host, Length?)
   | closing(Host)
   | staying(Host)
@@ -50,7 +53,13 @@ const boot_id = "/proc/sys/kernel/random/boot_id"
 // this long ago.
 const lag = 50ms
 
-data Visit { page: Page, start: MonotonicTime, end: MonotonicTime? = none, is_good: Bool = false }
+data Visit {
+  page: Page,
+  start: MonotonicTime,
+  end: MonotonicTime? = none,
+  is_good: Bool = false,
+  is_only_boilerplate: Bool = false,
+}
 
 shared port Sites = Visits { arrive, leave, cut_off, all }
 
@@ -65,6 +74,7 @@ fn Visits.leave(edit self, visit: Int, now: MonotonicTime) {
   page = @visits[visit].page
   @visits[visit].end = now
   @visits[visit].is_good = not page.is_down and not page.body.is_empty()
+  @visits[visit].is_only_boilerplate = page.body.is_empty()
 }
 
 fn Visits.cut_off(edit self, now: MonotonicTime) {
@@ -90,6 +100,9 @@ type Model {
   added: Map<Page, MonotonicTime> = Map(),
   pauses: Map<Host, Duration> = Map(),
   closing: Set<Host> = Set(),
+  pages_with_spare: Set<Page> = Set(),
+  hosts_with_spare: Set<Host> = Set(),
+  patterns_changed: Map<Page, MonotonicTime> = Map(),
   checked_visits: Size = 0,
   daemon: HostProcess? = none,
   // How early the daemon may be. Across a power cut it has only the date to go by, and the
@@ -102,9 +115,18 @@ fn Model.is_overdue(self, page: Page, visits: [Visit], now: MonotonicTime) -> Bo
   @added.has(page) and not visits.any(visit => visit.is_good and @is_fresh(page, visit, now))
 }
 
-// Whether this visit ended under an interval ago, and after the page was added.
+// Whether this visit ended under an interval ago, and after the page was added. New patterns clear
+// a failure for boilerplate.
 fn Model.is_fresh(self, page: Page, visit: Visit, now: MonotonicTime) -> Bool {
-  visit.page == page and visit.end is some(end) and @added[page] < end and now - end < interval
+  visit.page == page
+    and visit.end is some(end)
+    and @added[page] < end
+    and now - end < interval
+    and not (visit.is_only_boilerplate and @patterns_changed.get(page) is some(time) and end < time)
+}
+
+fn Model.has_spare(self, page: Page) -> Bool {
+  @pages_with_spare.has(page) or @hosts_with_spare.has(page.host)
 }
 
 fn Model.is_ready(self, page: Page, visits: [Visit], now: MonotonicTime) -> Bool {
@@ -173,6 +195,7 @@ fn Model.start_daemon(edit self) {
 }
 
 fn Model.act(edit self, action: Action) {
+  (began, had_spare) = (Clock.monotonic(), Page.all.filter(page => @has_spare(page)))
   match action {
     :add(page) => {
       _ = @added.get_or_insert(page, Clock.monotonic())
@@ -180,7 +203,22 @@ fn Model.act(edit self, action: Action) {
     }
     :remove(page) => {
       was_watched = @added.swap_remove(page) is not none
+      @pages_with_spare.swap_remove(page)
       expect run_command("remove {page.url}").exit_code == Int(not was_watched)
+    }
+    :ignore(page, has_spare) => {
+      if has_spare and @added.has(page) {
+        @pages_with_spare.add(page)
+      } else {
+        @pages_with_spare.swap_remove(page)
+      }
+
+      request = "ignore {page.url} 'Fetched *' {if has_spare { "spare" } else { "" }}"
+      expect run_command(request).exit_code == Int(not @added.has(page))
+    }
+    :ignore_site(host, has_spare) => {
+      if has_spare { @hosts_with_spare.add(host) } else { @hosts_with_spare.swap_remove(host) }
+      _ = ask("ignore-site {host.name} {if has_spare { "spare" } else { "" }}")
     }
     :pause(host, some(length)) => {
       @pauses[host] = length.time
@@ -220,6 +258,10 @@ fn Model.act(edit self, action: Action) {
       @start_daemon()
     }
   }
+
+  for page in Page.all {
+    if @has_spare(page) != had_spare.has(page) { @patterns_changed[page] = began }
+  }
 }
 
 fn play(actions: [Action], budget: Int) {
@@ -256,4 +298,10 @@ test "a site's settings and visits outlast each kind of restart, under a date th
 
   restart = each(Action.stop, Action.crash, Action.power_cut)
   play(changes + [restart, :add(:contact), :wait(:medium), restart], 1000)
+}
+
+test "new patterns bring forward only the page that failed for boilerplate" {
+  request = each(Action.ignore(:empty, true), Action.ignore_site(:c, true))
+  changes: List<Action> = [:remove(:contact), :wait(:medium), :wait(:medium), request]
+  play(changes + [:ignore_site(:a, true), :ignore_site(:b, true), :wait(:medium)], 1000)
 }
