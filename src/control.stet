@@ -71,10 +71,17 @@ fn Control.refuse(edit self, client: ClientId, take text: Text) {
   @reply(client, Reply { ok: false, text })
 }
 
-pub fn Control.reply(edit self, client: ClientId, reply: Reply) {
+pub fn Control.reply(edit self, client: ClientId, take reply: Reply) {
   @partial.swap_remove(client)
 
   // This is the only thing that's sent, so there's always room for it. The client may have gone.
-  _ = @clients.send(client, "{json.encode(reply)}\n")
+  _ = @clients.send(client, as_line(reply))
   @clients.close(client)
+}
+
+// A report may be tens of megabytes, so this frees it before the line is copied to be sent.
+fn as_line(take reply: Reply) -> Text {
+  var line = json.encode(reply)
+  line.push('\n')
+  line
 }

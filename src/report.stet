@@ -8,7 +8,9 @@ import ./schedule { Schedule }
 
 // The budget, and then each of these pages.
 pub fn explain(schedule: Schedule, urls: [Text]) -> Text {
-  summary(schedule) + urls.map(url => "\n{explain_page(schedule, url)}").join("")
+  var text = summary(schedule)
+  for url in urls { text.add("\n{explain_page(schedule, url)}") }
+  text
 }
 
 fn summary(schedule: Schedule) -> Text {
