@@ -20,6 +20,17 @@ pub data Archive { folder: Path }
 
 // Returns none if the capture is too large to keep, or its page has been removed.
 pub fn Archive.keep(self, state: State, url: Str, content: [u8]) -> Kept? {
+  claim if succeeds {
+    (result is not none) == (content.size <= 1_048_576 and state.pages.has(url))
+  }
+
+  // It's on the disk by the time that it can be named, and never in place of a capture that counts.
+  claim if succeeds and result is some(kept) {
+    kept.digest == sha256.sha256(content)
+      and not is_in_use(state, url, kept.slot)
+      and any io.save_private(_, saved) returned _ { saved == content }
+  }
+
   if content.size > max_kept_bytes { return none }
   page = try state.pages.get(url)
   slot = slots.first_where(slot => not page.uses(slot)) else panic("a page uses at most two")
@@ -37,6 +48,8 @@ pub fn Archive.keep(self, state: State, url: Str, content: [u8]) -> Kept? {
 
 // Returns none if the capture wasn't kept, or if its file is missing or damaged.
 pub fn Archive.read(self, url: Str, kept: Kept?) -> List<u8>? {
+  claim if result is some(content) { kept?.digest == sha256.sha256(content) }
+
   Kept { slot, digest } = try kept
   content = io.read(@path(url, slot), max_kept_bytes) catch e {
     Log.line("a capture of {url} can't be read: {e}")

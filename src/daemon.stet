@@ -1,5 +1,6 @@
 // The event loop. It owns all the state, and handles one thing at a time.
 import net
+import sha256
 import tasks
 import server/wal
 import ./archive { Archive }
@@ -124,6 +125,7 @@ fn Daemon.finish_captures(edit self) {
       and (old @captures).ended.get(site) is some(ending)
       and kept.state.ledger.running.get(site) is some(url)
       and (outcome is :captured(_)) == shows_page(ending, kept.state, url)
+      and last Daemon.outcome(_, url, ending) returned outcome
   }
 
   for site in @captures.ended.keys() {
@@ -155,6 +157,18 @@ fn Daemon.outcome(self, url: Str, ending: captures.Result) -> Outcome {
     (result is :captured(_)) == shows_page(ending, @store.state, url)
   }
 
+  // Both sides of a comparison go by the patterns as they are now.
+  claim if succeeds and result is :captured(seen) and ending is :content(content) {
+    marks = @store.state.all_marks(url)
+    fingerprint.of(content, marks) == seen.fingerprint
+      and (if seen.kept is some(kept) { kept.digest == sha256.sha256(content) })
+      and if seen.differs_from_kept is some(differs) {
+        any Daemon.reread(_, asked) returned some(last) {
+          asked == url and differs == (fingerprint.of(last, marks) != seen.fingerprint)
+        }
+      }
+  }
+
   match ending {
     :content(content) => {
       marks = @store.state.all_marks(url)
@@ -170,6 +184,10 @@ fn Daemon.outcome(self, url: Str, ending: captures.Result) -> Outcome {
 // Returns the page's last capture if its fingerprint is stale. Putting this off until it's needed
 // lets patterns change without a file being read.
 fn Daemon.reread(self, url: Str) -> List<u8>? {
+  claim if result is some(content) {
+    @store.state.pages.get(url)?.evidence?.kept?.digest == sha256.sha256(content)
+  }
+
   last = try @store.state.pages.get(url)?.evidence
   if last.is_stale { @archive.read(url, last.kept) } else { none }
 }

@@ -148,12 +148,17 @@ fn Evidence.followed_by(self, seen: Capture, now: Moment) -> Evidence {
 }
 
 pub fn Page.set_marks(edit self, marks: [Text], site_marks: [Text]) {
+  claim @marks == marks
+  claim @follows(old self, patterns.shift_between(old @marks, marks, site_marks))
+
   @adapt(Replacement.new(@marks, marks).shift(site_marks))
   @marks = copy marks
 }
 
 // Forgets what can't be trusted now that the page's patterns have shifted.
 pub fn Page.adapt(edit self, shift: Shift) {
+  claim @marks == old @marks and @follows(old self, shift)
+
   if shift is :same { return }
   if @failures is some(latest) and latest.reason == only_boilerplate { @failures = none }
   edit seen = @evidence else return
@@ -164,4 +169,29 @@ pub fn Page.adapt(edit self, shift: Shift) {
     seen.comparisons = []
     seen.half_life = none
   }
+}
+
+// Apart from its own patterns, this is what that shift should make of the page.
+pub spec fn Page.follows(self, before: Page, shift: Shift) -> Bool {
+  @site == before.site
+    and @added == before.added
+    and if shift is :same {
+      @evidence == before.evidence and @failures == before.failures
+    } else {
+      @failures
+          == (if before.failures?.reason == "printed nothing but boilerplate" {
+            none
+          } else {
+            before.failures
+          })
+        and match before.evidence {
+          none => @evidence is none
+          some(seen) => if shift is :only_added
+              and every comparison in seen.comparisons { not comparison.changed } {
+            @evidence == Evidence { ..seen, is_stale: true }
+          } else {
+            @evidence == Evidence { ..seen, is_stale: true, comparisons: [], half_life: none }
+          }
+        }
+    }
 }

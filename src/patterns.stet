@@ -3,18 +3,44 @@
 
 pub type Shift = same | only_added | some_dropped
 
+// One of the page's two lists goes from `before` to `after`, and `others` stays as it is.
+pub spec fn shift_between(before: [Text], after: [Text], others: [Text]) -> Shift {
+  if any mark in before { not after.has(mark) and not others.has(mark) } {
+    :some_dropped
+  } else if any mark in after { not before.has(mark) and not others.has(mark) } {
+    :only_added
+  } else {
+    :same
+  }
+}
+
 // How a page's own list changes, or its site's. It's worked out once, since a site may have many
 // pages.
 pub type Replacement { dropped: Set<Text>, added: Set<Text> }
 
 pub fn Replacement.new(before: [Text], after: [Text]) -> Replacement {
+  claim every others: List<Text> {
+    result.expected_shift(others) == shift_between(before, after, others)
+  }
+
   (had, has) = (Set.of(before), Set.of(after))
   Replacement { dropped: had.difference(has), added: has.difference(had) }
 }
 
-// `others` is the page's other list, which stays as it is.
 pub fn Replacement.shift(self, others: [Text]) -> Shift {
+  claim result == @expected_shift(others)
+
   staying = Set.of(others)
   if not staying.has_all(@dropped) { return :some_dropped }
   if staying.has_all(@added) { :same } else { :only_added }
+}
+
+pub spec fn Replacement.expected_shift(self, others: [Text]) -> Shift {
+  if any mark in @dropped { not others.has(mark) } {
+    :some_dropped
+  } else if any mark in @added { not others.has(mark) } {
+    :only_added
+  } else {
+    :same
+  }
 }

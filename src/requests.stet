@@ -1,6 +1,7 @@
 // Works out what a volunteer's request would change, and what to tell them once that's saved. A
 // request with any mistake in it is refused whole.
 import printf
+import sha256
 import time
 import ./address { Address, Site }
 import ./archive { Archive }
@@ -38,6 +39,10 @@ pub fn answer(request: Request, schedule: Schedule, archive: Archive) -> Answer 
   }
 
   claim if request is :overdue { succeeds and result.text == report.list_overdue(schedule) }
+
+  claim if succeeds and request is :changes(given) {
+    shows_changes(result.text, schedule.state, given.url)
+  }
 
   // Adding covers each page that's new, and no other, so it never wipes what was learned.
   claim if request is :add(given) {
@@ -113,6 +118,9 @@ pub fn answer(request: Request, schedule: Schedule, archive: Archive) -> Answer 
 
 fn add(state: State, urls: [Text], marks: [Text]) -> Answer {
   claim if succeeds { adds(result.change, state, urls, marks) }
+  claim succeeds
+    == (urls.size * marks.sum(mark => mark.size + 32) <= 128 << 20
+      and every url in urls { page_named(url) is not none })
 
   check_room(urls.size, marks)
   named = urls.map(url => parse_url(url))
@@ -214,6 +222,10 @@ fn explain(schedule: Schedule, urls: [Text]) -> Answer {
 }
 
 fn show_changes(state: State, archive: Archive, given: Str) -> Answer {
+  claim if succeeds {
+    result.change is none and shows_changes(result.text, state, given)
+  }
+
   url = watched_page(state, given).url
   page = state.pages[url]
   if archive.read(url, page.evidence?.kept_before) is some(older)
@@ -225,7 +237,7 @@ fn show_changes(state: State, archive: Archive, given: Str) -> Answer {
 }
 
 fn parse_url(url: Str) -> Address {
-  claim if succeeds { page_named(url) == result }
+  claim if succeeds { page_named(url) == result } else { page_named(url) is none }
 
   address.parse(url) catch problem { fail refusal(url, problem.message) }
 }
@@ -266,6 +278,18 @@ spec fn removes(change: Change?, urls: [Text]) -> Bool {
     and every gone in removed {
       any url in urls { page_named(url)?.url == gone }
     }
+}
+
+// Any lines that are shown come from captures with the digests that the page has on record.
+spec fn shows_changes(text: Str, state: State, url: Str) -> Bool {
+  text == "there aren't two captures to compare\n"
+    or (page_named(url) is some(named)
+      and state.pages.get(named.url)?.evidence is some(seen)
+      and any older: List<u8>, newer: List<u8> {
+        seen.kept_before?.digest == sha256.sha256(older)
+          and seen.kept?.digest == sha256.sha256(newer)
+          and text == changes.describe(older, newer, state.all_marks(named.url))
+      })
 }
 
 fn page_named(url: Str) -> Address? {

@@ -4,7 +4,7 @@ import ./address { Address, Site }
 import ./closing { Closing }
 import ./ledger { Ledger }
 import ./page { Outcome, Page }
-import ./patterns { Replacement }
+import ./patterns { Replacement, shift_between }
 
 pub type State {
   pub readonly pages: Map<Text, Page> = Map(),       // by URL
@@ -34,6 +34,10 @@ pub fn State.marks_of_site(self, site: Site) -> [Text] { @site_marks.get(site) e
 
 // The page's own patterns, and then its site's.
 pub fn State.all_marks(self, url: Str) -> List<Text> {
+  claim if @pages.get(url) is some(page) {
+    every mark: Text { result.has(mark) == @has_mark(page, mark) }
+  }
+
   page = @pages.get(url) else return []
   page.marks + @marks_of_site(page.site)
 }
@@ -81,6 +85,45 @@ pub fn State.apply(edit self, change: Change, now: Moment) {
 
   claim if change is :unwatch(urls) {
     every url in urls { not @pages.has(url) }
+  }
+
+  // New patterns reach each page that they're for, which keeps just what's still true of it.
+  claim if change is :set_marks(url, marks) and (old @pages).get(url) is some(before) {
+    @pages.get(url) is some(after)
+      and after.marks == marks
+      and after.follows(before, shift_between(before.marks, marks, @marks_of_site(before.site)))
+  }
+
+  claim if change is :set_site_marks(site, marks) {
+    every url, before in old @pages {
+      if before.site == site {
+        @pages.get(url) is some(after)
+          and after.marks == before.marks
+          and after.follows(
+            before,
+            shift_between((old self).marks_of_site(site), marks, before.marks),
+          )
+      }
+    }
+  }
+
+  // Whatever a volunteer asks for, a page that has captures still has the ones that it had, and its
+  // fingerprint only counts as usable if it did before and its patterns are the same.
+  claim if change is not :end(_, _) {
+    every url, page in @pages {
+      if page.evidence is some(after) {
+        (old @pages).get(url) is some(earlier)
+          and earlier.evidence is some(before)
+          and after.captured == before.captured
+          and after.fingerprint == before.fingerprint
+          and after.kept == before.kept
+          and after.kept_before == before.kept_before
+          and if not after.is_stale {
+            not before.is_stale
+              and every mark: Text { @has_mark(page, mark) == (old self).has_mark(earlier, mark) }
+          }
+      }
+    }
   }
 
   // A result goes to the page that was being captured, and doesn't bring back one that was removed.
@@ -144,12 +187,40 @@ pub fn State.apply(edit self, change: Change, now: Moment) {
 }
 
 fn State.set_site_marks(edit self, site: Site, marks: [Text]) {
-  replacement = Replacement.new(@marks_of_site(site), marks)
-  for _, edit page in @pages {
+  adapt_pages(edit @pages, site, @site_marks.get(site) else [], marks)
+  if marks.is_empty() { @site_marks.swap_remove(site) } else { @site_marks[site] = copy marks }
+}
+
+// The site's patterns have gone from `had` to `has`.
+fn adapt_pages(edit pages: Map<Text, Page>, site: Site, had: [Text], has: [Text]) {
+  claim every url: Text { pages.has(url) == (old pages).has(url) }
+  claim every url, before in old pages { is_adapted(pages[url], before, site, had, has) }
+
+  replacement = Replacement.new(had, has)
+  for _, edit page in pages {
+    invariant every url: Text { pages.has(url) == (old pages).has(url) }
+    invariant every url, before in old pages {
+      if _rest.has(url) {
+        identical(pages[url], before)
+      } else {
+        is_adapted(pages[url], before, site, had, has)
+      }
+    }
+
     if page.site == site { page.adapt(replacement.shift(page.marks)) }
   }
+}
 
-  if marks.is_empty() { @site_marks.swap_remove(site) } else { @site_marks[site] = copy marks }
+spec fn is_adapted(page: Page, before: Page, site: Site, had: [Text], has: [Text]) -> Bool {
+  if before.site == site {
+    page.marks == before.marks and page.follows(before, shift_between(had, has, before.marks))
+  } else {
+    page == before
+  }
+}
+
+pub spec fn State.has_mark(self, page: Page, mark: Text) -> Bool {
+  page.marks.has(mark) or @marks_of_site(page.site).has(mark)
 }
 
 spec fn concerns(change: Change, url: Text, state: State) -> Bool {
