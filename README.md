@@ -34,6 +34,25 @@ With the usual settings, a page's entry in the report looks like this:
       next      overdue by 1h 15m: the budget is spent, and has room again in 10h 45m
       ignoring  Visitors: *
 
+## Finding and marking a counter
+A visitor counter makes a page look changed at every visit, so the page takes more and more of the budget. `noisy` finds such pages, and `changes` shows the line that does it:
+
+    $ lookagain noisy
+    https://choir.example/about  every 1h
+    https://choir.example/news   every 1h
+    $ lookagain changes https://choir.example/about
+    - Visitors: 41
+    + Visitors: 42
+
+Mark that line for the whole site, or for one page with `ignore`. Each of those replaces the list that was there, so give the old patterns again too. `changes` goes by the patterns as they are now, so you can check a pattern at once:
+
+    $ lookagain ignore-site choir.example 'Visitors: *'
+    choir.example (2 pages) has 1 pattern
+    $ lookagain changes https://choir.example/about
+    no change
+
+A page whose patterns change keeps its last capture, and the next one is compared with that under the new patterns, if it was kept. Its comparisons are dropped, and its interval goes back to a day, unless patterns were only added and no comparison had found a change. Keep a pattern narrow: one that swallows the whole page also gives `no change`, and the page's next capture then fails.
+
 ## Commands
 | Command | What it does |
 |-|-|
@@ -49,11 +68,13 @@ With the usual settings, a page's entry in the report looks like this:
 | `noisy` | Lists the pages whose last five comparisons all found a change |
 | `changes URL` | Shows the lines that differ between a page's last two captures |
 
-A pattern matches a whole line, apart from the spaces around it. `*` stands for anything, `?` for one character, and `\` makes the next one literal. The exit code is 1 if a request is refused or the daemon can't start, 2 for a bad command line, and 3 if the daemon doesn't answer or its answer can't be printed.
+A page's patterns are its own and its site's together. A pattern matches a whole line, apart from the spaces around it. `*` stands for anything, `?` for one character, and `\` makes the next one literal. The exit code is 1 if a request is refused or the daemon can't start, 2 for a bad command line, and 3 if the daemon doesn't answer or its answer can't be printed.
 
 **The capture command** gets the URL as its one argument, archives the page however you like, and prints what's to be compared. It has failed unless it exits with 0, prints a line that's neither blank nor boilerplate, stays within `--timeout` and `--max-bytes`, and leaves no process behind. So pass `--fail` to curl, or an error page counts as content. A page that's really empty, or that a pattern swallows whole, stays overdue. It should leave descriptor 3 open, which holds the lock on its site.
 
-**The socket** is `--socket`, or `$LOOKAGAIN_SOCKET`, or ./lookagain.sock. Anyone who may write to it can use every command, and so have the capture command run on any URL. Its mode follows the umask, so to share it with a group, start the daemon under `umask 007` with the socket in that group's setgid folder. Other programs can send it a line of JSON, as src/protocol.stet describes.
+**The socket** is `--socket`, or `$LOOKAGAIN_SOCKET`, or ./lookagain.sock. Anyone who may write to it can use every command, and so have the capture command run on any URL. **They can also read captures,** with `changes`. That includes anything that the capture command can reach and they can't, such as a page on your own network or behind its login. The socket's mode follows the umask, so to share it with a group, start the daemon under `umask 007` with the socket in that group's setgid folder. Other programs can send it a line of JSON, as src/protocol.stet describes.
+
+**The state folder** has each page's last two successful captures in kept/, uncompressed, unless they're over 1 MiB. So allow twice a page's size on disk, which is at most 2 MiB a page, and 4 GB for 100,000 pages of 20 KB. No capture starts while that disk is full. `remove` deletes a page's captures, and the daemon deletes any other file that it finds in kept/. A folder from a version that kept no captures opens as it is, but that version can't open it afterwards.
 
 ## How it chooses
 - A page is due once it has an even chance of having changed, going by its last 20 comparisons. That interval starts as a day, and stays between `--shortest` (an hour) and `--longest` (30 days).
@@ -72,9 +93,9 @@ Each part is followed by where its proof stops. What lies beyond is only tested.
 - *Only tested:* which site a URL belongs to, that each site has a lock of its own, and that a capture's processes hold it until they're all gone.
 
 **Requests**
-- A request that's accepted makes just the change that it asks for. A site's pause and its closing only change when they're set, and a page only when it's named or its own capture ends. Adding a page again leaves it alone.
-- The daemon only says that a change is made once it's in the journal, and only says that none is needed while the journal is in order. A refusal leaves the running daemon's state as it was. An `add`, `pause`, `closing` or `staying` with no mistake in it is only refused if it can't be saved, or if its patterns are over the limit. No request stores more than 128 MiB of patterns.
-- *Only tested:* that a good `remove`, `ignore` or `report` is accepted, the socket, and the client.
+- A request that's accepted makes just the change that it asks for. A site's pause, its patterns and its closing only change when they're set, and a page only when it's named, its site's patterns are set or its own capture ends. Adding a page again leaves it alone.
+- The daemon only says that a change is made once it's in the journal, and only says that none is needed while the journal is in order. A refusal leaves the running daemon's state as it was. An `add`, `ignore-site`, `pause`, `closing` or `staying` with no mistake in it is only refused if it can't be saved, or if its patterns are over the limit. No request stores more than 128 MiB of patterns.
+- *Only tested:* that a good `remove`, `ignore`, `report`, `changes` or `noisy` is accepted, the socket, and the client.
 
 **Restarts**
 - Replaying an entry of the journal makes the same change, at the same time, as when it was written.
@@ -85,6 +106,12 @@ Each part is followed by where its proof stops. What lies beyond is only tested.
 - A run counts as a capture exactly when it's reported to have exited with 0, and its output is complete, isn't flagged as too large, and has a line that's neither blank nor boilerplate under the patterns that its page has when the result is saved. One that the journal shows as cut off, or whose site couldn't be locked, has failed.
 - A result goes to the page that was being captured. A failure changes no page's evidence, and doesn't move the time that the page is due. A page only counts as unchanged when two successful captures had the same fingerprint.
 - *Only tested:* gathering a command's output, boilerplate matching, fingerprints and the estimate.
+
+**Patterns and kept captures**
+- If a page's own and its site's patterns together stay the same set, nothing else about it changes. Otherwise it keeps its last captures and their time. It keeps its comparisons just if patterns were only added and none found a change, and loses its failures just if the latest was for boilerplate.
+- A fingerprint isn't compared once its page's patterns have changed. Any comparison is then with the kept capture, and both sides go by the patterns as they stand.
+- A page has on record the SHA-256 of each of its last two successful captures that was kept, and a failure replaces neither. `changes` only compares bytes that match those two, under the page's patterns as they are now.
+- *Only tested:* that a kept capture is still there to be read, also after a crash, that `remove` deletes it, which lines `changes` prints, and which pages `noisy` lists.
 
 **The overdue list**
 - The scheduler's list has exactly the pages that are due, which includes any that has had no successful capture for `--longest`. The text that answers `overdue` has a line for each of them, whatever it's waiting for.
@@ -100,9 +127,10 @@ Each part is followed by where its proof stops. What lies beyond is only tested.
 The daemon stops with a panic if the schedule picks a capture that the ledger refuses, if a site gets a second process, or if a capture ends that wasn't running. The limits in package.stet say which files, socket and program it may use.
 
 ## How it's tested
-- The daemon is compared with a plain record of requests and visits, on generated requests, restarts and changes of date (src/model.tests).
+- The daemon is compared with a plain record of requests and visits, on generated requests, restarts and changes of date (src/model.tests), and with a plain record of captures and patterns (src/history.tests).
 - It's run through simulated crashes, power cuts and failing disks (src/faults.tests), and with real processes, kills and 64 clients at once (test/).
-- With 100,000 pages, a full report takes about a second, and the daemon under 200 MB. Each page's patterns add to that. Many requests together can store more patterns than fit in memory.
+- With 100,000 pages of 20 KB on one site, a full report takes under a second, `changes`, `noisy` and `ignore-site` take under half of one, and the daemon under 200 MB. Removing all those pages at once takes about 10 seconds, in which it answers nobody.
+- Each page's own patterns add to that memory. A site's are stored once, but a full report repeats them for each page, and needs twice its size in memory: about 170 MB in all with 5 short patterns, and 250 MB with 16. Many requests together can store more patterns than fit in memory, and one `ignore-site` can make a full report that doesn't.
 - The daemon answers nobody while it compares a capture. For 64 MiB and 20 ordinary patterns, that's up to 4 seconds. Very short patterns make a huge capture slow to compare: 60 MiB of one-letter lines, under 20 patterns like `*b*`, takes about 20 seconds in an ordinary build.
 
 Setting the date doesn't affect pauses or the budget. But across a reboot the date is all there is to go by, so a pause can end, or budget come back, early by as much as the date has moved ahead since the daemon last noted it. The daemon notes a change of over a second within a minute, and when it's stopped. If it starts after a reboot with a date that's behind, pages fall due late by up to the time that it was down. Where /proc isn't mounted, every restart counts as a reboot.

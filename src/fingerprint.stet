@@ -1,4 +1,4 @@
-// Reduces a capture to a fingerprint, so that two captures can be compared without keeping them.
+// Reduces a capture to a fingerprint, so that two captures can be compared even if they aren't kept.
 import glob
 import sha256
 
