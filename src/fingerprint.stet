@@ -1,4 +1,5 @@
-// Reduces a capture to a fingerprint, so that two captures can be compared even if they aren't kept.
+// Reduces a capture to a fingerprint, so that two captures can be compared even if they aren't
+// kept.
 import glob
 import sha256
 

@@ -1,4 +1,5 @@
 import exec { Script }
+import tasks
 import server/scenarios { wait }
 import ./machine { Stop, ask, capture, often, start_daemon, stop, watch, with_machine }
 
@@ -168,4 +169,21 @@ test "a shift goes by both lists together, as sets" (
   shift = Replacement.new(spell(before), spell(after)).shift(spell(others))
   expect (shift is :some_dropped) == had.any(mark => not has.has(mark))
   expect (shift is :same) == (Set.of(had) == Set.of(has))
+}
+
+test "volunteers who mark a page and its site at once each have their way" {
+  with_machine(() => {
+    _ = start_daemon(often)
+    watch(url, "News\nVisitors: 1\nTime: 1\n")
+    capture("News\nVisitors: 2\nTime: 2\n")
+    requests = [
+      "ignore {url} 'Time: *'",
+      "ignore-site choir.example 'Visitors: *'",
+      "changes {url}",
+    ]
+    replies = simulate(only: [], () => tasks.map_index(3, i => ask(requests[i])))
+    expect not replies[2].contains("News") and ask("changes {url}") == "no change\n"
+    capture("News\nVisitors: 3\nTime: 3\n")
+    expect reports("changed in 0 of 1 comparison")
+  })
 }
