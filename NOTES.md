@@ -1,7 +1,9 @@
 # Notes
 
 ## Open questions about the spec
-- **Should a new pattern that swallows a page's last capture whole make the page due at once?** It doesn't. The page keeps that capture and its time, as with any change of patterns, so the mistake only shows when its next capture fails with `printed nothing but boilerplate`. Until then `changes` may say `no change`. So rule 8 goes by the patterns that a capture had when it was saved. To notice sooner, `ignore-site` would have to read a capture of every page of the site.
+- **Should `now` go ahead of closing sites?** It doesn't, since rule 6 outranks it: a page of a site that's staying waits for every closing site's page that's ready. A closing site's page that's asked for goes ahead of all that aren't, even those of a site that closes sooner.
+- **Should `now` leave the budget that a closing site needs?** It doesn't. The even pace is what saves that budget while the closing site has its pause, and a page that's asked for skips the pace. So asking for many pages at once can spend it.
+- **Is a page still due if the try that was asked for fails?** It is, until a capture succeeds. Otherwise the failure would take it off the overdue list, against rule 4. It has used its jump, so it waits out the usual delay after a failure and takes its usual place in the queue.
 
 ## Rules that must always hold
 1. A site never has two captures running at once, even just after a crash.
@@ -15,6 +17,8 @@
 9. A page that fails on its site's last day may be tried again within four times `--shortest`, and its site's pause and the budget hold as ever.
 10. `changes` only shows lines of that page's last two successful captures, the same two that the report goes by, even after a crash or a power cut. A failed capture never replaces one.
 11. Two captures are only compared under the same patterns, so changing patterns never makes an unchanged page count as changed.
+12. A page that I've asked for doesn't lose its try, even if the daemon restarts before it starts.
+13. However often I ask before that try, the page jumps the queue only once.
 
 ## Other rules
 - The budget holds for any 24 hours, and so for every calendar day everywhere. It doesn't reset at midnight.
@@ -27,6 +31,7 @@
 - The daemon keeps each page's last two successful captures whole. One of over 1 MiB counts as ever, but isn't kept. One that's missing, damaged or can't be read counts as not kept.
 - A capture that can't be written to disk waits for room, like any other result.
 - `remove` deletes a page's captures before it answers. If that fails, the page is still removed, and the daemon logs why and tries again about once a minute. After a crash, the next daemon deletes them.
+- A new pattern that swallows a page's last capture whole doesn't make the page due, so rule 8 goes by the patterns that a capture had when it was saved. `changes` prints `nothing but boilerplate` if neither capture has anything else left but blank lines, even if those differ.
 - `changes` counts a blank line as a line. A tab inside a line, and a mark that changes the direction of text, are shown as `�` like any control character.
 - `noisy` needs five comparisons to list a page. It orders pages by their exact intervals, which it rounds to show them.
 - A reboot trusts the date for how long the machine was off. If the date jumps ahead while the daemon is down, or in the minute before a power cut, a pause can end and budget come back early. If the machine boots with an old date, the time that it was off is lost, and pages fall due that much later.
@@ -36,12 +41,15 @@
 - A site's own pause replaces `--pause`, even if it's shorter. A change to either also applies to a pause that's under way.
 - A site keeps its pause, its patterns and its closing when its pages are removed, and can be given them before it has any.
 - A closing date begins at midnight UTC. The priority lasts until `staying`, even past that date, since sites often linger. Announcing it again only changes the date.
-- Closing sites aren't held to the even pace, and can take the whole budget. Among them, pages that haven't been tried since the announcement, or since their last day began, go first, starting with the site that closes soonest.
-- A closing site's page that fails stays overdue, and ahead of every site that's staying. But its retries go behind the closing pages that haven't had their try, even on its last day.
+- Closing sites aren't held to the even pace, and can take the whole budget. Among them, pages that are asked for go first. Next are those that haven't been tried since the announcement, or since their last day began, starting with the site that closes soonest.
+- A closing site's page that fails stays overdue, and ahead of every site that's staying. But unless it's asked for, its retries go behind the closing pages that haven't had their try, even on its last day.
 - Whether a failure was on the last day goes by when it was saved, and by the closing date as it stands now. So `staying` or a new date changes a delay that's under way. Failures on that day still count toward the delays after it.
+- A page that's asked for with `now` skips `--shortest`, the delay after a failure and the even pace. It still waits for its site, its site's pause, the budget, `--jobs` and the disk. Pages that are asked for in one request go in the order given.
+- A page's try is the first capture of it that starts after the request. It's used once that start is in the journal, even if the command can't be run, or a shutdown or a crash cuts it off. Asking while it runs earns another.
+- A capture that was running when its page was asked for counts as ever, but leaves the page asked for and overdue. `remove` forgets a request, and changing patterns doesn't.
 - Only http and https URLs are accepted, with a host in ASCII and no user name or password. The fragment is dropped.
 - Adding a page that's already watched changes nothing, not even its patterns. A request with any mistake in it is refused whole.
-- A page is overdue from the moment that it's due until a capture succeeds, so new pages and those being captured are listed too. In that list, a URL of over 100 characters sticks out of its column.
+- A page is overdue from the moment that it's due until a capture succeeds (after `now`, one that started since), so new pages and those being captured are listed too. In that list, a URL of over 100 characters sticks out of its column.
 - While the disk is full or failing, no capture starts, changes are refused, and each overdue page is shown as on hold. The daemon tries again every 30 seconds.
 - One site's bad lock file holds up every capture, until someone mends the file that `overdue` names.
 - A result is dated from when it's saved. After days on a full disk, up to `--jobs` pages look that much fresher than they are.
