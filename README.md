@@ -51,7 +51,7 @@ Mark that line for the whole site, or for one page with `ignore`. Each of those 
     $ lookagain changes https://choir.example/about
     no change
 
-A page whose patterns change keeps its last capture, and the next one is compared with that under the new patterns, if it was kept. Its comparisons are dropped, and its interval goes back to a day, unless patterns were only added and no comparison had found a change. Keep a pattern narrow: one that swallows the whole page also gives `no change`, and the page's next capture then fails.
+A page whose patterns change keeps its last capture, and the next one is compared with that under the new patterns, if it was kept. Its comparisons are dropped, and its interval goes back to a day, unless patterns were only added and no comparison had found a change. Keep a pattern narrow: if it leaves only blank lines of both captures, `changes` prints `nothing but boilerplate`. That doesn't make the page due, and its next capture fails if it's swallowed too.
 
 ## Commands
 | Command | What it does |

@@ -4,10 +4,13 @@ import ./fingerprint
 
 pub fn describe(older: [u8], newer: [u8], marks: [Text]) -> Text {
   (before, after) = (fingerprint.lines(older, marks), fingerprint.lines(newer, marks))
+  if are_blank(before) and are_blank(after) { return "nothing but boilerplate\n" }
   if before == after { return "no change\n" }
   text = show("-", only_in(before, after)) + show("+", only_in(after, before))
   if text.is_empty() { "the same lines, reordered or repeated\n" } else { text }
 }
+
+fn are_blank(lines: [List<u8>]) -> Bool { lines.all(line => line.trim().is_empty()) }
 
 // Each line once, in the order that they first appear.
 fn only_in(lines: [List<u8>], others: [List<u8>]) -> List<List<u8>> {

@@ -7,12 +7,15 @@ with scenarios
 fn compare(older: [u8], newer: [u8]) -> Text { describe(older, newer, ["Visitors: *"]) }
 
 test compare {
-  "a\nb\nb\nc\n", "d\nc\nd\na\n"       => "- b\n+ d\n"
-  "d\nc\nd\na\n", "a\nc\nd\n"          => "the same lines, reordered or repeated\n"
-  "z\ny\nz\nk\n", "k\nc\nb\nc\n"       => "- z\n- y\n+ c\n+ b\n"
-  "a\nVisitors: 1\n", "Visitors: 2\na" => "no change\n"
-  "a\n", "a\n\n"                       => "+ \n"
-  "a\n", " a\na\r\n"                   => "- a\n+ a\n+ a\n"
+  "a\nb\nb\nc\n", "d\nc\nd\na\n"        => "- b\n+ d\n"
+  "d\nc\nd\na\n", "a\nc\nd\n"           => "the same lines, reordered or repeated\n"
+  "z\ny\nz\nk\n", "k\nc\nb\nc\n"        => "- z\n- y\n+ c\n+ b\n"
+  "a\nVisitors: 1\n", "Visitors: 2\na"  => "no change\n"
+  "a\n", "a\n\n"                        => "+ \n"
+  "a\n", " a\na\r\n"                    => "- a\n+ a\n+ a\n"
+  "Visitors: 1\n", "Visitors: 2\n"      => "nothing but boilerplate\n"
+  "Visitors: 1\n\n", " \r\nVisitors: 1" => "nothing but boilerplate\n"
+  "Visitors: 1\n", "a\nVisitors: 2\n"   => "+ a\n"
 }
 
 test "a line is shown without its spaces, its control characters or bytes that aren't text" {
@@ -35,6 +38,17 @@ test "there's no change exactly when the fingerprints are the same" (first: Line
   marks: List<Text> = ["Visitors: *"]
   expect (describe(older, newer, marks) == "no change\n")
     == (fingerprint.of(older, marks) == fingerprint.of(newer, marks))
+}
+
+test "there's nothing but boilerplate exactly when both captures would fail" (
+  first: Lines,
+  second: Lines,
+) {
+  older = first.map(line => line.text).join("\n")
+  newer = second.map(line => line.text).join("\n")
+  marks: List<Text> = ["Visitors: *"]
+  expect (describe(older, newer, marks) == "nothing but boilerplate\n")
+    == (fingerprint.of(older, marks) is none and fingerprint.of(newer, marks) is none)
 }
 
 const too_few = "there aren't two captures to compare\n"
@@ -90,5 +104,17 @@ test "what changed can be seen while the disk is full" {
     scenarios.set_disk_fault(:full)
     scenarios.wait(5m)
     expect ask("changes http://a.example") == "- apple\n+ banana\n" and ask("noisy") == ""
+  })
+}
+
+test "a pattern that swallows both captures is shown up, and doesn't make the page due" {
+  with_machine(() => {
+    (title, shown) = each(("", "nothing but boilerplate\n"), ("Title\n", "- Title\n"))
+    _ = start_daemon()
+    watch("http://a.example", "{title}<p>News Visitors: 7</p>\n")
+    capture("<p>Sold out Visitors: 8</p>\n")
+    scenarios.wait(10m)
+    _ = ask("ignore http://a.example '*Visitors: *'")
+    expect ask("changes http://a.example") == shown and ask("overdue") == ""
   })
 }

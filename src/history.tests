@@ -95,6 +95,7 @@ fn Model.changes(self, page: Page) -> Text {
   }
 
   (older, newer) = (@content(page, captures[0].lines), @content(page, captures[1].lines))
+  if older.is_empty() and newer.is_empty() { return "nothing but boilerplate\n" }
   var shown = List<Text>()
   for line in older {
     if not newer.has(line) { shown.push_unique("- {line.name}\n") }
