@@ -25,8 +25,14 @@ pub fn interval(page: Page, bounds: Bounds, closing: Calls?) -> Duration {
   if closing is none { usual } else { max(usual / closing_speedup, bounds.shortest) }
 }
 
-// Only a success moves this, so a page that keeps failing stays overdue.
+// A failure doesn't move this, so a page that keeps failing stays overdue.
 pub fn due(page: Page, bounds: Bounds, closing: Calls?) -> Moment {
+  usual = usual_due(page, bounds, closing)
+  min(usual, page.wanted_since() else usual)
+}
+
+// When the page is due if nobody asks for it.
+fn usual_due(page: Page, bounds: Bounds, closing: Calls?) -> Moment {
   claim if page.evidence is none { result == page.added }
   claim if page.evidence is some(seen) {
     usual = seen.captured + interval(page, bounds, closing)
@@ -46,13 +52,15 @@ pub fn due(page: Page, bounds: Bounds, closing: Calls?) -> Moment {
 
 // When a page that has failed may be tried again. The delay doubles with each failure, so that dead
 // pages don't use up the budget. It stays short on a site's last day, which is the last chance.
+// A page that's asked for has no delay.
 pub fn retry_at(page: Page, bounds: Bounds, closing: Calls?) -> Moment? {
   // A page that keeps failing is neither hammered nor given up on.
-  claim (result is none) == (page.failures is none)
+  claim (result is none) == (page.failures is none or page.ask is not none)
   claim if result is some(retry) and page.failures is some(latest) {
     latest.at + bounds.shortest <= retry <= latest.at + bounds.longest
   }
 
+  if page.ask is not none { return none }
   failures = try page.failures
   var delay = bounds.shortest
   for _ in 1..failures.count {

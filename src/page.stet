@@ -48,12 +48,21 @@ pub data Evidence {
 // The failures since the last success. `at` and `reason` are the latest one's.
 pub data Failures { count: Size, at: Moment, reason: Text }
 
+// A volunteer's request for a capture now. Of two requests, the earlier has the lower `turn`, even
+// if they came at the same moment.
+pub data Ask { at: Moment, turn: Size }
+
 pub type Page {
   pub readonly site: Site,
   pub readonly marks: List<Text>,
   pub readonly added: Moment,
   pub readonly evidence: Evidence? = none,
   pub readonly failures: Failures? = none,
+  // The request that's waiting for its try.
+  pub readonly ask: Ask? = none,
+  // When the page was asked for, from the start of that try until a capture succeeds. This keeps
+  // the page due, or a try that failed would make it look up to date.
+  pub readonly owed_since: Moment? = none,
 }
 
 pub Page is Bytes
@@ -71,6 +80,17 @@ pub fn Page.uses(self, slot: Slot) -> Bool {
 pub fn Page.is_noisy(self) -> Bool {
   latest = (@evidence?.comparisons else []).last_items(noisy_streak)
   latest.size == noisy_streak and latest.all(comparison => comparison.changed)
+}
+
+// When the earliest request was made that no capture has satisfied.
+pub fn Page.wanted_since(self) -> Moment? { @owed_since else @ask?.at }
+
+pub fn Page.ask_for(edit self, ask: Ask) { @ask = @ask else ask }
+
+// A capture of the page has started, which is the try of any request that was waiting.
+pub fn Page.start_try(edit self) {
+  @owed_since = @wanted_since()
+  @ask = none
 }
 
 pub fn Page.record(edit self, outcome: Outcome, now: Moment) {
@@ -117,6 +137,7 @@ pub fn Page.record(edit self, outcome: Outcome, now: Moment) {
     }
     :captured(seen) => {
       @failures = none
+      @owed_since = none
       @evidence = if @evidence is some(before) {
         before.followed_by(seen, now)
       } else {

@@ -151,7 +151,10 @@ pub fn Schedule.obstacle(self, url: Str, page: Page) -> Obstacle? {
   if running is not none { return :site_busy }
   pause_left = @state.ledger.pause_left(page.site, @pause(page.site), @now)
   if pause_left > 0s { return :site_paused(pause_left) }
-  if @pacing_wait > 0s and not @state.closings.has(page.site) { return :pacing(@pacing_wait) }
+  if @pacing_wait > 0s and page.ask is none and not @state.closings.has(page.site) {
+    return :pacing(@pacing_wait)
+  }
+
   if @state.ledger.running.size >= @policy.jobs { return :no_free_job }
   none
 }
@@ -180,14 +183,19 @@ fn Obstacle.time_left(self) -> Duration {
   }
 }
 
-// The lowest rank goes first. Closing sites come before all others. Among their pages, those that
-// haven't been tried since a call come first, starting with the site that closes soonest.
+// The lowest rank goes first. Closing sites come before all others, and on each side of that line
+// the pages that are asked for lead. Next among the closing sites' pages are those that haven't
+// been tried since a call, starting with the site that closes soonest.
 fn Schedule.rank(self, page: Page) -> (Int, Int, (Bool, Int)) {
-  calls = @calls(page.site) else return (2, 0, @need(page))
+  if page.ask is some(ask) {
+    return (if @state.closings.has(page.site) { 0 } else { 3 }, ask.turn, @need(page))
+  }
+
+  calls = @calls(page.site) else return (4, 0, @need(page))
   is_called =
     page.last_try() is not some(tried) or (calls.first_after(tried) is some(call) and call <= @now)
-  if not is_called { return (1, 0, @need(page)) }
-  (0, calls.last_day?.micros() else Int.max_value(), @need(page))
+  if not is_called { return (2, 0, @need(page)) }
+  (1, calls.last_day?.micros() else Int.max_value(), @need(page))
 }
 
 // Orders the pages within a rank. Pages that have never been tried lead, oldest first, since

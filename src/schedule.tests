@@ -285,3 +285,94 @@ test "a failure's delay is cut short on its site's last day, and on no other" (
   schedule = Schedule.new(world.state, world.policy, world.now, date)
   expect schedule.obstacle(url, world.state.pages[url]) == :retry_delay(delay)
 }
+
+fn World.ask(edit self, names: [Str]) {
+  @state.apply(:ask(names.map(name => page_at(name).url)), @now)
+}
+
+fn World.due(self, name: Str) -> Moment { @schedule().due(@state.pages[page_at(name).url]) }
+fn World.order(edit self) -> List<Text> { @run(1s, (_, _) => "").map(visit => visit.0) }
+
+test "a page that's asked for is due from then, unless it was due already" {
+  var world = World {}
+  world.watch(["new", "fresh"])
+  world.visit("fresh", showing("one"))
+  world.now += 10m
+  world.ask(["new", "fresh"])
+  world.now += 5m
+  world.ask(["fresh"])
+  expect world.due("new") == world.now - 15m and world.due("fresh") == world.now - 5m
+}
+
+test "pages that are asked for go in that order and once each, even within one moment" {
+  var world = World {}
+  world.watch(["new", "a", "b", "failed"])
+  for name in ["a", "b"] { world.visit(name, showing("one")) }
+  world.visit("failed", :failed("down"))
+  world.now += 10m
+  world.ask(["failed", "b"])
+  world.ask(["a", "b", "failed"])
+  expect world.order() == ["failed", "b", "a", "new"]
+  expect world.run(59m, (_, _) => "").is_empty()
+}
+
+test "a page that's asked for still waits for its site, the budget and a job, but isn't paced" {
+  var world = World {}
+  world.watch(["a/1", "a/2", "b", "c"])
+  world.start("a/1")
+  world.start("b")
+  world.ask(["a/2", "c"])
+  expect world.obstacle("a/2") == :site_busy and world.obstacle("c") == :no_free_job
+  world.state.apply(:end(Site("a"), showing("one")), world.now)
+  expect world.obstacle("a/2") == :site_paused(1m)
+  world.policy.budget = 3
+  expect world.obstacle("c") is none
+  world.policy.budget = 2
+  expect world.obstacle("c") == :budget_spent(24h)
+}
+
+test "asking puts a page ahead of a closing site only if its own is closing" {
+  var world = World {}
+  world.watch(["staying", "asked", "retried", "sooner", "later"])
+  world.announce("retried", 9)
+  world.announce("sooner", 9)
+  world.announce("later", 90)
+  for name in ["retried", "later"] { world.visit(name, :failed("down")) }
+  world.now += 2h
+  world.ask(["asked", "later"])
+  expect world.order() == ["later", "sooner", "retried", "asked", "staying"]
+}
+
+test "a try that fails leaves its page overdue, with the usual delay and place in the queue" {
+  var world = World {}
+  world.watch(["asked"])
+  world.visit("asked", showing("one"))
+  world.now += 10m
+  asked_at = world.now
+  world.ask(["asked"])
+  world.start("asked")
+  expect world.due("asked") == asked_at
+  world.state.apply(:end(Site("asked"), :failed("down")), world.now)
+  expect world.due("asked") == asked_at and world.obstacle("asked") == :retry_delay(1h)
+
+  world.now += 1h
+  world.watch(["new"])
+  expect world.order() == ["new", "asked"] and world.schedule().overdue().is_empty()
+}
+
+test "a capture that was running isn't the try, even if it's the try of an earlier request" {
+  var world = World {}
+  world.watch(["a"])
+  if each(true, false) { world.ask(["a"]) }
+  world.start("a")
+  world.now += 5s
+  world.ask(["a"])
+  has_failed = each(true, false)
+  world.state.apply(
+    :end(Site("a"), if has_failed { :failed("down") } else { showing("one") }),
+    world.now,
+  )
+  expect world.due("a") == if has_failed { world.now - 5s } else { world.now }
+  expect world.obstacle("a") == :site_paused(1m)
+  expect world.run(1h, (_, _) => "").size == 1
+}

@@ -3,7 +3,7 @@ import bytes { Bytes }
 import ./address { Address, Site }
 import ./closing { Closing }
 import ./ledger { Ledger }
-import ./page { Outcome, Page }
+import ./page { Ask, Outcome, Page }
 import ./patterns { Replacement, shift_between }
 
 pub type State {
@@ -13,6 +13,7 @@ pub type State {
   pub readonly ledger: Ledger = Ledger.new(),
   pub readonly last_start: Moment? = none,
   pub readonly site_marks: Map<Site, List<Text>> = Map(),
+  pub readonly next_turn: Size = 0,  // for the next page that's asked for
 }
 
 pub State is Bytes
@@ -27,6 +28,7 @@ pub type Change =
   | end(Site, Outcome)
   | set_marks(url: Text, marks: List<Text>)
   | set_site_marks(Site, List<Text>)
+  | ask(urls: List<Text>)
 
 pub fn State.new() -> State { State {} }
 
@@ -66,8 +68,8 @@ pub fn State.apply(edit self, change: Change, now: Moment) {
     }
   }
 
-  // A page is only changed by a request that names it or sets its site's patterns, or by the end of
-  // its own capture.
+  // A page is only changed by a request that names it or sets its site's patterns, by the end of
+  // its own capture, or by the start of a try that was asked for.
   claim every url: Text {
     if not concerns(change, url, old self) { @pages.get(url) == (old @pages).get(url) }
   }
@@ -169,6 +171,11 @@ pub fn State.apply(edit self, change: Change, now: Moment) {
       watched.set_marks(marks, @site_marks.get(watched.site) else [])
     }
     :set_site_marks(site, marks) => @set_site_marks(site, marks)
+    :ask(urls) => for url in urls {
+      edit watched = @pages.get(url) else continue
+      watched.ask_for(Ask { at: now, turn: @next_turn })
+      @next_turn += 1
+    }
     :set_pause(site, some(pause)) => @pauses[site] = pause
     :set_pause(site, none) => _ = @pauses.swap_remove(site)
     :set_closing(site, some(closing)) => @closings[site] = closing
@@ -176,6 +183,7 @@ pub fn State.apply(edit self, change: Change, now: Moment) {
     :start(target) => {
       @ledger.start(target)
       @last_start = now
+      if edit @pages.get(target.url) is some(watched) { watched.start_try() }
     }
     :end(site, outcome) => {
       url = @ledger.end(site, now) else panic("only a capture that's running can end")
@@ -226,11 +234,12 @@ pub spec fn State.has_mark(self, page: Page, mark: Text) -> Bool {
 spec fn concerns(change: Change, url: Text, state: State) -> Bool {
   match change {
     :watch(pages, _) => any new in pages { new.url == url }
-    :unwatch(urls) => urls.has(url)
+    :unwatch(urls) | :ask(urls) => urls.has(url)
     :set_marks(named, _) => named == url
     :set_site_marks(site, _) => state.pages.get(url)?.site == site
     :end(site, _) => state.ledger.running.get(site) == url
-    :set_pause(_, _) | :set_closing(_, _) | :start(_) => false
+    :start(target) => target.url == url and state.pages.get(url)?.ask is not none
+    :set_pause(_, _) | :set_closing(_, _) => false
   }
 }
 

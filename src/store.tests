@@ -27,7 +27,9 @@ fn fill(checkpoint_bytes: Int) -> State {
     store.commit(:end(news.site, :captured(Capture { fingerprint: [u8(visit / 2); 32] })))
   }
 
+  store.commit(:ask([news.url]))
   expect store.start(news, 0s, 99) is not none
+  store.commit(:ask([news.url]))
   store.state
 }
 
