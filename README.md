@@ -53,12 +53,25 @@ Mark that line for the whole site, or for one page with `ignore`. Each of those 
 
 A page whose patterns change keeps its last capture, and the next one is compared with that under the new patterns, if it was kept. Its comparisons are dropped, and its interval goes back to a day, unless patterns were only added and no comparison had found a change. Keep a pattern narrow: if it leaves only blank lines of both captures, `changes` prints `nothing but boilerplate`. That doesn't make the page due, and its next capture fails if it's swallowed too.
 
+## Asking for a capture now
+If you know better than the estimate, `now` has a page captured as soon as it can be, and keeps its history:
+
+    $ lookagain now https://choir.example/news
+    asked for https://choir.example/news
+
+It answers at once. The page is due from then, and goes ahead of the backlog, in the order that pages were asked for. It doesn't wait for `--shortest`, the delay after a failure or the even pace. It does wait for its site's pause, the budget and `--jobs`, and unless its own site is closing, for any closing site's page that's ready. Meanwhile its entry in the report has a line like `asked     5m ago`.
+
+The jump is good for one try, which a restart doesn't lose before it starts. Asking again until then changes nothing, and a capture that was already running isn't that try. If the try fails, the page stays overdue, and is tried again like any other that has failed. `remove` forgets the request, and changing patterns doesn't.
+
+Since `now` skips the even pace, asking for many pages can spend the day's budget at once, including what a closing site needs after its pause.
+
 ## Commands
 | Command | What it does |
 |-|-|
 | `serve --state FOLDER --capture PROGRAM --budget N` | Runs the daemon. `serve --help` lists its other settings |
 | `add URL... [--ignore PATTERN]...` | Starts watching pages |
 | `remove URL...` | Stops watching pages |
+| `now URL...` | Asks for pages to be captured as soon as they can be |
 | `ignore URL [PATTERN...]` | Replaces a page's own boilerplate patterns |
 | `ignore-site SITE [PATTERN...]` | Replaces the patterns that apply to all of a site's pages |
 | `pause SITE [DURATION]` | Gives a site its own pause, or the usual one again |
@@ -74,11 +87,11 @@ A page's patterns are its own and its site's together. A pattern matches a whole
 
 **The socket** is `--socket`, or `$LOOKAGAIN_SOCKET`, or ./lookagain.sock. Anyone who may write to it can use every command, and so have the capture command run on any URL. **They can also read captures,** with `changes`. That includes anything that the capture command can reach and they can't, such as a page on your own network or behind its login. The socket's mode follows the umask, so to share it with a group, start the daemon under `umask 007` with the socket in that group's setgid folder. Other programs can send it a line of JSON, as src/protocol.stet describes.
 
-**The state folder** has each page's last two successful captures in kept/, uncompressed, unless they're over 1 MiB. So allow twice a page's size on disk, which is at most 2 MiB a page, and 4 GB for 100,000 pages of 20 KB. No capture starts while that disk is full. `remove` deletes a page's captures, and the daemon deletes any other file that it finds in kept/. A folder from a version that kept no captures opens as it is, but that version can't open it afterwards.
+**The state folder** has each page's last two successful captures in kept/, uncompressed, unless they're over 1 MiB. So allow twice a page's size on disk, which is at most 2 MiB a page, and 4 GB for 100,000 pages of 20 KB. No capture starts while that disk is full. `remove` deletes a page's captures, and the daemon deletes any other file that it finds in kept/. A folder from a version that kept no captures opens as it is, and so does one from before `now`, but those versions may not be able to open it afterwards.
 
 ## How it chooses
 - A page is due once it has an even chance of having changed, going by its last 20 comparisons. That interval starts as a day, and stays between `--shortest` (an hour) and `--longest` (30 days).
-- When several pages are due, new ones go first, and then those most likely to have changed. Once half the budget is in use, or closing sites need all that's left, the rest is spread evenly over the day.
+- When several pages are due, those that are asked for go first, then new ones, and then those most likely to have changed. Once half the budget is in use, or closing sites need all that's left, the rest is spread evenly over the day.
 - A closing site goes ahead of all others, and gets a quarter of the interval. Each of its pages is also due once after the announcement, and once on the day before it closes.
 - A page that fails is retried after `--shortest`, and then twice as long each time, up to `--longest`. After a failure on its site's last day, it waits at most four times `--shortest`. That day is the 24 hours before the closing date begins in UTC, including their first moment.
 - Those last-day retries leave no budget for another closing site that's in its pause. So a dead site can spend what a slow, live one needs. `staying` or `remove` stops it.

@@ -32,6 +32,7 @@ type Command =
   | serve(Serve)  // run the daemon
   | add(urls: Urls, Add)  // start watching pages
   | remove(urls: Urls)  // stop watching pages
+  | now(urls: Urls)  // capture these pages as soon as possible
   | ignore(url: Text, patterns: List<Text>)  // replace a page's boilerplate patterns
   | ignore_site(site: Text, patterns: List<Text>)  // replace the patterns for all of a site's pages
   | pause(site: Text, duration: Pause?)  // give a site its own pause, or the usual one again
@@ -122,6 +123,7 @@ fn main() -> u8 {
     :serve(given) => return serve(socket, given)
     :add(urls, given) => :add(protocol.Add { urls, patterns: given.ignore })
     :remove(urls) => :remove(protocol.Remove { urls })
+    :now(urls) => :now(protocol.Now { urls })
     :ignore(url, patterns) => :ignore(protocol.Ignore { url, patterns })
     :ignore_site(site, patterns) => :ignore_site(protocol.IgnoreSite { site, patterns })
     :pause(site, duration) => :pause(protocol.Pause { site, seconds: duration })

@@ -6,6 +6,7 @@ import time
 pub type Request =
   | add(Add)
   | remove(Remove)
+  | now(Now)
   | ignore(Ignore)
   | ignore_site(IgnoreSite)
   | report(Report)
@@ -18,6 +19,7 @@ pub type Request =
 
 pub data Add { urls: List<Text>, patterns: List<Text> = [] }
 pub data Remove { urls: List<Text> }
+pub data Now { urls: List<Text> }
 pub data Ignore { url: Text, patterns: List<Text> }
 pub data IgnoreSite { site: Text, patterns: List<Text> }
 pub data Report { urls: List<Text> = [] }  // With none, it covers every page.

@@ -51,6 +51,7 @@ fn explain_page(schedule: Schedule, url: Str) -> Text {
     text += line("failures", "{failures.count} in a row, the last {ago} ago: {failures.reason}")
   }
 
+  if page.ask is some(ask) { text += line("asked", "{rough(schedule.now - ask.at)} ago") }
   late = schedule.now - schedule.due(page)
   lateness = if late >= 0s { "overdue by {rough(late)}: " } else { "" }
   text += line("next", lateness + status(schedule, url, page))

@@ -104,6 +104,7 @@ pub fn answer(request: Request, schedule: Schedule, archive: Archive) -> Answer 
   match request {
     :add(given) => add(schedule.state, given.urls, given.patterns)
     :remove(given) => remove(schedule.state, given.urls)
+    :now(given) => ask_for(schedule.state, given.urls)
     :ignore(given) => ignore(schedule.state, given.url, given.patterns)
     :ignore_site(given) => ignore_site(schedule.state, parse_site(given.site), given.patterns)
     :pause(given) => set_pause(schedule, parse_site(given.site), given.seconds)
@@ -150,6 +151,14 @@ fn remove(state: State, urls: [Text]) -> Answer {
   prove every url in named { removed.has(url) }
   text = removed.map(url => "no longer watching {url}\n").join("")
   Answer { text, change: :unwatch(removed) }
+}
+
+fn ask_for(state: State, urls: [Text]) -> Answer {
+  named = urls.map(url => watched_page(state, url).url)
+  asked = Set.of(named).keys()
+  new = asked.filter(url => state.pages[url].ask is none)
+  text = asked.map(url => "asked for {url}\n").join("")
+  Answer { text, change: if new.is_empty() { none } else { :ask(new) } }
 }
 
 fn ignore(state: State, url: Str, marks: [Text]) -> Answer {

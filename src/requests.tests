@@ -121,3 +121,13 @@ test "a site's patterns reach its own pages alone, and are listed after theirs" 
   expect ask(edit state, `{"command":"report"}`)
     .ends_with("  ignoring  x*\n  ignoring  �* (whole site)\n")
 }
+
+test "each page is asked for once, in the order given, and asking again changes nothing" {
+  var state = State.new()
+  _ = ask(edit state, `{"command":"add","urls":["http://a","http://b"]}`)
+  request = `{"command":"now","urls":["http://b","http://a","http://b/#top"]}`
+  expect ask(edit state, request) == "asked for http://b/\nasked for http://a/\n"
+  before = copy state
+  expect ask(edit state, request) == "asked for http://b/\nasked for http://a/\n"
+  expect state == before
+}

@@ -62,3 +62,12 @@ test "an older page's fingerprint isn't compared under new patterns" {
     expect ask("report").contains("changed in 0 of 2 comparisons") and ask("overdue") == ""
   })
 }
+
+test "an older page can be asked for" {
+  with_machine(() => {
+    start_on_old_folder()
+    expect not ask("report").contains("asked") and ask("overdue") == ""
+    _ = ask("now {url}")
+    expect ask("overdue") == "{url}  0s late  being captured now\n"
+  })
+}
