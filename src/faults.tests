@@ -133,3 +133,32 @@ test "whatever fails, the captures that are shown and kept are the last two in t
     expect visits_on_disk() == [last - 1, last]
   })
 }
+
+test "whatever fails, a page that's asked for gets its try, and only one" {
+  files: [(Str, [u8])] = [("/proc/sys/kernel/random/boot_id", "one")]
+  scenarios.run(main.main, autostart: false, files: files, other_programs: _ => fetch(), () => {
+    scenarios.main_host()
+      .start_service("serve --state state --capture fetch --budget 100 --pause 8s")
+    wait(1s)
+    expect run_command("add http://a/1").exit_code == 0
+    wait(3s)
+
+    // Both requests come during the site's pause, unless a fault holds them up.
+    (replies, is_in_pause) = simulate(() => {
+      began = Clock.monotonic()
+      codes = List.filled_by(2, _ => run_command("now http://a/1").exit_code)
+      took = Clock.monotonic() - began
+      wait(10s)
+      (codes, took < 6s)
+    })
+
+    wait(3m)
+    report = run_command("report").stdout
+    tries = (report.words().get(1)?.to_int() else panic("it's the budget in use")) - 1
+    expect Int(replies.has(0)) <= tries <= if is_in_pause { 1 } else { 2 }
+    expect not report.contains("asked")
+
+    // A try that a fault kept from the site isn't passed off as a capture.
+    if Sites.all().size == 1 and tries > 0 { expect report.contains("overdue by") }
+  })
+}

@@ -29,6 +29,7 @@ table Length | time: Duration {
 type Action =
   | add(Page)
   | remove(Page)
+  | now(Page, Page)
   // These give or take away a pattern that matches nothing.
   | ignore(Page, has_spare: Bool)
   | ignore_site(Host, has_spare: Bool)
@@ -60,6 +61,9 @@ data Visit {
   is_good: Bool = false,
   is_only_boilerplate: Bool = false,
 }
+
+// A page was asked for when this many visits had started.
+data Ask { page: Page, earlier_visits: Size }
 
 shared port Sites = Visits { arrive, leave, cut_off, all }
 
@@ -103,6 +107,7 @@ type Model {
   pages_with_spare: Set<Page> = Set(),
   hosts_with_spare: Set<Host> = Set(),
   patterns_changed: Map<Page, MonotonicTime> = Map(),
+  asks: List<Ask> = [],
   checked_visits: Size = 0,
   daemon: HostProcess? = none,
   // How early the daemon may be. Across a power cut it has only the date to go by, and the
@@ -112,7 +117,29 @@ type Model {
 
 // These take the visits that had started by the time in question.
 fn Model.is_overdue(self, page: Page, visits: [Visit], now: MonotonicTime) -> Bool {
-  @added.has(page) and not visits.any(visit => visit.is_good and @is_fresh(page, visit, now))
+  @added.has(page)
+    and (@is_owed(page, visits, now)
+      or not visits.any(visit => visit.is_good and @is_fresh(page, visit, now)))
+}
+
+// The visits to its page that started after this request, or none if it hadn't been made yet.
+fn Ask.tries(self, visits: [Visit]) -> List<Visit>? {
+  if @earlier_visits > visits.size { return none }
+  visits[@earlier_visits..].filter(visit => visit.page == @page)
+}
+
+// Where the page's first request that hasn't had a try comes among all the requests.
+fn Model.turn(self, page: Page, visits: [Visit]) -> Int? {
+  @asks.find_where(asked => asked.page == page and asked.tries(visits)?.size == 0)
+}
+
+// Whether the page was asked for, and no visit that started since then has succeeded.
+fn Model.is_owed(self, page: Page, visits: [Visit], now: MonotonicTime) -> Bool {
+  @asks.any(
+    asked => asked.page == page
+      and asked.tries(visits) is some(tries)
+      and not tries.any(visit => visit.is_good and visit.end is some(end) and end <= now)
+  )
 }
 
 // Whether this visit ended under an interval ago, and after the page was added. New patterns clear
@@ -130,9 +157,12 @@ fn Model.has_spare(self, page: Page) -> Bool {
 }
 
 fn Model.is_ready(self, page: Page, visits: [Visit], now: MonotonicTime) -> Bool {
+  if not @is_overdue(page, visits, now) { return false }
   pause = @pauses.get(page.host) else usual_pause
-  @added.has(page)
-    and not visits.any(visit => @is_fresh(page, visit, now))
+  has_just_failed = visits.last_where(visit => visit.page == page) is some(last)
+    and not last.is_good
+    and @is_fresh(page, last, now)
+  (@turn(page, visits) is not none or not has_just_failed)
     and visits.all(
       visit => visit.page.host != page.host or (visit.end is some(end) and now - end >= pause)
     )
@@ -143,14 +173,20 @@ fn Model.has_room(self, visits: [Visit], now: MonotonicTime) -> Bool {
   visits.size < @budget and visits.count(visit => visit.end is not some(end) or end > now) < jobs
 }
 
+fn Model.goes_before(self, page: Page, other: Page, visits: [Visit]) -> Bool {
+  if @closing.has(page.host) != @closing.has(other.host) { return @closing.has(page.host) }
+  @turn(page, visits) is some(turn) and turn < (@turn(other, visits) else @asks.size)
+}
+
 fn Model.check(edit self) {
   visits = Sites.all()
   for i in @checked_visits..visits.size {
     Visit { page, start, .. } = visits[i]
     expect @is_ready(page, visits[..i], start + @date_error) and @has_room(visits[..i], start)
-    if @closing.has(page.host) { continue }
     for rival in Page.all {
-      if @closing.has(rival.host) { expect not @is_ready(rival, visits[..i], start - lag) }
+      if @goes_before(rival, page, visits[..i]) {
+        expect not @is_ready(rival, visits[..i], start - lag)
+      }
     }
   }
 
@@ -159,7 +195,7 @@ fn Model.check(edit self) {
   // Only the pacing of the budget's second half may hold back a page that's ready.
   now = Clock.monotonic()
   for page in Page.all {
-    if @closing.has(page.host) or 2 * visits.size < @budget {
+    if @closing.has(page.host) or @turn(page, visits) is not none or 2 * visits.size < @budget {
       expect not (@is_ready(page, visits, now - lag) and @has_room(visits, now - lag))
     }
   }
@@ -176,6 +212,7 @@ fn Model.check(edit self) {
     expect report.contains("\n{page.url}\n") == @added.has(page)
   }
 
+  expect report.count("\n  asked  ") == Page.all.count(page => @turn(page, visits) is not none)
   expect report.count("priority  closing") == @added.count((page, _) => @closing.has(page.host))
 }
 
@@ -204,7 +241,16 @@ fn Model.act(edit self, action: Action) {
     :remove(page) => {
       was_watched = @added.swap_remove(page) is not none
       @pages_with_spare.swap_remove(page)
+      @asks.retain(asked => asked.page != page)
       expect run_command("remove {page.url}").exit_code == Int(not was_watched)
+    }
+    :now(first, second) => {
+      are_watched = @added.has(first) and @added.has(second)
+      if are_watched {
+        for page in [first, second] { @asks.push(Ask { page, earlier_visits: Sites.all().size }) }
+      }
+
+      expect run_command("now {first.url} {second.url}").exit_code == Int(not are_watched)
     }
     :ignore(page, has_spare) => {
       if has_spare and @added.has(page) {
@@ -304,4 +350,13 @@ test "new patterns bring forward only the page that failed for boilerplate" {
   request = each(Action.ignore(:empty, true), Action.ignore_site(:c, true))
   changes: List<Action> = [:remove(:contact), :wait(:medium), :wait(:medium), request]
   play(changes + [:ignore_site(:a, true), :ignore_site(:b, true), :wait(:medium)], 1000)
+}
+
+test "pages that are asked for keep their turns through each kind of restart" {
+  asks: List<Action> = [:now(:gone, :news), :now(:contact, :gone), :now(:events, :empty)]
+  restart = each(Action.stop, Action.crash, Action.power_cut)
+  play(
+    asks + [:closing(:c), restart, :wait(:medium)] + asks + [:wait(:medium), restart],
+    each(12, 1000),
+  )
 }
