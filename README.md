@@ -106,8 +106,8 @@ Each part is followed by where its proof stops. What lies beyond is only tested.
 - *Only tested:* which site a URL belongs to, that each site has a lock of its own, and that a capture's processes hold it until they're all gone.
 
 **Requests**
-- A request that's accepted makes just the change that it asks for. A site's pause, its patterns and its closing only change when they're set, and a page only when it's named, its site's patterns are set or its own capture ends. Adding a page again leaves it alone.
-- The daemon only says that a change is made once it's in the journal, and only says that none is needed while the journal is in order. A refusal leaves the running daemon's state as it was. An `add`, `ignore-site`, `pause`, `closing` or `staying` with no mistake in it is only refused if it can't be saved, or if its patterns are over the limit. No request stores more than 128 MiB of patterns.
+- A request that's accepted makes just the change that it asks for. A site's pause, its patterns and its closing only change when they're set, and a page only when it's named, its site's patterns are set or its own capture starts or ends. Adding a page again leaves it alone.
+- The daemon only says that a change is made once it's in the journal, and only says that none is needed while the journal is in order. A refusal leaves the running daemon's state as it was. An `add`, `ignore-site`, `pause`, `closing`, `staying` or `now` with no mistake in it is only refused if it can't be saved, or if its patterns are over the limit. No request stores more than 128 MiB of patterns.
 - *Only tested:* that a good `remove`, `ignore`, `report`, `changes` or `noisy` is accepted, the socket, and the client.
 
 **Restarts**
@@ -125,6 +125,13 @@ Each part is followed by where its proof stops. What lies beyond is only tested.
 - A fingerprint isn't compared once its page's patterns have changed. Any comparison is then with the kept capture, and both sides go by the patterns as they stand.
 - A page has on record the SHA-256 of each of its last two successful captures that was kept, and a failure replaces neither. `changes` only compares bytes that match those two, under the page's patterns as they are now.
 - *Only tested:* that a kept capture is still there to be read, also after a crash, that `remove` deletes it, which lines `changes` prints, and which pages `noisy` lists.
+
+**Asking for a capture**
+- `now` leaves each page that it names with a request waiting, and changes nothing else about it. A request that was waiting keeps its time and its turn, and a new one's turn comes after those of all earlier commands.
+- A request waits until a capture of its page starts or the page is removed, whatever other captures end or patterns change. That start uses it up, and only `now` makes another.
+- The page is due from when it was asked for, or from its usual time if that's sooner. Neither the start of its try nor a failure moves that.
+- While its request waits, and if time doesn't go back, the page is ready exactly when its site, the budget, `--jobs` and the disk allow a capture. It's then only passed over for a request whose turn is no later, or for a closing site when its own is staying.
+- *Only tested:* that a request outlasts a restart, the order of the pages in one `now`, the answer and the `asked` line.
 
 **The overdue list**
 - The scheduler's list has exactly the pages that are due, which includes any that has had no successful capture for `--longest`. The text that answers `overdue` has a line for each of them, whatever it's waiting for.

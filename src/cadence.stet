@@ -27,6 +27,13 @@ pub fn interval(page: Page, bounds: Bounds, closing: Calls?) -> Duration {
 
 // A failure doesn't move this, so a page that keeps failing stays overdue.
 pub fn due(page: Page, bounds: Bounds, closing: Calls?) -> Moment {
+  // Only a request makes it sooner than usual, and then it's the time of the request.
+  claim result <= usual_due(page, bounds, closing)
+  claim result == usual_due(page, bounds, closing)
+    or result == page.owed_since
+    or result == page.ask?.at
+  claim if page.ask is some(ask) { result <= (page.owed_since else ask.at) }
+
   usual = usual_due(page, bounds, closing)
   min(usual, page.wanted_since() else usual)
 }

@@ -17,3 +17,12 @@ pub fn failure_keeps_due(
   after.record(:failed(reason), now)
   due(after, bounds, closing) == due(page, bounds, closing)
 }
+
+// Nor does the start of a capture, so a try that fails leaves its page as overdue as it was.
+pub fn start_keeps_due(page: Page, bounds: Bounds, closing: Calls?) -> Bool {
+  claim result
+
+  var after = copy page
+  after.start_try()
+  due(after, bounds, closing) == due(page, bounds, closing)
+}

@@ -129,6 +129,10 @@ pub fn Page.record(edit self, outcome: Outcome, now: Moment) {
 
   claim (@failures is none) == (outcome is :captured(_))
 
+  // A request that came while this capture ran is still waiting for its try.
+  claim @ask == old @ask
+  claim if outcome is :captured(_) { @owed_since is none }
+
   match outcome {
     :failed(reason) => @failures = Failures {
       count: (@failures?.count else 0) + 1,
@@ -196,6 +200,8 @@ pub fn Page.adapt(edit self, shift: Shift) {
 pub spec fn Page.follows(self, before: Page, shift: Shift) -> Bool {
   @site == before.site
     and @added == before.added
+    and @ask == before.ask
+    and @owed_since == before.owed_since
     and if shift is :same {
       @evidence == before.evidence and @failures == before.failures
     } else {
@@ -215,4 +221,21 @@ pub spec fn Page.follows(self, before: Page, shift: Shift) -> Bool {
           }
         }
     }
+}
+
+// This is `before` with a request waiting: the one that it had, or else one that's made now and has
+// a turn in that range.
+pub spec fn Page.is_asked(self, before: Page, now: Moment, first_turn: Int, end_turn: Int) -> Bool {
+  self == Page { ..before, ask: @ask }
+    and @ask is some(ask)
+    and if before.ask is some(earlier) {
+      ask == earlier
+    } else {
+      ask.at == now and first_turn <= ask.turn < end_turn
+    }
+}
+
+// This is `before` once a capture of it has started.
+pub spec fn Page.is_trying(self, before: Page) -> Bool {
+  self == Page { ..before, ask: none, owed_since: before.owed_since else before.ask?.at }
 }

@@ -57,6 +57,8 @@ pub fn answer(request: Request, schedule: Schedule, archive: Archive) -> Answer 
 
   // Each of the others makes just the change that it asks for.
   claim if succeeds and request is :remove(given) { removes(result.change, given.urls) }
+  claim if succeeds and request is :now(given) { asks(result.change, schedule.state, given.urls) }
+  claim if request is :now(given) { succeeds == are_watched(schedule.state, given.urls) }
   claim if succeeds and request is :ignore(given) {
     page_named(given.url) is some(page)
       and schedule.state.pages.get(page.url) is some(watched)
@@ -154,8 +156,14 @@ fn remove(state: State, urls: [Text]) -> Answer {
 }
 
 fn ask_for(state: State, urls: [Text]) -> Answer {
+  claim if succeeds { asks(result.change, state, urls) }
+  claim succeeds == are_watched(state, urls)
+
   named = urls.map(url => watched_page(state, url).url)
+  prove every i, url in urls { page_named(url)?.url == named[i] }
   asked = Set.of(named).keys()
+  prove every url in named { asked.has(url) }
+  prove every url in asked { named.has(url) }
   new = asked.filter(url => state.pages[url].ask is none)
   text = asked.map(url => "asked for {url}\n").join("")
   Answer { text, change: if new.is_empty() { none } else { :ask(new) } }
@@ -257,6 +265,7 @@ fn parse_site(text: Str) -> Site {
 
 fn watched_page(state: State, url: Str) -> Address {
   claim if succeeds { page_named(url) == result }
+  claim succeeds == (page_named(url) is some(named) and state.pages.has(named.url))
 
   page = parse_url(url)
   if not state.pages.has(page.url) { fail refusal(url, "isn't being watched") }
@@ -287,6 +296,27 @@ spec fn removes(change: Change?, urls: [Text]) -> Bool {
     and every gone in removed {
       any url in urls { page_named(url)?.url == gone }
     }
+}
+
+spec fn are_watched(state: State, urls: [Text]) -> Bool {
+  every url in urls { page_named(url) is some(page) and state.pages.has(page.url) }
+}
+
+// Each page that's named is asked for, unless it has been already, and no other is.
+spec fn asks(change: Change?, state: State, urls: [Text]) -> Bool {
+  match change {
+    none => every url in urls {
+      page_named(url) is some(page) and state.pages.get(page.url)?.ask is not none
+    }
+    some(:ask(new)) => (every url in urls {
+      page_named(url) is some(page)
+        and (new.has(page.url) or state.pages.get(page.url)?.ask is not none)
+    })
+      and every asked in new {
+        any url in urls { page_named(url)?.url == asked }
+      }
+    else => false
+  }
 }
 
 // Any lines that are shown come from captures with the digests that the page has on record.

@@ -130,6 +130,15 @@ pub fn Schedule.obstacle(self, url: Str, page: Page) -> Obstacle? {
     result is none
   }
 
+  // Once its time has come, a page that's asked for waits for nothing but the disk, the ledger and
+  // a job.
+  claim if page.ask is some(ask) and (page.owed_since else ask.at) <= @now {
+    (result is none)
+      == (@hold is none
+        and @state.ledger.allows(page.site, @pause(page.site), @policy.budget, @now)
+        and @state.ledger.running.size < @policy.jobs)
+  }
+
   // However often a page has failed, its site's last day isn't spent waiting to try it again.
   claim if page.failures is some(latest) and @is_last_day(page.site, latest.at) {
     limit = latest.at + @policy.bounds.shortest * 4
@@ -225,8 +234,25 @@ pub fn Schedule.decide(self) -> Decision {
     }
   }
 
+  // Nor is a page that's asked for, except for a closing site or an earlier request.
+  claim if result is :capture(target) {
+    every url, page in @state.pages {
+      if @obstacle(url, page) is none { @may_go_before(@state.pages[target.url], page) }
+    }
+  }
+
   var best: (Str, read Page)? = none, wait = forever
   for url, page in @state.pages {
+    invariant if best is some((chosen, leader)) {
+      @state.pages.get(chosen) == leader and @obstacle(chosen, leader) is none
+    }
+
+    invariant every done, other in @state.pages {
+      if not _rest.has(done) and @obstacle(done, other) is none {
+        best is some((_, leader)) and @may_go_before(leader, other)
+      }
+    }
+
     if @obstacle(url, page) is some(obstacle) {
       wait = min(wait, obstacle.time_left())
     } else if best is not some((_, rival)) or @rank(page) < @rank(rival) {
@@ -235,6 +261,16 @@ pub fn Schedule.decide(self) -> Decision {
   }
 
   if best is some((url, page)) { :capture(Address { url, site: page.site }) } else { :wait(wait) }
+}
+
+// Closing sites lead. On each side of that line, so do the pages that are asked for, in turn.
+spec fn Schedule.may_go_before(self, page: Page, other: Page) -> Bool {
+  is_closing = @state.closings.has(page.site)
+  if is_closing != @state.closings.has(other.site) {
+    is_closing
+  } else {
+    other.ask is not some(later) or (page.ask is some(ask) and ask.turn <= later.turn)
+  }
 }
 
 // The URLs of the pages whose time has come, and that haven't been captured since.

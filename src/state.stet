@@ -81,6 +81,7 @@ pub fn State.apply(edit self, change: Change, now: Moment) {
         and page.added == now
         and page.evidence is none
         and page.failures is none
+        and page.wanted_since() is none
         and pages.has(Address { url: new.url, site: page.site })
     }
   }
@@ -128,6 +129,35 @@ pub fn State.apply(edit self, change: Change, now: Moment) {
     }
   }
 
+  // A request waits, with its time and its turn, until its page's capture starts or the page goes.
+  claim every url, before in old @pages {
+    if before.ask is not none and not ends_request(change, url) {
+      @pages.get(url)?.ask == before.ask
+    }
+  }
+
+  // That start uses it up, and only asking again brings another.
+  claim if change is :start(target) and (old @pages).get(target.url) is some(before) {
+    @pages.get(target.url) is some(after) and after.is_trying(before)
+  }
+
+  claim if change is not :ask(_) {
+    @next_turn == old @next_turn and every url, page in @pages {
+      if page.ask is not none { (old @pages).get(url)?.ask == page.ask }
+    }
+  }
+
+  // Asking changes nothing else about a page, and a new request's turn is after all before it.
+  claim if change is :ask(urls) {
+    @next_turn >= old @next_turn and every url in urls {
+      if (old @pages).get(url) is some(before) {
+        @pages.get(url) is some(after) and after.is_asked(before, now, old @next_turn, @next_turn)
+      } else {
+        not @pages.has(url)
+      }
+    }
+  }
+
   // A result goes to the page that was being captured, and doesn't bring back one that was removed.
   claim if change is :start(target) { @ledger.running.get(target.site) == target.url }
   claim if change is :end(site, outcome) and (old @ledger).running.get(site) is some(url) {
@@ -171,11 +201,7 @@ pub fn State.apply(edit self, change: Change, now: Moment) {
       watched.set_marks(marks, @site_marks.get(watched.site) else [])
     }
     :set_site_marks(site, marks) => @set_site_marks(site, marks)
-    :ask(urls) => for url in urls {
-      edit watched = @pages.get(url) else continue
-      watched.ask_for(Ask { at: now, turn: @next_turn })
-      @next_turn += 1
-    }
+    :ask(urls) => ask_for_pages(edit @pages, edit @next_turn, urls, now)
     :set_pause(site, some(pause)) => @pauses[site] = pause
     :set_pause(site, none) => _ = @pauses.swap_remove(site)
     :set_closing(site, some(closing)) => @closings[site] = closing
@@ -191,6 +217,34 @@ pub fn State.apply(edit self, change: Change, now: Moment) {
       // The page may have been removed while its capture ran.
       if edit @pages.get(url) is some(watched) { watched.record(outcome, now) }
     }
+  }
+}
+
+fn ask_for_pages(edit pages: Map<Text, Page>, edit next_turn: Size, urls: [Text], now: Moment) {
+  claim next_turn >= old next_turn
+  claim every url: Text { pages.has(url) == (old pages).has(url) }
+  claim every url, before in old pages {
+    if urls.has(url) {
+      pages[url].is_asked(before, now, old next_turn, next_turn)
+    } else {
+      pages[url] == before
+    }
+  }
+
+  for at, named in urls {
+    invariant next_turn >= old next_turn
+    invariant every url: Text { pages.has(url) == (old pages).has(url) }
+    invariant every url, before in old pages {
+      if urls[..at].has(url) {
+        pages[url].is_asked(before, now, old next_turn, next_turn)
+      } else {
+        pages[url] == before
+      }
+    }
+
+    edit watched = pages.get(named) else continue
+    watched.ask_for(Ask { at: now, turn: next_turn })
+    next_turn += 1
   }
 }
 
@@ -240,6 +294,15 @@ spec fn concerns(change: Change, url: Text, state: State) -> Bool {
     :end(site, _) => state.ledger.running.get(site) == url
     :start(target) => target.url == url and state.pages.get(url)?.ask is not none
     :set_pause(_, _) | :set_closing(_, _) => false
+  }
+}
+
+spec fn ends_request(change: Change, url: Text) -> Bool {
+  match change {
+    :start(target) => target.url == url
+    :unwatch(urls) => urls.has(url)
+    :watch(pages, _) => any new in pages { new.url == url }
+    else => false
   }
 }
 
