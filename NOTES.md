@@ -46,7 +46,7 @@
 - Whether a failure was on the last day goes by when it was saved, and by the closing date as it stands now. So `staying` or a new date changes a delay that's under way. Failures on that day still count toward the delays after it.
 - A page that's asked for with `now` skips `--shortest`, the delay after a failure and the even pace. It still waits for its site, its site's pause, the budget, `--jobs` and the disk. Pages that are asked for in one request go in the order given.
 - A page's try is the first capture of it that starts after the request. It's used once that start is in the journal, even if the command can't be run, or a shutdown or a crash cuts it off. Asking while it runs earns another.
-- A capture that was running when its page was asked for counts as ever, but leaves the page asked for and overdue. `remove` forgets a request, and changing patterns doesn't.
+- A capture that was running when its page was asked for counts as ever, but leaves the page asked for and overdue.
 - Only http and https URLs are accepted, with a host in ASCII and no user name or password. The fragment is dropped.
 - Adding a page that's already watched changes nothing, not even its patterns. A request with any mistake in it is refused whole.
 - A page is overdue from the moment that it's due until a capture succeeds (after `now`, one that started since), so new pages and those being captured are listed too. In that list, a URL of over 100 characters sticks out of its column.

@@ -150,6 +150,7 @@ The daemon stops with a panic if the schedule picks a capture that the ledger re
 - The daemon is compared with a plain record of requests and visits, on generated requests, restarts and changes of date (src/model.tests), and with a plain record of captures and patterns (src/history.tests).
 - It's run through simulated crashes, power cuts and failing disks (src/faults.tests), and with real processes, kills and 64 clients at once (test/).
 - With 100,000 pages of 20 KB on one site, a full report takes under a second, `changes`, `noisy` and `ignore-site` take under half of one, and the daemon under 200 MB. Removing all those pages at once takes about 10 seconds, in which it answers nobody.
+- One `now` for 100,000 pages is answered in under 2 seconds.
 - Each page's own patterns add to that memory. A site's are stored once, but a full report repeats them for each page, and needs twice its size in memory: about 170 MB in all with 5 short patterns, and 250 MB with 16. Many requests together can store more patterns than fit in memory, and one `ignore-site` can make a full report that doesn't.
 - The daemon answers nobody while it compares a capture. For 64 MiB and 20 ordinary patterns, that's up to 4 seconds. Very short patterns make a huge capture slow to compare: 60 MiB of one-letter lines, under 20 patterns like `*b*`, takes about 20 seconds in an ordinary build.
 

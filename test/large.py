@@ -93,6 +93,19 @@ try:
     daemon = timed("restart", start)
     printed = subprocess.run([PROGRAM, "report"], capture_output=True, text=True, check=True).stdout
     assert printed.count("\nhttps://") == PAGES
+
+    # The last page is asked for first. The requests take what's left of the budget, and the rest wait.
+    backward = urls[::-1]
+    assert timed("now", lambda: ask("now", urls=backward)) == "".join(f"asked for {url}\n" for url in backward)
+    wait_for(backward[0], "due in")
+    timed("the rest of the budget", lambda: wait_for(backward[200], "the budget is spent"))
+    waiting = ask("report").count("\n  asked  ")
+    assert PAGES - 200 < waiting < PAGES
+    daemon.kill()
+    daemon.wait()
+    daemon = start()
+    assert ask("report").count("\n  asked  ") == waiting
+
     timed("remove", lambda: ask("remove", urls=urls))
     assert "Pages: 2," in ask("report")
     patterns = [f"<p id=counter{n}>*".ljust(50, "x") for n in range(16)]
