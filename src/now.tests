@@ -112,11 +112,12 @@ test "removing a page forgets its request, and changing its patterns doesn't" {
 
 test "volunteers who ask for a page at once are all answered, and it jumps the queue once" {
   with_machine(() => {
-    build_backlog()
+    _ = start_daemon()
+    watch(q, "News\n")  // Its site's pause keeps the try from starting between the requests.
     replies = simulate(only: [], () => tasks.map_index(3, _ => ask("now {q}")))
     expect replies.all(reply => reply == "asked for {q}\n")
-    wait(20m)
-    expect started()[3..] == [q] + new_pages()
+    wait(3m)
+    expect started() == [q, q]
   })
 }
 
