@@ -97,18 +97,20 @@ A page's patterns are its own and its site's together. A pattern matches a whole
 - Those last-day retries leave no budget for another closing site that's in its pause. So a dead site can spend what a slow, live one needs. `staying` or `remove` stops it.
 
 ## What's proved
-Each part is followed by where its proof stops. What lies beyond is only tested.
+Each part is followed by where its proof stops. What lies beyond is only tested. The *journal* is the file in which the daemon saves each change, and a capture *starts* when its start is saved there.
+
+The proofs assume that the machine's uptime never goes back. They say which captures may start, but not that a page does get captured. So these are only tested, for every part: that the daemon wakes in time and carries on after disk trouble, that all of the budget can be used, and that a start goes on to run the command, with the right URL and limits.
 
 **Pauses and the budget**
-- The ledger that grants captures never lets two overlap on one site, never cuts a pause short, and never grants more than the budget in any 24 hours. That holds whatever volunteers add, remove or announce, over any history in which time doesn't go back and the budget stays the same.
-- No program is started without a permit, which is good for one run. A permit is only issued once the ledger has allowed it, under `--budget` and that site's own pause or else `--pause`, and the start has been written to the journal. No request can alter the ledger.
+- The ledger, which is the daemon's record of visits, never lets two captures overlap on one site, never cuts a pause short, and never grants more than the budget in any 24 hours. That holds whatever volunteers add, remove or announce, for as long as `--budget` stays the same.
+- Every run of the capture command has first been granted by the ledger, and saved in the journal. The ledger goes by `--budget`, and by the site's own pause or else `--pause`. No request can alter its record.
 - A capture is only saved as ended once its site's lock is found free, or the lock's file is gone.
 - *Only tested:* which site a URL belongs to, that each site has a lock of its own, and that a capture's processes hold it until they're all gone.
 
 **Requests**
 - A request that's accepted makes just the change that it asks for. A site's pause, its patterns and its closing only change when they're set, and a page only when it's named, its site's patterns are set or its own capture starts or ends. Adding a page again leaves it alone.
 - The daemon only says that a change is made once it's in the journal, and only says that none is needed while the journal is in order. A refusal leaves the running daemon's state as it was. An `add`, `ignore-site`, `pause`, `closing`, `staying` or `now` with no mistake in it is only refused if it can't be saved, or if its patterns are over the limit. No request stores more than 128 MiB of patterns.
-- *Only tested:* that a good `remove`, `ignore`, `report`, `changes` or `noisy` is accepted, the socket, and the client.
+- *Only tested:* that a good `remove`, `ignore`, `report`, `changes` or `noisy` is accepted, which page a URL names, the socket, and the client.
 
 **Restarts**
 - Replaying an entry of the journal makes the same change, at the same time, as when it was written.
@@ -116,22 +118,23 @@ Each part is followed by where its proof stops. What lies beyond is only tested.
 - *Only tested:* that every entry and checkpoint comes back in order, that the time resumes from the last of them, and how a reboot is bridged. So that pauses, the budget and saved changes outlast a restart is tested as a whole, and only proved in these parts.
 
 **Failures**
-- A run counts as a capture exactly when it's reported to have exited with 0, and its output is complete, isn't flagged as too large, and has a line that's neither blank nor boilerplate under the patterns that its page has when the result is saved. One that the journal shows as cut off, or whose site couldn't be locked, has failed.
+- A capture succeeds exactly when its command exits with 0, and its output is complete, isn't found too large, and has a line that's neither blank nor boilerplate. That goes by the page's patterns when the result is saved. One that the journal shows as cut off, or whose site couldn't be locked, has failed.
 - A result goes to the page that was being captured. A failure changes no page's evidence, and doesn't move the time that the page is due. A page only counts as unchanged when two successful captures had the same fingerprint.
-- *Only tested:* gathering a command's output, boilerplate matching, fingerprints and the estimate.
+- *Only tested:* gathering a command's exit code and output, boilerplate matching, fingerprints and the estimate.
 
 **Patterns and kept captures**
-- If a page's own and its site's patterns together stay the same set, nothing else about it changes. Otherwise it keeps its last captures and their time. It keeps its comparisons just if patterns were only added and none found a change, and loses its failures just if the latest was for boilerplate.
+- If a page's own and its site's patterns together stay the same set, nothing else about it changes. Otherwise it keeps its last captures and their time. Its comparisons are dropped, unless patterns were only added and no comparison had found a change. Its failures are kept, unless the latest was for printing nothing but boilerplate.
 - A fingerprint isn't compared once its page's patterns have changed. Any comparison is then with the kept capture, and both sides go by the patterns as they stand.
 - A page has on record the SHA-256 of each of its last two successful captures that was kept, and a failure replaces neither. `changes` only compares bytes that match those two, under the page's patterns as they are now.
 - *Only tested:* that a kept capture is still there to be read, also after a crash, that `remove` deletes it, which lines `changes` prints, and which pages `noisy` lists.
 
 **Asking for a capture**
-- `now` leaves each page that it names with a request waiting, and changes nothing else about it. A request that was waiting keeps its time and its turn, and a new one's turn comes after those of all earlier commands.
-- A request waits until a capture of its page starts or the page is removed, whatever other captures end or patterns change. That start uses it up, and only `now` makes another.
+- `now` leaves each page that it names with a request waiting, and changes nothing else about it. Asking again doesn't change a waiting request's time or its place in the queue. Closing sites aside, a new request goes behind those of all earlier commands.
+- A request waits until a capture of its page starts or the page is removed, whatever other captures end or patterns change. That start uses it up, even if the command is then never run, and only `now` makes another.
 - The page is due from when it was asked for, or from its usual time if that's sooner. Neither the start of its try nor a failure moves that.
-- While its request waits, and if time doesn't go back, the page is ready exactly when its site, the budget, `--jobs` and the disk allow a capture. It's then only passed over for a request whose turn is no later, or for a closing site when its own is staying.
+- While its request waits, the page is ready exactly when its site, the budget, `--jobs` and the disk allow a capture. It's then only passed over for a page that was asked for no later, or for a closing site when its own is staying.
 - *Only tested:* that a request outlasts a restart, the order of the pages in one `now`, the answer and the `asked` line.
+- *Known to fail:* a daemon that's stopped while it's busy can use up a request without running the command (REVIEWS.md).
 
 **The overdue list**
 - The scheduler's list has exactly the pages that are due, which includes any that has had no successful capture for `--longest`. The text that answers `overdue` has a line for each of them, whatever it's waiting for.
@@ -141,7 +144,7 @@ Each part is followed by where its proof stops. What lies beyond is only tested.
 - The daemon only starts what the scheduler has just chosen. That never passes over a closing site's page that's ready in favor of a site that's staying, and never waits while it finds a page ready.
 - A closing site's page is ready exactly when it's due, isn't waiting to be tried again, and its site, the budget, `--jobs` and the disk allow a capture. The announcement makes it due, once `--shortest` has passed since its last capture.
 - A page that's due and last failed on its site's last day stops waiting to be tried again within four times `--shortest` of that failure.
-- *Only tested:* the exact delays after failures, that the scheduler is given the right date, that the last day makes a page due, the pacing, that other sites leave it the budget it needs while it has its pause, the rest of the order, and that the daemon wakes in time.
+- *Only tested:* the exact delays after failures, that the scheduler is given the right date, that the last day makes a page due, the pacing, that other sites leave it the budget it needs while it has its pause, and the rest of the order.
 
 ## What's checked as it runs
 The daemon stops with a panic if the schedule picks a capture that the ledger refuses, if a site gets a second process, or if a capture ends that wasn't running. The limits in package.stet say which files, socket and program it may use.
