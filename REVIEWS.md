@@ -56,3 +56,42 @@ All 149 claims were still proved in a scratch copy with these seven slips in it 
 - The daemon doesn't look at the schedule again after a request.
 - A hold for the disk lasts 125 days.
 - The ledger counts each running capture twice, and so refuses some that the budget has room for.
+
+## 2027-01-08, a second look, at 5c64e75
+The code hasn't changed since the review above, so I didn't try its three bugs again.
+
+### Bug
+
+**4. Sites that are staying spend the budget that a closing site needs, and half of its pages are never captured.** It takes no `now` and no failure.
+- *Input,* on the simulated machine of src/machine.tests, where every capture succeeds in 10 s: Start at 2030-06-29 00:00 UTC with `--budget 100`. Run `pause choir.example 15m` and `closing choir.example 2030-06-30`. Add 90 pages of that site, and 100 pages that each have a site of their own. Wait 23h 59m.
+- *Right answer:* All 90 are captured. They fit in the budget, and in the day: without the other 100 pages, all 90 were. SPEC.md gives closing sites priority, and README.md says that "other sites leave it the budget it needs while it has its pause". NOTES.md excepts `now` and other closing sites, but not the ordinary backlog.
+- *What it did:* It captured 45 of the 90, and gave 55 captures to sites that are staying. A minute before the closing date, the last page had `captured  not yet` and `the budget is spent`. With a pause of 14m in place of 15m, it captured all 90.
+- *The usual pause is enough:* With `--budget 1500`, the usual 1m, 1,000 closing pages and 1,000 others, it captured 510 of the closing pages.
+- *In the built program,* in five minutes: With `--budget 2000` and the usual pause, use up 1,990 with `now`. Announce a site as closing tomorrow, and add 10 pages of it and 10 of other sites. The last 10 captures went to each kind in turn, and 5 closing pages were left with `the budget is spent, and has room again in 23h 53m`.
+
+### For the owner to decide
+I saw each of these happen. README.md or NOTES.md gives the rule behind those in this first list.
+- **A site that closes next year can cost one that closes tomorrow its pages.** With `--budget 100`, the usual pause and 90 new pages on each, the one on its last day had 50 captured (simulated).
+- **A second `closing SITE` with no date erases the date,** and with it the visit on the last day. The answer is just `is closing`.
+- **A capture that began before a closing was announced counts as the visit after it.** One that had printed its page 4 minutes before the announcement, and ended a minute after, left the page not due for 6h (simulated). `now` doesn't count such a capture, since it may have missed the news.
+- **Addresses like `/#!/news` lose their fragment,** so all the pages of such a site become one.
+
+Neither file names these:
+- **`changes` can hide a real change behind a counter.** A timetable went from `Mon`, `open` to `Mon`, `closed`, and other days had both words. `changes` printed only the counter's two lines. An earlier ticket asked for that, but README.md says that it shows "the lines that differ".
+- **A large capture is read very slowly while many small ones are being made.** `cat` of 40 MB took 0.2 s alone, and 36 s among 100,000 new pages on 5,000 sites. Under `--timeout 20s` it `timed out`, and that counted as the page's failure.
+- **A capture that gets away has no time limit.** I killed the daemon and the capture's stet-exec process, and restarted it with `--timeout 3s --jobs 1`. The page showed `being captured now`, and held up another site, until its command ended by itself after 25 s. Nothing was logged meanwhile.
+- **With `curl --fail "$1"`, as README.md suggests, one capture can be any number of requests.** `add 'http://HOST/p[1-200]'` sent 200, with no pause, for 1 of the budget. README.md doesn't mention curl's `--globoff`.
+- **A line with only a no-break space or a byte order mark isn't blank.** So a capture with just that and boilerplate succeeds, and counts as unchanged. In front of a counter, either one keeps `Visitors: *` from matching, and can't be seen in `changes`.
+- **A carriage return alone doesn't end a line.** `Visitors: *` swallowed `Visitors: 2\rConcert cancelled`, and `changes` said `no change`.
+- **`%7ea` and `~a`, or `%c3%a9` and `%C3%A9`, are two pages,** each with its own share of the budget.
+
+### What else I tried, and found right
+- 12,000 generated URLs. Each of the 6,858 that were accepted could be named by the spelling that was printed for it, and so could its site.
+- State folders written by real builds of 079fa30 and b8f4fc8, small and after 7 MB of changes, and killed during a capture. Their comparisons, pauses and closings came through, and `now` and `changes` worked.
+- Extreme `serve` settings, and a kill and a restart after each of 17 odd `pause`, `closing`, `staying` and `ignore` requests.
+- What a capture command inherits: the daemon's variables and PATH, and no descriptor but its streams and its lock.
+- The program's file replaced while it ran, a plain file where the socket goes, a folder in kept/, and a page removed during its capture.
+- A capture command that runs `now` on its own page. It stopped at the budget.
+- With 100,000 pages: 2,000 `ignore-site` requests at 15 ms each, a restart after them in under a second, and no measurable CPU time when idle.
+
+As the issue asked, I didn't check what README.md calls proved.
