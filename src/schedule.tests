@@ -376,3 +376,111 @@ test "a capture that was running isn't the try, even if it's the try of an earli
   expect world.obstacle("a") == :site_paused(1m)
   expect world.run(1h, (_, _) => "").size == 1
 }
+
+// The day on which a site closes. The tests below run through day 9.
+table Fate  | day: Int? {
+  staying   | none
+  undated   | none
+  next_year | 375
+  lingering | 9
+  last_day  | 10
+}
+
+type Pages = Int where 1 <= it <= 8
+type Minutes = Int where 0 <= it < 24 * 60
+
+table Gap | pause: Duration {
+  nothing | 0s
+  brief   | 1m
+  long    | 2h
+  longer  | 6h
+  endless | 30h
+}
+
+data Plot { fate: Fate, pages: Pages, gap: Gap, is_dead: Bool, is_asked: Bool }
+type Plots = List<Plot> where it.size <= 6
+
+// `spent` has the time of each capture on the day before, so that's when its budget comes back.
+data Scene { plots: Plots, budget: Few, spent: List<Minutes> }
+
+// Under these, no page falls due a second time.
+const once = Bounds { shortest: 100h, longest: 100h }
+
+// Returns the scene as day 9 begins, with only the sites that have one of these fates.
+fn Scene.world(self, fates: [Fate], bounds: Bounds) -> World {
+  var world = World { policy: Policy { ..usual, budget: @budget, pause: 0s, bounds } }
+  for minute in @spent.first_items(@budget).sorted() {
+    world.now = Moment.epoch() + 24h * 8 + 1m * minute
+    world.visit("removed", showing("one"))
+  }
+
+  world.now = Moment.epoch() + 24h * 9
+  for n, plot in @plots {
+    if not fates.has(plot.fate) { continue }
+    site = "{if plot.is_dead { "dead" } else { "live" }}{n}-{plot.fate.name.replace("_", "-")}"
+    names = List.filled_by(plot.pages, number => "{site}/{number}")
+    for name in names { world.watch([name]) }
+    world.state.apply(:set_pause(Site(copy site), plot.gap.pause), world.now)
+    if plot.fate is not :staying { world.announce(site, plot.fate.day) }
+    if plot.is_asked { world.ask([names[0]]) }
+  }
+
+  world
+}
+
+// Does what the scheduler says for that long, and returns when each page first had a try.
+fn World.first_tries(edit self, length: Duration) -> Map<Text, Moment> {
+  end = @now + length
+  var tries = Map<Text, Moment>()
+  while @now < end {
+    match @decide() {
+      :wait(delay) => @now = min(@now + delay, end)
+      :capture(target) => {
+        _ = tries.get_or_insert(target.url, @now)
+        outcome = if target.url.contains("dead") { Outcome.failed("down") } else { showing("one") }
+        @visit(target.url.trim_prefix("http://"), outcome)
+      }
+    }
+  }
+
+  tries
+}
+
+const closing_fates: List<Fate> = [:undated, :next_year, :lingering, :last_day]
+
+test "closing sites' pages are tried just when they would be if no site were staying" (
+  scene: Scene,
+) {
+  var alone = scene.world(closing_fates, once), crowded = scene.world(Fate.all, once)
+  var tries = crowded.first_tries(24h)
+  tries.retain((url, _) => not url.contains("staying"))
+  expect tries == alone.first_tries(24h)
+}
+
+test "pages get their last day's try just when they would if nothing else wanted the budget" (
+  scene: Scene,
+) {
+  var alone = scene.world([:last_day], once), crowded = scene.world(Fate.all, usual.bounds)
+  var tries = crowded.first_tries(24h)
+  tries.retain((url, _) => url.contains("last-day"))
+  expect tries == alone.first_tries(24h)
+}
+
+test "a page is held back exactly when its capture would put off one that the budget is kept for" (
+  scene: Scene,
+  minutes: Minutes,
+) {
+  is_closing = each(true, false)
+  var world = scene.world(if is_closing { [:last_day] } else { closing_fates }, once)
+  _ = world.first_tries(1m * minutes)
+
+  var without = copy world, taken = copy world
+  taken.visit("rival", showing("one"))
+  is_harmless = taken.first_tries(24h) == without.first_tries(24h)
+
+  world.watch(["rival"])
+  world.ask(["rival"])
+  if is_closing { world.announce("rival", 375) }
+  has_room = world.state.ledger.spent(world.now) < scene.budget
+  expect (world.obstacle("rival") is none) == (has_room and is_harmless)
+}
