@@ -1,9 +1,8 @@
 # Notes
 
 ## Open questions about the spec
-- **Should `now` go ahead of closing sites?** It doesn't, since rule 6 outranks it: a page of a site that's staying waits for every closing site's page that's ready. A closing site's page that's asked for goes ahead of all that aren't, even those of a site that closes sooner.
-- **Should `now` leave the budget that a closing site needs?** It doesn't. The even pace is what saves that budget while the closing site has its pause, and a page that's asked for skips the pace. So asking for many pages at once can spend it.
-- **Is a page still due if the try that was asked for fails?** It is, until a capture succeeds. Otherwise the failure would take it off the overdue list, against rule 4. It has used its jump, so it waits out the usual delay after a failure and takes its usual place in the queue.
+- **Does budget come back "in time" if a closing site would have to wait for it?** No. It only counts if it's back by the moment that the site's pause would allow that capture, since the site may be gone later.
+- **Which pages "haven't had their try on their site's last day"?** Only those of a site whose last day is under way, with no capture that ended since it began, even one from before the announcement. Their budget is kept for a whole 24 hours ahead, though the day may end sooner. Once it has ended they're like any closing site's pages, so that a site that lingers can't take the budget of one on its last day.
 
 ## Rules that must always hold
 1. A site never has two captures running at once, even just after a crash.
@@ -14,11 +13,12 @@
 6. A page of a closing site that's ready for a capture goes before any page of a site that isn't closing.
 7. What the daemon has told me it saved is still there after a crash or a power cut.
 8. A capture with nothing in it but boilerplate and blank lines never makes a page look unchanged or up to date.
-9. A page that fails on its site's last day may be tried again within four times `--shortest`, and its site's pause and the budget hold as ever.
+9. A page that fails on its site's last day may be tried again within four times `--shortest`, and its site's pause and the budget hold as ever. That retry can't take budget that's kept for pages that haven't had their try on their site's last day.
 10. `changes` only shows lines of that page's last two successful captures, the same two that the report goes by, even after a crash or a power cut. A failed capture never replaces one.
 11. Two captures are only compared under the same patterns, so changing patterns never makes an unchanged page count as changed.
 12. A page that I've asked for doesn't lose its try, even if the daemon restarts before it starts.
 13. However often I ask before that try, the page jumps the queue only once.
+14. A site that's staying never takes budget that's kept for a closing site's due pages, even if I ask for it.
 
 ## Other rules
 - The budget holds for any 24 hours, and so for every calendar day everywhere. It doesn't reset at midnight.
@@ -42,9 +42,12 @@
 - A site keeps its pause, its patterns and its closing when its pages are removed, and can be given them before it has any.
 - A closing date begins at midnight UTC. The priority lasts until `staying`, even past that date, since sites often linger. Announcing it again only changes the date.
 - Closing sites aren't held to the even pace, and can take the whole budget. Among them, pages that are asked for go first. Next are those that haven't been tried since the announcement, or since their last day began, starting with the site that closes soonest.
+- Budget is kept for a closing site's page that's being captured only if it has been asked for again. A page that's held back shows that reason in place of its site's pause, the even pace or `--jobs`, and may wait up to a minute longer if only the passing of time frees the budget.
 - A closing site's page that fails stays overdue, and ahead of every site that's staying. But unless it's asked for, its retries go behind the closing pages that haven't had their try, even on its last day.
 - Whether a failure was on the last day goes by when it was saved, and by the closing date as it stands now. So `staying` or a new date changes a delay that's under way. Failures on that day still count toward the delays after it.
-- A page that's asked for with `now` skips `--shortest`, the delay after a failure and the even pace. It still waits for its site, its site's pause, the budget, `--jobs` and the disk. Pages that are asked for in one request go in the order given.
+- A page that's asked for with `now` skips `--shortest`, the delay after a failure and the even pace. It still waits for its site, its site's pause, the budget, `--jobs` and the disk, and can't take budget that's kept for other pages. Pages that are asked for in one request go in the order given.
+- `now` doesn't go ahead of closing sites: a page of a site that's staying waits for every closing site's page that's ready. A closing site's page that's asked for goes ahead of all that aren't, even those of a site that closes sooner.
+- A page stays due if the try that was asked for fails, until a capture succeeds. It has used its jump, so it waits out the usual delay after a failure and takes its usual place in the queue.
 - A page's try is the first capture of it that starts after the request. It's used once that start is in the journal, even if the command can't be run, or a shutdown or a crash cuts it off. Asking while it runs earns another.
 - A capture that was running when its page was asked for counts as ever, but leaves the page asked for and overdue.
 - Only http and https URLs are accepted, with a host in ASCII and no user name or password. The fragment is dropped.

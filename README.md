@@ -63,7 +63,7 @@ It answers at once. The page is due from then, and goes ahead of the backlog, in
 
 The jump is good for one try, which a restart doesn't lose before it starts. Asking again until then changes nothing, and a capture that was already running isn't that try. If the try fails, the page stays overdue, and is tried again like any other that has failed. `remove` forgets the request, and changing patterns doesn't.
 
-Since `now` skips the even pace, asking for many pages can spend the day's budget at once, including what a closing site needs after its pause.
+Since `now` skips the even pace, asking for many pages can spend the day's budget at once, apart from what's kept for closing sites.
 
 ## Commands
 | Command | What it does |
@@ -94,7 +94,8 @@ A page's patterns are its own and its site's together. A pattern matches a whole
 - When several pages are due, those that are asked for go first, then new ones, and then those most likely to have changed. Once half the budget is in use, or closing sites need all that's left, the rest is spread evenly over the day.
 - A closing site goes ahead of all others, and gets a quarter of the interval. Each of its pages is also due once after the announcement, and once on the day before it closes.
 - A page that fails is retried after `--shortest`, and then twice as long each time, up to `--longest`. After a failure on its site's last day, it waits at most four times `--shortest`. That day is the 24 hours before the closing date begins in UTC, including their first moment.
-- Those last-day retries leave no budget for another closing site that's in its pause. So a dead site can spend what a slow, live one needs. `staying` or `remove` stops it.
+- The budget that closing sites will need in the next 24 hours is kept for them, for their pages that are due and aren't waiting out a failure. No site that's staying can take it, even through `now`. On a site's last day, what's needed for its pages that haven't been tried that day goes only to such pages, and not to retries or to a site that closes later. A page that's held back stays overdue, keeps any request, and shows `the budget is kept for a closing site`.
+- That reckons that captures succeed and take no time, and counts on budget that's back by the time that a site's pause allows each one. So other sites still get what a closing site's pause won't let it use. It has two limits. Pages that fall due later aren't foreseen, so other sites may have spent the budget by the time that a closing is announced or a last day begins. And slow captures can leave budget unused, since it's kept for more than they get through.
 
 ## What's proved
 Each part is followed by where its proof stops. What lies beyond is only tested. The *journal* is the file in which the daemon saves each change, and a capture *starts* when its start is saved there.

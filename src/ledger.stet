@@ -53,6 +53,18 @@ pub fn Ledger.time_until_room(self, budget: Int, now: Moment) -> Duration {
   day - (now - (counted.get(excess) else now))
 }
 
+// Whether another capture could start now, and still leave room for one at each of these times in
+// the next 24 hours.
+pub fn Ledger.can_spare(self, budget: Int, planned: [Moment]) -> Bool {
+  ends = @recent_ends.sorted()
+  for earlier, time in planned.sorted() {
+    returned = ends.partition_point(end => time - end >= day)
+    if @running.size + ends.size - returned + earlier + 1 >= budget { return false }
+  }
+
+  true
+}
+
 pub fn Ledger.start(edit self, page: Address) { @running[page.site] = page.url }
 
 // Returns the URL that was being captured, or none if there wasn't one.

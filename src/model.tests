@@ -156,13 +156,18 @@ fn Model.has_spare(self, page: Page) -> Bool {
   @pages_with_spare.has(page) or @hosts_with_spare.has(page.host)
 }
 
-fn Model.is_ready(self, page: Page, visits: [Visit], now: MonotonicTime) -> Bool {
+fn Model.is_wanted(self, page: Page, visits: [Visit], now: MonotonicTime) -> Bool {
   if not @is_overdue(page, visits, now) { return false }
-  pause = @pauses.get(page.host) else usual_pause
   has_just_failed = visits.last_where(visit => visit.page == page) is some(last)
     and not last.is_good
     and @is_fresh(page, last, now)
-  (@turn(page, visits) is not none or not has_just_failed)
+  is_running = visits.any(visit => visit.page == page and (visit.end is not some(end) or end > now))
+  @turn(page, visits) is not none or not (has_just_failed or is_running)
+}
+
+fn Model.is_ready(self, page: Page, visits: [Visit], now: MonotonicTime) -> Bool {
+  pause = @pauses.get(page.host) else usual_pause
+  @is_wanted(page, visits, now)
     and visits.all(
       visit => visit.page.host != page.host or (visit.end is some(end) and now - end >= pause)
     )
@@ -171,6 +176,12 @@ fn Model.is_ready(self, page: Page, visits: [Visit], now: MonotonicTime) -> Bool
 // No history here is as long as a day, so every visit counts against the budget.
 fn Model.has_room(self, visits: [Visit], now: MonotonicTime) -> Bool {
   visits.size < @budget and visits.count(visit => visit.end is not some(end) or end > now) < jobs
+}
+
+// Every pause here is short, so each page that a closing site wants will need one of the budget.
+fn Model.is_held_back(self, page: Page, visits: [Visit], now: MonotonicTime) -> Bool {
+  needed = Page.all.count(other => @closing.has(other.host) and @is_wanted(other, visits, now))
+  not @closing.has(page.host) and visits.size + needed >= @budget
 }
 
 fn Model.goes_before(self, page: Page, other: Page, visits: [Visit]) -> Bool {
@@ -183,6 +194,7 @@ fn Model.check(edit self) {
   for i in @checked_visits..visits.size {
     Visit { page, start, .. } = visits[i]
     expect @is_ready(page, visits[..i], start + @date_error) and @has_room(visits[..i], start)
+    expect not @is_held_back(page, visits[..i], start - lag)
     for rival in Page.all {
       if @goes_before(rival, page, visits[..i]) {
         expect not @is_ready(rival, visits[..i], start - lag)
@@ -192,9 +204,11 @@ fn Model.check(edit self) {
 
   @checked_visits = visits.size
 
-  // Only the pacing of the budget's second half may hold back a page that's ready.
+  // Only what closing sites need, and the pacing of the budget's second half, may hold back a page
+  // that's ready.
   now = Clock.monotonic()
   for page in Page.all {
+    if @is_held_back(page, visits, now + @date_error) { continue }
     if @closing.has(page.host) or @turn(page, visits) is not none or 2 * visits.size < @budget {
       expect not (@is_ready(page, visits, now - lag) and @has_room(visits, now - lag))
     }
@@ -359,4 +373,11 @@ test "pages that are asked for keep their turns through each kind of restart" {
     asks + [:closing(:c), restart, :wait(:medium)] + asks + [:wait(:medium), restart],
     each(12, 1000),
   )
+}
+
+test "pages that are asked for leave a slow closing site what it needs, through each kind of restart" {
+  asks: List<Action> = [:now(:news, :events), :wait(:medium)]
+  restart = each(Action.stop, Action.crash, Action.power_cut)
+  slow: List<Action> = [:pause(:c, :long), :closing(:c)]
+  play(slow + asks + asks + [restart] + asks + asks + asks + [:staying(:c)], 12)
 }

@@ -4,6 +4,7 @@ import ./cadence { Bounds }
 import ./closing { Calls }
 import ./ledger
 import ./page { Page }
+import ./reserve { Backlog, Reserve }
 import ./state { State }
 
 pub type Count = Int where it >= 1
@@ -18,6 +19,7 @@ pub type Obstacle =
   | not_due(Duration)
   | retry_delay(Duration)
   | budget_spent(Duration)
+  | budget_kept
   | site_busy
   | site_paused(Duration)
   | pacing(Duration)
@@ -36,6 +38,7 @@ pub type Schedule {
   // These are the same for every page, and take a pass over the ledger to find.
   budget_wait: Duration,
   pacing_wait: Duration,
+  reserve: Reserve,
 }
   claim (@budget_wait > 0s) == (@state.ledger.spent(@now) >= @policy.budget)
   claim if has_ample_budget(@state, @policy.budget, @now) { @pacing_wait <= 0s }
@@ -59,7 +62,7 @@ pub fn Schedule.new(
   claim result.hold == old hold and result.ahead_of_date == now - date
 
   ahead_of_date = now - date
-  reserved = closing_backlog(state, policy.bounds, now, ahead_of_date)
+  backlog = Backlog(state, policy.bounds, now, ahead_of_date)
   budget_wait = state.ledger.time_until_room(policy.budget, now)
   Schedule {
     state,
@@ -68,30 +71,18 @@ pub fn Schedule.new(
     hold,
     ahead_of_date,
     budget_wait,
-    pacing_wait: pacing_wait(state, policy.budget, reserved, now),
+    pacing_wait: pacing_wait(state, policy.budget, backlog.size, now),
+    reserve: backlog.reserve(state, policy.budget, policy.pause, now),
   }
-}
-
-// How many pages of closing sites are due, and aren't waiting to be tried again after a failure.
-fn closing_backlog(state: State, bounds: Bounds, now: Moment, ahead_of_date: Duration) -> Size {
-  claim result <= state.pages.count((_, page) => state.closings.has(page.site))
-
-  state.pages.count((_, page) => {
-    calls = state.closings.get(page.site)?.calls(ahead_of_date)
-    calls is not none
-      and cadence.due(page, bounds, calls) <= now
-      and (cadence.retry_at(page, bounds, calls) else now) <= now
-  })
 }
 
 // Half of the budget may be spent at any speed, and the rest only at an even pace. Otherwise a
 // backlog would spend it all in one burst each day, and busy pages would be seen only then. A burst
-// also stops short of what the closing sites need, since their pauses keep them from taking it
-// first.
-fn pacing_wait(state: State, budget: Count, reserved: Size, now: Moment) -> Duration {
+// also stops short of what the closing sites' backlog would take.
+fn pacing_wait(state: State, budget: Count, backlog: Size, now: Moment) -> Duration {
   last_start = state.last_start else return 0s
   spent = state.ledger.spent(now)
-  if budget - spent > max(spent, reserved) { 0s } else { ledger.day / budget - (now - last_start) }
+  if budget - spent > max(spent, backlog) { 0s } else { ledger.day / budget - (now - last_start) }
 }
 
 pub fn Schedule.pause(self, site: Site) -> Duration { @state.pauses.get(site) else @policy.pause }
@@ -157,6 +148,7 @@ pub fn Schedule.obstacle(self, url: Str, page: Page) -> Obstacle? {
   }
 
   if @budget_wait > 0s { return :budget_spent(@budget_wait) }
+  if @reserve.holds_back(page, @calls(page.site), @now) { return :budget_kept }
   if running is not none { return :site_busy }
   pause_left = @state.ledger.pause_left(page.site, @pause(page.site), @now)
   if pause_left > 0s { return :site_paused(pause_left) }
@@ -189,6 +181,7 @@ fn Obstacle.time_left(self) -> Duration {
       | :pacing(time) => time
     :being_captured | :site_busy | :no_free_job => forever  // These last until a capture ends.
     :on_hold(_) => forever
+    :budget_kept => 1m  // Time alone can end this, as when a last day is over, so it's tried again.
   }
 }
 

@@ -249,7 +249,10 @@ test "a retry on the last day goes behind a closing page that hasn't had its try
   world.now += 48h
   world.visit("flaky", :failed("down"))
   world.now += 4h
-  expect world.obstacle("flaky") is none and world.obstacle("untried") is none
+  world.policy.budget = 3
+  expect world.obstacle("flaky") is none and world.decide() == :capture(page_at("untried"))
+  world.policy.budget = 2
+  expect world.obstacle("flaky") == :budget_kept and world.obstacle("untried") is none
   expect world.run(1s, (_, _) => "").map(visit => visit.0) == ["untried"]
   expect report.list_overdue(world.schedule())
     == "http://flaky/  2d 4h late  the budget is spent, and has room again in 19h 59m\n"
@@ -375,6 +378,46 @@ test "a capture that was running isn't the try, even if it's the try of an earli
   expect world.due("a") == if has_failed { world.now - 5s } else { world.now }
   expect world.obstacle("a") == :site_paused(1m)
   expect world.run(1h, (_, _) => "").size == 1
+}
+
+test "nothing is kept for the page that's being captured, unless it's asked for again" {
+  var world = World { policy: Policy { ..usual, budget: 2 } }
+  world.watch(["closing", "later", "staying"])
+  world.announce("closing", 1)
+  world.start("closing")
+  world.ask(["staying"])
+  expect world.obstacle("staying") is none
+  world.ask(["closing"])
+  expect world.obstacle("staying") == :budget_kept
+
+  // That second capture won't be its last day's try.
+  world.announce("later", 90)
+  expect world.obstacle("later") is none
+}
+
+test "budget is kept for a page once it's due, and isn't waiting out a failure" {
+  var world = World { policy: Policy { ..usual, budget: 2 } }
+  (outcome, wait) = each((showing("one"), 6h), (Outcome.failed("down"), 1h))
+  world.watch(["closing", "staying"])
+  world.announce("closing", none)
+  world.visit("closing", outcome)
+  world.ask(["staying"])
+  world.now += wait - 1us
+  expect world.obstacle("staying") is none
+  world.now += 1us
+  expect world.obstacle("staying") == :budget_kept
+}
+
+test "a site keeps budget from other closing sites on its last day, and on no other" {
+  var world = World { policy: Policy { ..usual, budget: 2, pause: 1h } }
+  (time_left, is_last_day) = each((24h + 1us, false), (24h, true), (1us, true), (0s, false))
+  world.watch(["sooner/1", "sooner/2", "later", "staying"])
+  world.announce("sooner", 9)
+  world.announce("later", 90)
+  world.now += 24h * 9 - time_left
+  world.visit("sooner/1", showing("one"))
+  expect world.obstacle("later") == if is_last_day { Obstacle.budget_kept } else { none }
+  expect world.obstacle("staying") == :budget_kept
 }
 
 // The day on which a site closes. The tests below run through day 9.
