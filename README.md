@@ -133,7 +133,7 @@ The proofs assume that the machine's uptime never goes back. They say which capt
 - `now` leaves each page that it names with a request waiting, and changes nothing else about it. Asking again doesn't change a waiting request's time or its place in the queue. Closing sites aside, a new request goes behind those of all earlier commands.
 - A request waits until a capture of its page starts or the page is removed, whatever other captures end or patterns change. That start uses it up, even if the command is then never run, and only `now` makes another.
 - The page is due from when it was asked for, or from its usual time if that's sooner. Neither the start of its try nor a failure moves that.
-- While its request waits, the page is ready exactly when its site, the budget, `--jobs` and the disk allow a capture. It's then only passed over for a page that was asked for no later, or for a closing site when its own is staying.
+- While its request waits, the page is ready exactly when its site, the budget, `--jobs` and the disk allow a capture, and the budget isn't kept for other pages. It's then only passed over for a page that was asked for no later, or for a closing site when its own is staying.
 - *Only tested:* that a request outlasts a restart, the order of the pages in one `now`, the answer and the `asked` line.
 - *Known to fail:* a daemon that's stopped while it's busy can use up a request without running the command (REVIEWS.md).
 
@@ -143,15 +143,17 @@ The proofs assume that the machine's uptime never goes back. They say which capt
 
 **Closing sites**
 - The daemon only starts what the scheduler has just chosen. That never passes over a closing site's page that's ready in favor of a site that's staying, and never waits while it finds a page ready.
-- A closing site's page is ready exactly when it's due, isn't waiting to be tried again, and its site, the budget, `--jobs` and the disk allow a capture. The announcement makes it due, once `--shortest` has passed since its last capture.
+- A closing site's page is ready exactly when it's due, isn't waiting to be tried again, its site, the budget, `--jobs` and the disk allow a capture, and the budget isn't kept for other pages' last-day tries. The announcement makes it due, once `--shortest` has passed since its last capture.
 - A page that's due and last failed on its site's last day stops waiting to be tried again within four times `--shortest` of that failure.
-- *Only tested:* the exact delays after failures, that the scheduler is given the right date, that the last day makes a page due, the pacing, that other sites leave it the budget it needs while it has its pause, and the rest of the order.
+- A page of a site that's staying is only ready, even if it's asked for, if one more capture would leave room, at every moment of the next 24 hours, for all that closing sites' pauses would let them start by then. That counts each of their pages that's due and isn't waiting out a failure, but not one that's being captured unless it has been asked for again. Pages that haven't had their last day's try have the same protection from all other pages. The budget is only said to be kept when one of those two rules calls for it.
+- *Only tested:* the exact delays after failures, that the scheduler is given the right date, when a last day begins and ends for that budget, that the last day makes a page due, the pacing, that the budget that's kept does get those pages captured on time, and the rest of the order.
 
 ## What's checked as it runs
 The daemon stops with a panic if the schedule picks a capture that the ledger refuses, if a site gets a second process, or if a capture ends that wasn't running. The limits in package.stet say which files, socket and program it may use.
 
 ## How it's tested
 - The daemon is compared with a plain record of requests and visits, on generated requests, restarts and changes of date (src/model.tests), and with a plain record of captures and patterns (src/history.tests).
+- Closing sites' pages are tried at the same times with and without rivals for the budget, on generated sites, pauses and earlier spending (src/schedule.tests).
 - It's run through simulated crashes, power cuts and failing disks (src/faults.tests), and with real processes, kills and 64 clients at once (test/).
 - With 100,000 pages of 20 KB on one site, a full report takes under a second, `changes`, `noisy` and `ignore-site` take under half of one, and the daemon under 200 MB. Removing all those pages at once takes about 10 seconds, in which it answers nobody.
 - One `now` for 100,000 pages is answered in under 2 seconds.

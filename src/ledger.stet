@@ -56,13 +56,43 @@ pub fn Ledger.time_until_room(self, budget: Int, now: Moment) -> Duration {
 // Whether another capture could start now, and still leave room for one at each of these times in
 // the next 24 hours.
 pub fn Ledger.can_spare(self, budget: Int, planned: [Moment]) -> Bool {
-  ends = @recent_ends.sorted()
-  for earlier, time in planned.sorted() {
-    returned = ends.partition_point(end => time - end >= day)
-    if @running.size + ends.size - returned + earlier + 1 >= budget { return false }
+  claim if result {
+    every time: Moment {
+      needed = planned.count(start => start <= time)
+      needed == 0 or @spent(time) + needed < budget
+    }
+  } else {
+    any time in planned {
+      @spent(time) + planned.count(start => start <= time) >= budget
+    }
+  }
+
+  (starts, ends) = (planned.sorted(), @recent_ends.sorted())
+  for earlier, next in starts {
+    invariant every time: Moment {
+      needed = starts[..earlier].count(start => start <= time)
+      needed == 0 or @spent(time) + needed < budget
+    }
+
+    in_use = @running.size + count_recent(ends, next)
+    prove in_use == @spent(next)
+    prove every time: Moment {
+      if time >= next { @spent(time) <= in_use }
+    }
+
+    prove starts[..earlier + 1].count(start => start <= next) == earlier + 1
+    prove planned.count(start => start <= next) >= earlier + 1
+    if in_use + earlier + 1 >= budget { return false }
   }
 
   true
+}
+
+fn count_recent(sorted_ends: [Moment], now: Moment) -> Int {
+  proved require sorted_ends.is_sorted()
+  claim result == sorted_ends.count(end => now - end < day)
+
+  sorted_ends.size - sorted_ends.partition_point(end => now - end >= day)
 }
 
 pub fn Ledger.start(edit self, page: Address) { @running[page.site] = page.url }

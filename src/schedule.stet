@@ -4,7 +4,7 @@ import ./cadence { Bounds }
 import ./closing { Calls }
 import ./ledger
 import ./page { Page }
-import ./reserve { Backlog, Reserve }
+import ./reserve { Outlook, Reserve }
 import ./state { State }
 
 pub type Count = Int where it >= 1
@@ -41,7 +41,19 @@ pub type Schedule {
   reserve: Reserve,
 }
   claim (@budget_wait > 0s) == (@state.ledger.spent(@now) >= @policy.budget)
-  claim if has_ample_budget(@state, @policy.budget, @now) { @pacing_wait <= 0s }
+  claim if has_ample_budget(@state, @policy.budget, @now) {
+    @pacing_wait <= 0s and @reserve is :nobody
+  }
+  claim is_right(@reserve, Outlook {
+    state: @state,
+    policy: @policy,
+    now: @now,
+    ahead_of_date: @ahead_of_date,
+  })
+
+spec fn is_right(reserve: Reserve, outlook: Outlook) -> Bool {
+  outlook.calls_for(reserve, outlook.backlog())
+}
 
 // Under half of the budget is in use, and the rest would more than cover the closing sites' pages.
 spec fn has_ample_budget(state: State, budget: Count, now: Moment) -> Bool {
@@ -62,7 +74,8 @@ pub fn Schedule.new(
   claim result.hold == old hold and result.ahead_of_date == now - date
 
   ahead_of_date = now - date
-  backlog = Backlog(state, policy.bounds, now, ahead_of_date)
+  outlook = Outlook { state, policy, now, ahead_of_date }
+  backlog = outlook.backlog()
   budget_wait = state.ledger.time_until_room(policy.budget, now)
   Schedule {
     state,
@@ -72,7 +85,7 @@ pub fn Schedule.new(
     ahead_of_date,
     budget_wait,
     pacing_wait: pacing_wait(state, policy.budget, backlog.size, now),
-    reserve: backlog.reserve(state, policy.budget, policy.pause, now),
+    reserve: outlook.reserve(backlog),
   }
 }
 
@@ -112,22 +125,29 @@ pub fn Schedule.obstacle(self, url: Str, page: Page) -> Obstacle? {
       and @state.ledger.running.size < @policy.jobs
   }
 
+  // A page never takes budget that's kept for others, even if it's asked for, and is only said to
+  // be held back if it would.
+  claim if result is none { not @is_kept_from(page) }
+  claim if result is some(:budget_kept) { @is_kept_from(page) }
+
   // Nothing else holds up a closing site, or any site while the budget is ample.
   claim if @hold is none
       and @state.ledger.allows(page.site, @pause(page.site), @policy.budget, @now)
       and @is_wanted(page)
       and @state.ledger.running.size < @policy.jobs
-      and (@state.closings.has(page.site) or has_ample_budget(@state, @policy.budget, @now)) {
+      and ((@state.closings.has(page.site) and not @is_kept_from(page))
+        or has_ample_budget(@state, @policy.budget, @now)) {
     result is none
   }
 
-  // Once its time has come, a page that's asked for waits for nothing but the disk, the ledger and
-  // a job.
+  // Once its time has come, a page that's asked for waits for nothing but the disk, the ledger, a
+  // job and budget that isn't kept for others.
   claim if page.ask is some(ask) and (page.owed_since else ask.at) <= @now {
     (result is none)
       == (@hold is none
         and @state.ledger.allows(page.site, @pause(page.site), @policy.budget, @now)
-        and @state.ledger.running.size < @policy.jobs)
+        and @state.ledger.running.size < @policy.jobs
+        and not @is_kept_from(page))
   }
 
   // However often a page has failed, its site's last day isn't spent waiting to try it again.
@@ -164,6 +184,17 @@ pub fn Schedule.obstacle(self, url: Str, page: Page) -> Obstacle? {
 spec fn Schedule.is_wanted(self, page: Page) -> Bool {
   retry = cadence.retry_at(page, @policy.bounds, @calls(page.site))
   @due(page) <= @now and (retry else @now) <= @now
+}
+
+// A capture of the page would leave too little budget for the last day's tries when it isn't one,
+// or for closing sites when its own is staying.
+spec fn Schedule.is_kept_from(self, page: Page) -> Bool {
+  outlook = Outlook { state: @state, policy: @policy, now: @now, ahead_of_date: @ahead_of_date }
+  is_last_try = @calls(page.site) is some(calls)
+    and calls.is_last_day(@now)
+    and (page.last_try() is not some(tried) or not calls.is_last_day(tried))
+  (not is_last_try and not outlook.has_spare(outlook.backlog(), :last_tries))
+    or (not @state.closings.has(page.site) and not outlook.has_spare(outlook.backlog(), :captures))
 }
 
 // At this time, the site's closing date hadn't begun, and was at most 24 hours away.
