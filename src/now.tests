@@ -197,3 +197,32 @@ test "a request outlasts a full disk, and one that can't be saved is refused" {
     expect started()[2..] == [q]
   })
 }
+
+test "whenever a stop comes, a page only loses its try if its command has run" {
+  with_machine(() => {
+    urls = List.filled_by(5, n => "http://site{n}/")
+    _ = start_daemon("--budget 1")
+    watch(p, "News\n")
+    for command in ["add", "now"] { _ = ask("{command} {urls.join(" ")}") }
+    stop(:signal)
+
+    // A slow disk keeps this daemon busy, as it starts and as it saves each start and each result.
+    next_capture([:stdout("News\n")])
+    set_disk_fault(:slow(200ms), optional: true)
+    daemon = scenarios.start_command("serve --capture fetch --state state --budget 100 --jobs 3")
+    wait(1ms + 70ms * each(0..30))
+    daemon.signal(:term)
+    expect daemon.wait_for_exit(5s) == 0
+    set_disk_fault(:ok)
+
+    _ = start_daemon("--budget 1")
+    expect ask("report").starts_with("Budget: {started().size} of 1 used")
+    expect started()[1..] == urls[..started().size - 1]
+    for url in urls {
+      report = ask("report {url}")
+      has_run = started().has(url)
+      expect report.contains("\n  asked  ") == not has_run
+      expect report.contains("the daemon was stopped") == (has_run and report.contains("not yet"))
+    }
+  })
+}

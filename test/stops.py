@@ -1,6 +1,6 @@
 #!/usr/bin/env python3
 """Stops the built daemon while it's busy, and checks that no page loses a try that never ran."""
-import json, os, socket, subprocess, time
+import json, os, random, socket, subprocess, time
 
 PROGRAM = os.environ["PROGRAM"]
 
@@ -95,9 +95,33 @@ def stop_while_starting():
     stop()
 
 
+def stop_at_random():
+    urls = [f"http://busy{n}/" for n in range(3000)]
+    start("random", "--budget 1")
+    ask("add", urls=urls)
+    ask("now", urls=urls[1:])
+    wait_for(lambda: "due in" in ask("report", urls=urls[:1]))
+    stop()
+
+    for _ in range(100):
+        start("random", "--budget 10000")
+        time.sleep(random.uniform(0, 0.05))
+        stop()
+
+    start("random", "--budget 1")
+    report, have_run = ask("report"), set(ran())
+    entries = report.split("\n\n")[1:]
+    lost = [entry for entry in entries if entry.split()[0] not in have_run
+            and ("\n  asked  " not in entry or "failures" in entry)]
+    assert not lost, f"{len(lost)} pages lost their tries, such as {lost[0]}"
+    assert report.startswith(f"Budget: {len(have_run.intersection(urls))} of"), report[:100]
+    stop()
+
+
 try:
     stop_while_comparing()
     stop_while_starting()
+    stop_at_random()
 finally:
     daemon.kill()
     daemon.wait()
