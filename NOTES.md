@@ -19,6 +19,7 @@
 12. A page that I've asked for doesn't lose its try, even if the daemon restarts before it starts.
 13. However often I ask before that try, the page jumps the queue only once.
 14. A site that's staying never takes budget that's kept for a closing site's due pages, even if I ask for it.
+15. A clean stop never costs a page its try unless its command was run.
 
 ## Other rules
 - The budget holds for any 24 hours, and so for every calendar day everywhere. It doesn't reset at midnight.
@@ -59,4 +60,4 @@
 - If a refusal says that a change "may or may not have been saved", a restart may still make it. Until the disk works again, even a request that would change nothing is then refused.
 - A request may have up to 16 MiB. Its patterns may come to 128 MiB, counting each as its length plus 32 bytes, once for every URL, or just once for a site. That's 16 patterns of 50 bytes for 100,000 pages, and more can be added in several requests.
 - The daemon serves 64 clients at once, and drops one that's silent for 30 seconds.
-- SIGTERM, SIGINT and SIGHUP stop the daemon and its captures, and it exits with 0.
+- SIGTERM, SIGINT and SIGHUP stop the daemon and its captures, and it exits with 0. It saves no more starts once it has the signal. One that it was already saving still runs its command, and a command that has only just begun gets half a second before it's stopped. That capture has failed, even if it ends in that time.

@@ -61,7 +61,7 @@ If you know better than the estimate, `now` has a page captured as soon as it ca
 
 It answers at once. The page is due from then, and goes ahead of the backlog, in the order that pages were asked for. It doesn't wait for `--shortest`, the delay after a failure or the even pace. It does wait for its site's pause, the budget and `--jobs`, and unless its own site is closing, for any closing site's page that's ready. Meanwhile its entry in the report has a line like `asked     5m ago`.
 
-The jump is good for one try, which a restart doesn't lose before it starts. Asking again until then changes nothing, and a capture that was already running isn't that try. If the try fails, the page stays overdue, and is tried again like any other that has failed. `remove` forgets the request, and changing patterns doesn't.
+The jump is good for one try, which a restart doesn't lose before it starts. A clean stop never uses it up without running the command. Asking again until then changes nothing, and a capture that was already running isn't that try. If the try fails, the page stays overdue, and is tried again like any other that has failed. `remove` forgets the request, and changing patterns doesn't.
 
 Since `now` skips the even pace, asking for many pages can spend the day's budget at once, apart from what's kept for closing sites.
 
@@ -134,8 +134,7 @@ The proofs assume that the machine's uptime never goes back. They say which capt
 - A request waits until a capture of its page starts or the page is removed, whatever other captures end or patterns change. That start uses it up, even if the command is then never run, and only `now` makes another.
 - The page is due from when it was asked for, or from its usual time if that's sooner. Neither the start of its try nor a failure moves that.
 - While its request waits, the page is ready exactly when its site, the budget, `--jobs` and the disk allow a capture, and the budget isn't kept for other pages. It's then only passed over for a page that was asked for no later, or for a closing site when its own is staying.
-- *Only tested:* that a request outlasts a restart, the order of the pages in one `now`, the answer and the `asked` line.
-- *Known to fail:* a daemon that's stopped while it's busy can use up a request without running the command (REVIEWS.md).
+- *Only tested:* that a request outlasts a restart, that a clean stop only uses one up if the command was run, the order of the pages in one `now`, the answer and the `asked` line.
 
 **The overdue list**
 - The scheduler's list has exactly the pages that are due, which includes any that has had no successful capture for `--longest`. The text that answers `overdue` has a line for each of them, whatever it's waiting for.
@@ -154,7 +153,7 @@ The daemon stops with a panic if the schedule picks a capture that the ledger re
 ## How it's tested
 - The daemon is compared with a plain record of requests and visits, on generated requests, restarts and changes of date (src/model.tests), and with a plain record of captures and patterns (src/history.tests).
 - Closing sites' pages are tried at the same times with and without rivals for the budget, on generated sites, pauses and earlier spending (src/schedule.tests).
-- It's run through simulated crashes, power cuts and failing disks (src/faults.tests), and with real processes, kills and 64 clients at once (test/).
+- It's run through simulated crashes, power cuts and failing disks (src/faults.tests), and with real processes, kills, stops at random moments and 64 clients at once (test/).
 - With 100,000 pages of 20 KB on one site, a full report takes under a second, `changes`, `noisy` and `ignore-site` take under half of one, and the daemon under 200 MB. Removing all those pages at once takes about 10 seconds, in which it answers nobody.
 - One `now` for 100,000 pages is answered in under 2 seconds.
 - Each page's own patterns add to that memory. A site's are stored once, but a full report repeats them for each page, and needs twice its size in memory: about 170 MB in all with 5 short patterns, and 250 MB with 16. Many requests together can store more patterns than fit in memory, and one `ignore-site` can make a full report that doesn't.

@@ -8,6 +8,7 @@ import error
 import exec
 import io
 import printf
+import tasks
 import ./address { Site }
 import ./store { Permit }
 
@@ -19,6 +20,10 @@ pub type Result = content(List<u8>) | failed(reason: Text)
 const grace = 3s
 const kept_error_bytes = 200
 
+// A shutdown lets a command run for this long. A signal just after its launch would end it before
+// its first line, and its page would have lost a try for nothing.
+const head_start = 500ms
+
 // What a run has printed so far. `errors` has only the end of its standard error.
 data Output { content: List<u8> = [], errors: List<u8> = [], is_too_large: Bool = false }
 
@@ -26,6 +31,7 @@ pub type Captures {
   options: Options,
   children: Children<Site> = Children.new(0),
   outputs: Map<Site, Output> = Map(),
+  last_launch: MonotonicTime? = none,
   // The runs whose commands have ended, until the daemon has saved that.
   pub readonly ended: Map<Site, Result> = Map(),
 }
@@ -68,6 +74,7 @@ pub fn Captures.launch(edit self, take permit: Permit) {
   }
 
   @outputs[site] = Output {}
+  @last_launch = Clock.monotonic()
   if not @children.add(site, started, @options.timeout, exec.StopOptions { grace }) {
     panic("there's never a permit for a site that's busy")
   }
@@ -118,7 +125,18 @@ pub fn Captures.forget(edit self, site: Site) { @ended.swap_remove(site) }
 // Waits for a command to print or end. Canceling this loses nothing.
 pub fn Captures.wait(edit self) { @children.wait() }
 
-pub fn Captures.stop_all(edit self) { @children.stop_all() }
+pub fn Captures.stop_all(edit self) {
+  if @last_launch is some(launched) {
+    tasks.uncanceled(head_start - (Clock.monotonic() - launched), () => {
+      while not @children.is_empty() and not tasks.is_canceled() {
+        @wait()
+        @collect()
+      }
+    })
+  }
+
+  @children.stop_all()
+}
 
 // Takes in what `wait` has found.
 pub fn Captures.collect(edit self) {

@@ -235,10 +235,17 @@ fn Daemon.start_captures(edit self) -> Moment {
     plan = @schedule()
     match plan.decide() {
       :capture(target) => {
+        // A signal is only noticed at a wait, and there may have been none for seconds. A sleep of
+        // 0s is too short to let one in.
+        if tasks.sleep(1us) is not :woke { return plan.now }
+
+        // A start that's saved has used up the page's try, so nothing may keep its command back.
         pause = plan.pause(target.site)
-        permit =
-          @store.start(target, pause, @policy.budget) else panic("the schedule obeys the ledger")
-        @captures.launch(permit)
+        tasks.uncanceled(forever, () => {
+          permit =
+            @store.start(target, pause, @policy.budget) else panic("the schedule obeys the ledger")
+          @captures.launch(permit)
+        })
       }
       :wait(time) => {
         later = plan.now + min(time, longest_sleep)
