@@ -226,3 +226,53 @@ test "whenever a stop comes, a page only loses its try if its command has run" {
     }
   })
 }
+
+// The interval in the report, to its two largest units.
+fn interval_of(url: Str) -> Duration {
+  words = ask("report {url}").cut_text("  interval  ").1?.cut(',').0 else panic("it has one")
+  var total = 0s
+  for word in words.words() {
+    unit = match word.last_bytes(1) {
+      "d" => 24h
+      "h" => 1h
+      "m" => 1m
+      else => 1s
+    }
+
+    total += unit * (word[..word.size - 1].to_int() else panic("it's a number"))
+  }
+
+  total
+}
+
+test "asking again and again for a page that hasn't changed doesn't shorten its interval" {
+  with_machine(() => {
+    _ = start_daemon()
+    watch(news, "News\n")
+    wait_hours(24)
+    wait(5m)
+    expect interval_of(news) == 12h
+    for _ in 0..25 {
+      before = interval_of(news)
+      _ = ask("now {news}")
+      wait(5m)
+      expect interval_of(news) >= before
+    }
+
+    expect started().size == 27
+  })
+}
+
+test "a new page that hasn't changed keeps the first guess, even after a restart" {
+  with_machine(() => {
+    _ = start_daemon()
+    watch(news, "News\n")
+    wait(5m)
+    next_capture([:stdout("News\n")])
+    _ = ask("now {news}")
+    wait(1s)
+    maybe_restart()
+    expect ask("report").contains("changed in 0 of 1 comparison") and interval_of(news) == 24h
+    expect ask("report").contains("1d, because the first guess is 1d")
+  })
+}
