@@ -1,5 +1,6 @@
 import sha256
 import ./address { Site }
+import ./estimate
 import ./page { Capture }
 
 const bounds = Bounds { shortest: 1h, longest: 24h * 30 }
@@ -65,4 +66,16 @@ test "a page that has failed for weeks gets another try on its site's last day" 
   var failing = new_page()
   for _ in 0..20 { failing.record(:failed("down"), at(20h)) }
   expect retry_at(failing, bounds, Calls { announced: at(10h), last_day: at(100h) }) == at(100h)
+}
+
+test "a page that's captured once a day has just the interval that its comparisons give" (
+  changes: List<Bool>,
+) {
+  var watched = captured_at(0s), edition = 0
+  for days, is_changed in changes + changes + changes {
+    edition += Int(is_changed)
+    seen = Capture { fingerprint: [u8.wrap(edition); 32] }
+    watched.record(:captured(seen), at(24h * (days + 1)))
+    expect ideal_interval(watched) == estimate.half_life(watched.evidence?.comparisons else [])
+  }
 }

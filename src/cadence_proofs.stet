@@ -1,7 +1,7 @@
-// What a failure means for a page's timing. The daemon doesn't call this.
-import ./cadence { Bounds, due }
+// What a capture means for a page's timing. The daemon doesn't call this.
+import ./cadence { Bounds, due, interval }
 import ./closing { Calls }
-import ./page { Page }
+import ./page { Capture, Page }
 
 // A failed capture never puts off a page's next visit, or takes it off the overdue list.
 pub fn failure_keeps_due(
@@ -25,4 +25,27 @@ pub fn start_keeps_due(page: Page, bounds: Bounds, closing: Calls?) -> Bool {
   var after = copy page
   after.start_try()
   due(after, bounds, closing) == due(page, bounds, closing)
+}
+
+// A capture that doesn't find a change never shortens the page's interval, whether it finds none or
+// has nothing to be compared with.
+pub fn no_change_keeps_interval(
+  page: Page,
+  seen: Capture,
+  now: Moment,
+  bounds: Bounds,
+  closing: Calls?,
+) -> Bool {
+  claim result
+
+  var after = copy page
+  after.record(:captured(seen), now)
+  is_changed = page.evidence is some(last)
+    and if last.is_stale {
+      seen.differs_from_kept == true
+    } else {
+      seen.fingerprint != last.fingerprint
+    }
+
+  is_changed or interval(after, bounds, closing) >= interval(page, bounds, closing)
 }
