@@ -20,10 +20,12 @@
 13. However often I ask before that try, the page jumps the queue only once.
 14. A site that's staying never takes budget that's kept for a closing site's due pages, even if I ask for it.
 15. A clean stop never costs a page its try unless its command was run.
+16. A capture that finds no change never shortens a page's interval.
 
 ## Other rules
 - The budget holds for any 24 hours, and so for every calendar day everywhere. It doesn't reset at midnight.
 - A page that isn't due is left alone, even if there's budget to spare.
+- A capture that finds no change gives the page the longer of its new estimate and the one that it had, which may be the first guess. The report shows that as its estimate. One with nothing to be compared with leaves the interval alone. One that finds a change sets it afresh from all of the last 20 comparisons, however close together they were.
 - A site is a host name, whatever its case, scheme or port, and with or without `www.`. An IP address is one site however it's written. Two other names for one server count as two sites.
 - Volunteers mark boilerplate, with patterns for a page or for a whole site. A page's patterns are its own and its site's together, for every rule.
 - `ignore` and `ignore-site` answer with the number of patterns that they were given, even if those are the same as before. Two patterns are the same only if they're spelled the same.

@@ -90,7 +90,7 @@ A page's patterns are its own and its site's together. A pattern matches a whole
 **The state folder** has each page's last two successful captures in kept/, uncompressed, unless they're over 1 MiB. So allow twice a page's size on disk, which is at most 2 MiB a page, and 4 GB for 100,000 pages of 20 KB. No capture starts while that disk is full. `remove` deletes a page's captures, and the daemon deletes any other file that it finds in kept/. A folder from a version that kept no captures opens as it is, and so does one from before `now`, but those versions may not be able to open it afterwards.
 
 ## How it chooses
-- A page is due once it has an even chance of having changed, going by its last 20 comparisons. That interval starts as a day, and stays between `--shortest` (an hour) and `--longest` (30 days).
+- A page is due once it has an even chance of having changed, going by its last 20 comparisons. That interval starts as a day, and stays between `--shortest` (an hour) and `--longest` (30 days). A capture that finds no change never shortens it.
 - When several pages are due, those that are asked for go first, then new ones, and then those most likely to have changed. Once half the budget is in use, or closing sites need all that's left, the rest is spread evenly over the day.
 - A closing site goes ahead of all others, and gets a quarter of the interval. Each of its pages is also due once after the announcement, and once on the day before it closes.
 - A page that fails is retried after `--shortest`, and then twice as long each time, up to `--longest`. After a failure on its site's last day, it waits at most four times `--shortest`. That day is the 24 hours before the closing date begins in UTC, including their first moment.
@@ -121,7 +121,11 @@ The proofs assume that the machine's uptime never goes back. They say which capt
 **Failures**
 - A capture succeeds exactly when its command exits with 0, and its output is complete, isn't found too large, and has a line that's neither blank nor boilerplate. That goes by the page's patterns when the result is saved. One that the journal shows as cut off, or whose site couldn't be locked, has failed.
 - A result goes to the page that was being captured. A failure changes no page's evidence, and doesn't move the time that the page is due. A page only counts as unchanged when two successful captures had the same fingerprint.
-- *Only tested:* gathering a command's exit code and output, boilerplate matching, fingerprints and the estimate.
+- *Only tested:* gathering a command's exit code and output, boilerplate matching and fingerprints.
+
+**Intervals**
+- A successful capture that doesn't find a change never shortens its page's interval, whether that came from comparisons or the first guess.
+- *Only tested:* the estimate itself, and so that a change can shorten the interval.
 
 **Patterns and kept captures**
 - If a page's own and its site's patterns together stay the same set, nothing else about it changes. Otherwise it keeps its last captures and their time. Its comparisons are dropped, unless patterns were only added and no comparison had found a change. Its failures are kept, unless the latest was for printing nothing but boilerplate.

@@ -1,13 +1,11 @@
 // When one page should be visited, whatever the others need. In each function, `closing` is none
 // unless the page's site is closing.
 import ./closing { Calls }
+import ./estimate
 import ./page { Page }
 
 // The least and the most time from one capture of a page to the next.
 pub data Bounds { shortest: Duration, longest: Duration } where 1s <= shortest <= longest
-
-// The interval that's used until two captures have been compared.
-pub const first_guess = 24h
 
 // How many times as often a closing site's pages are visited.
 pub const closing_speedup = 4
@@ -16,7 +14,7 @@ pub const closing_speedup = 4
 const last_day_backoff = 4
 
 // A page is worth a visit once it has an even chance of having changed.
-pub fn ideal_interval(page: Page) -> Duration { page.evidence?.half_life else first_guess }
+pub fn ideal_interval(page: Page) -> Duration { page.evidence?.half_life else estimate.first_guess }
 
 pub fn interval(page: Page, bounds: Bounds, closing: Calls?) -> Duration {
   claim bounds.shortest <= result <= bounds.longest

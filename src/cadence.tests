@@ -1,6 +1,5 @@
 import sha256
 import ./address { Site }
-import ./estimate
 import ./page { Capture }
 
 const bounds = Bounds { shortest: 1h, longest: 24h * 30 }

@@ -8,6 +8,9 @@
 // What two successful captures of a page showed. `gap` is the time between them.
 pub data Comparison { gap: Duration, changed: Bool }
 
+// The interval that's used until two captures have been compared.
+pub const first_guess = 24h
+
 // The search covers 2^0 to 2^60 microseconds, and ends within a few parts in a million.
 const max_exponent = 60.0
 const search_steps = 24

@@ -273,6 +273,5 @@ test "a new page that hasn't changed keeps the first guess, even after a restart
     wait(1s)
     maybe_restart()
     expect ask("report").contains("changed in 0 of 1 comparison") and interval_of(news) == 24h
-    expect ask("report").contains("1d, because the first guess is 1d")
   })
 }

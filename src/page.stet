@@ -160,7 +160,15 @@ fn Evidence.followed_by(self, seen: Capture, now: Moment) -> Evidence {
     copy @comparisons
   }
 
-  half_life = estimate.half_life(comparisons)
+  // The estimate leans on the typical gap, so a few quick visits could make it fall even though
+  // they found nothing. Only a change may shorten it.
+  half_life = match found {
+    none => @half_life
+    some(true) => estimate.half_life(comparisons)
+    some(false) =>
+      estimate.half_life(comparisons).map(time => max(time, @half_life else estimate.first_guess))
+  }
+
   Evidence {
     captured: now,
     fingerprint: seen.fingerprint,

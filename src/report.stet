@@ -2,6 +2,7 @@
 import printf
 import ./cadence
 import ./closing { Closing }
+import ./estimate
 import ./ledger
 import ./page { Page }
 import ./schedule { Schedule }
@@ -73,7 +74,7 @@ fn reason_for_interval(schedule: Schedule, page: Page) -> Text {
   var reason = if page.evidence?.half_life is some(time) {
     "it has an even chance of changing in {rough(time)}"
   } else {
-    "the first guess is {rough(cadence.first_guess)}"
+    "the first guess is {rough(estimate.first_guess)}"
   }
 
   ideal = cadence.ideal_interval(page)
