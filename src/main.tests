@@ -1,5 +1,6 @@
 // These tests run the real daemon and its clients on a simulated machine.
 import exec { Script }
+import system
 import tasks
 import time
 import server/scenarios {
@@ -675,5 +676,26 @@ test "a page that first fails on its site's last day keeps the delays that are u
     watch_closing_site_from("2030-06-29T00:00:00Z")
     wait(10s)
     expect hours_with_tries(36) == [1, 3, 7, 11, 15, 19, 23, 27]
+  })
+}
+
+fn is_refused_as_not_utf8(arguments: [u8]) -> Bool {
+  result = run_command(system.decode_file_name(arguments))
+  result.exit_code == 1 and result.stdout == "" and result.stderr.contains("isn't UTF-8")
+}
+
+test "a Latin-1 address or pattern is refused whole, and isn't turned into another" {
+  with_machine(() => {
+    _ = start_daemon()
+    expect is_refused_as_not_utf8(concat(["add http://ok.org/ http://a.org/caf", [0xe9]]))
+    expect ask("report").contains("Pages: 0,")
+    expect ask("add http://a.org/caf%E9 http://a.org/café")
+      == "watching http://a.org/caf%E9\nwatching http://a.org/caf%C3%A9\n"
+
+    command = each("ignore http://a.org/café", "ignore-site a.org")
+    _ = ask("{command} Header")
+    expect is_refused_as_not_utf8(concat(["{command} Footer 'Besucherz", [0xe4], "hler: *'"]))
+    report = ask("report http://a.org/café")
+    expect report.contains("ignoring  Header") and report.count("ignoring") == 1
   })
 }
