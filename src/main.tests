@@ -699,3 +699,48 @@ test "a Latin-1 address or pattern is refused whole, and isn't turned into anoth
     expect report.contains("ignoring  Header") and report.count("ignoring") == 1
   })
 }
+
+// Each place where a command takes a URL, a site or a pattern has a _ in one of these.
+const templates: List<Text> = [
+  "add http://b/ http://a/_",
+  "add http://b/#_",
+  "add http://b/ --ignore x --ignore _",
+  "remove http://a/ http://a/_",
+  "now http://a/ http://a/_",
+  "ignore http://a/#_ x",
+  "ignore http://a/ x _",
+  "ignore-site a/_ x",
+  "ignore-site a x _",
+  "pause a_ 5m",
+  "closing a/_",
+  "staying a/_",
+  "report http://a/#_",
+  "changes http://a/#_",
+]
+
+type HighByte = u8 where it >= 0x80
+
+test "no command takes bytes that aren't UTF-8, wherever they are" (drawn: List<HighByte>) {
+  odd = concat([drawn.map(byte => u8(byte)), [0xe9]])
+  with_machine(() => {
+    _ = start_daemon()
+    _ = ask("add http://a/")
+    wait(15s)
+    saved = scenarios.read_file_bytes("state/journal.0") else panic("it has a journal")
+    for template in templates {
+      expect is_refused_as_not_utf8(template.bytes.replace("_", odd))
+    }
+
+    expect scenarios.read_file_bytes("state/journal.0") == saved
+  })
+}
+
+test "an address in UTF-8 arrives just as it was typed" {
+  // The last is one of the characters that stand for other bytes in an argument.
+  typed = each("é", "日本", "�", "\u{10fee9}")
+  with_machine(() => {
+    _ = start_daemon()
+    added = ask(system.decode_file_name("add http://a/{typed}"))
+    expect added == "watching http://a/{typed.percent_encode()}\n"
+  })
+}
