@@ -54,6 +54,7 @@
 - A page's try is the first capture of it that starts after the request. It's used once that start is in the journal, even if the command can't be run, or a shutdown or a crash cuts it off. Asking while it runs earns another.
 - A capture that was running when its page was asked for counts as ever, but leaves the page asked for and overdue.
 - Only http and https URLs are accepted, with a host in ASCII and no user name or password. The fragment is dropped.
+- A URL, site or pattern that isn't UTF-8 is refused by the command itself, even if no daemon is running. That includes a URL's fragment. Pages and patterns that an older version took that way stay as it saved them.
 - Adding a page that's already watched changes nothing, not even its patterns. A request with any mistake in it is refused whole.
 - A page is overdue from the moment that it's due until a capture succeeds (after `now`, one that started since), so new pages and those being captured are listed too. In that list, a URL of over 100 characters sticks out of its column.
 - While the disk is full or failing, no capture starts, changes are refused, and each overdue page is shown as on hold. The daemon tries again every 30 seconds.

@@ -81,7 +81,7 @@ Since `now` skips the even pace, asking for many pages can spend the day's budge
 | `noisy` | Lists the pages whose last five comparisons all found a change |
 | `changes URL` | Shows the lines that differ between a page's last two captures |
 
-A page's patterns are its own and its site's together. A pattern matches a whole line, apart from the spaces around it. `*` stands for anything, `?` for one character, and `\` makes the next one literal. The exit code is 1 if a request is refused or the daemon can't start, 2 for a bad command line, and 3 if the daemon doesn't answer or its answer can't be printed.
+A page's patterns are its own and its site's together. A pattern matches a whole line, apart from the spaces around it. `*` stands for anything, `?` for one character, and `\` makes the next one literal. A command with a URL, site or pattern that isn't UTF-8 is refused whole, so write a Latin-1 `é` as `%E9` in a URL, and as `?` in a pattern. The exit code is 1 if a request is refused or the daemon can't start, 2 for a bad command line, and 3 if the daemon doesn't answer or its answer can't be printed.
 
 **The capture command** gets the URL as its one argument, archives the page however you like, and prints what's to be compared. It has failed unless it exits with 0, prints a line that's neither blank nor boilerplate, stays within `--timeout` and `--max-bytes`, and leaves no process behind. So pass `--fail` to curl, or an error page counts as content. A page that's really empty, or that a pattern swallows whole, stays overdue. It should leave descriptor 3 open, which holds the lock on its site.
 
@@ -111,7 +111,7 @@ The proofs assume that the machine's uptime never goes back. They say which capt
 **Requests**
 - A request that's accepted makes just the change that it asks for. A site's pause, its patterns and its closing only change when they're set, and a page only when it's named, its site's patterns are set or its own capture starts or ends. Adding a page again leaves it alone.
 - The daemon only says that a change is made once it's in the journal, and only says that none is needed while the journal is in order. A refusal leaves the running daemon's state as it was. An `add`, `ignore-site`, `pause`, `closing`, `staying` or `now` with no mistake in it is only refused if it can't be saved, or if its patterns are over the limit. No request stores more than 128 MiB of patterns.
-- *Only tested:* that a good `remove`, `ignore`, `report`, `changes` or `noisy` is accepted, which page a URL names, the socket, and the client.
+- *Only tested:* that a good `remove`, `ignore`, `report`, `changes` or `noisy` is accepted, which page a URL names, the socket, and the client, including its refusal of what isn't UTF-8.
 
 **Restarts**
 - Replaying an entry of the journal makes the same change, at the same time, as when it was written.

@@ -17,6 +17,7 @@ import ./captures
 import ./client
 import ./daemon
 import ./protocol { Request }
+import ./requests
 import ./schedule { Count, Policy }
 
 // Nothing starts a program without a permit from the store.
@@ -100,13 +101,21 @@ fn serve(socket: net.Host, options: Serve) -> u8 {
 
 fn send(socket: net.Host, request: Request) -> u8 {
   reply = client.ask(socket, request) catch e { return io.report(3, "lookagain: {e}") }
-  if not reply.ok {
-    return io.report(1, "lookagain: {system.unquoted_line(reply.text)}")
-  }
-
+  if not reply.ok { return refuse(reply.text) }
   io.with_stdout(add => add(reply.text)) catch e { return io.report(3, "lookagain: {e}") }
   0
 }
+
+fn refuse(reason: Str) -> u8 { io.report(1, "lookagain: {system.unquoted_line(reason)}") }
+
+// In an argument, other characters stand for any bytes that aren't UTF-8. The daemon couldn't tell
+// those from real ones, so each URL, site and pattern has to go through this.
+fn typed(argument: Str) -> Text {
+  raw = system.raw_name_bytes(argument)
+  raw.utf8() else fail requests.refusal(raw.utf8_lossy(), "isn't UTF-8")
+}
+
+fn all_typed(arguments: [Text]) -> List<Text> { arguments.map(argument => typed(argument)) }
 
 fn find_socket(option: cli.Setting?) -> net.Host {
   if option is some(given) {
@@ -121,18 +130,23 @@ fn main() -> u8 {
   socket = find_socket(options.socket) catch e { return io.report(2, "lookagain: {e}") }
   request: Request = match options.command {
     :serve(given) => return serve(socket, given)
-    :add(urls, given) => :add(protocol.Add { urls, patterns: given.ignore })
-    :remove(urls) => :remove(protocol.Remove { urls })
-    :now(urls) => :now(protocol.Now { urls })
-    :ignore(url, patterns) => :ignore(protocol.Ignore { url, patterns })
-    :ignore_site(site, patterns) => :ignore_site(protocol.IgnoreSite { site, patterns })
-    :pause(site, duration) => :pause(protocol.Pause { site, seconds: duration })
-    :closing(site, date) => :closing(protocol.Closing { site, date })
-    :staying(site) => :staying(protocol.Staying { site })
-    :report(urls) => :report(protocol.Report { urls })
+    :add(urls, given) =>
+      :add(protocol.Add { urls: all_typed(urls), patterns: all_typed(given.ignore) })
+    :remove(urls) => :remove(protocol.Remove { urls: all_typed(urls) })
+    :now(urls) => :now(protocol.Now { urls: all_typed(urls) })
+    :ignore(url, patterns) =>
+      :ignore(protocol.Ignore { url: typed(url), patterns: all_typed(patterns) })
+    :ignore_site(site, patterns) =>
+      :ignore_site(protocol.IgnoreSite { site: typed(site), patterns: all_typed(patterns) })
+    :pause(site, duration) => :pause(protocol.Pause { site: typed(site), seconds: duration })
+    :closing(site, date) => :closing(protocol.Closing { site: typed(site), date })
+    :staying(site) => :staying(protocol.Staying { site: typed(site) })
+    :report(urls) => :report(protocol.Report { urls: all_typed(urls) })
     :overdue => :overdue
     :noisy => :noisy
-    :changes(url) => :changes(protocol.Changes { url })
+    :changes(url) => :changes(protocol.Changes { url: typed(url) })
+  } catch refusal {
+    return refuse(refusal.text)
   }
 
   send(socket, request)

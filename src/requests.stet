@@ -272,7 +272,7 @@ fn watched_page(state: State, url: Str) -> Address {
   page
 }
 
-fn refusal(subject: Str, problem: Str) -> Refusal {
+pub fn refusal(subject: Str, problem: Str) -> Refusal {
   Refusal { text: "\"{printf.replace_control_chars(subject)}\" {problem}" }
 }
 
