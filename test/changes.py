@@ -73,7 +73,14 @@ try:
         answer = timed("ignore-site", site="choir.example", patterns=patterns)
         assert answer == f"choir.example (100,000 pages) has {count:,} patterns\n"
     assert timed("noisy") == ""
-    assert timed("report").count(" (whole site)\n") == 2 * PAGES
+    for patterns in [patterns, [f"<p id=counter{n}>*".ljust(50, "x") for n in range(16)], ["x" * 30_000]]:
+        timed("ignore-site", site="choir.example", patterns=patterns)
+        report = timed("report")
+        assert report.count(" (whole site)\n") == len(patterns)
+        assert report.count("  ignoring  the whole site's patterns, as above\n") == PAGES - 1
+        peak = next(line for line in open(f"/proc/{daemon.pid}/status") if line.startswith("VmHWM"))
+        print(peak, end="")
+        assert int(peak.split()[1]) * 1024 < 200_000_000, peak
     timed("remove", urls=urls + [URL])
     assert os.listdir("state/kept") == []
 finally:
