@@ -131,3 +131,39 @@ test "each page is asked for once, in the order given, and asking again changes 
   expect ask(edit state, request) == "asked for http://b/\nasked for http://a/\n"
   expect state == before
 }
+
+type Few = Int where 0 <= it <= 2
+
+test "however a report's pages are mixed, it has each site's patterns once" (
+  named: List<(Few, Few)>,
+) {
+  // Site n has n patterns, and page n has n of its own.
+  var state = State.new()
+  for site in 0..=2 {
+    marks = List.filled_by(site, n => "site{site} {n}")
+    state.apply(:set_site_marks(Site("site{site}"), marks), now)
+    for own in 0..=2 {
+      state.apply(:watch([address.parse("http://site{site}/{own}")], List.filled(own, "own")), now)
+    }
+  }
+
+  shown = if named.is_empty() {
+    List.filled_by(9, n => (n / 3, n % 3))
+  } else {
+    Set.of(named.map(((site, own)) => (Int(site), Int(own)))).keys()
+  }
+
+  urls = named.map(((site, own)) => "http://site{site}/{own}")
+  text = ask(edit state, json.encode(Request.report(protocol.Report { urls })))
+  for at, (site, own) in shown {
+    var expected = "  ignoring  own\n".repeat(own)
+    if not shown[..at].any(earlier => earlier.0 == site) {
+      for n in 0..site { expected.add("  ignoring  site{site} {n} (whole site)\n") }
+    } else if site > 0 {
+      expected.add("  ignoring  the whole site's patterns, as above\n")
+    }
+
+    entry = text.split_text("\nhttp://").get(at + 1) else panic("each page has one")
+    expect entry.starts_with("site{site}/{own}\n") and entry.ends_with("about to start\n{expected}")
+  }
+}
