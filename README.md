@@ -81,7 +81,7 @@ Since `now` skips the even pace, asking for many pages can spend the day's budge
 | `noisy` | Lists the pages whose last five comparisons all found a change |
 | `changes URL` | Shows the lines that differ between a page's last two captures |
 
-A page's patterns are its own and its site's together. A pattern matches a whole line, apart from the spaces around it. `*` stands for anything, `?` for one character, and `\` makes the next one literal. A command with a URL, site or pattern that isn't UTF-8 is refused whole, so write a Latin-1 `é` as `%E9` in a URL, and as `?` in a pattern. The exit code is 1 if a request is refused or the daemon can't start, 2 for a bad command line, and 3 if the daemon doesn't answer or its answer can't be printed.
+A page's patterns are its own and its site's together. A report lists a site's under the first of its pages that it shows, and each later one has the line `ignoring  the whole site's patterns, as above`. A pattern matches a whole line, apart from the spaces around it. `*` stands for anything, `?` for one character, and `\` makes the next one literal. A command with a URL, site or pattern that isn't UTF-8 is refused whole, so write a Latin-1 `é` as `%E9` in a URL, and as `?` in a pattern. The exit code is 1 if a request is refused or the daemon can't start, 2 for a bad command line, and 3 if the daemon doesn't answer or its answer can't be printed.
 
 **The capture command** gets the URL as its one argument, archives the page however you like, and prints what's to be compared. It has failed unless it exits with 0, prints a line that's neither blank nor boilerplate, stays within `--timeout` and `--max-bytes`, and leaves no process behind. So pass `--fail` to curl, or an error page counts as content. A page that's really empty, or that a pattern swallows whole, stays overdue. It should leave descriptor 3 open, which holds the lock on its site.
 
@@ -160,7 +160,7 @@ The daemon stops with a panic if the schedule picks a capture that the ledger re
 - It's run through simulated crashes, power cuts and failing disks (src/faults.tests), and with real processes, kills, stops at random moments and 64 clients at once (test/).
 - With 100,000 pages of 20 KB on one site, a full report takes under a second, `changes`, `noisy` and `ignore-site` take under half of one, and the daemon under 200 MB. Removing all those pages at once takes about 10 seconds, in which it answers nobody.
 - One `now` for 100,000 pages is answered in under 2 seconds.
-- Each page's own patterns add to that memory. A site's are stored once, but a full report repeats them for each page, and needs twice its size in memory: about 170 MB in all with 5 short patterns, and 250 MB with 16. Many requests together can store more patterns than fit in memory, and one `ignore-site` can make a full report that doesn't.
+- Each page's own patterns add to that memory. A site's are stored once and reported once, so the daemon stays under 200 MB with 16 of 50 bytes, or with one of 30 KB. Many requests together can store more patterns than fit in memory.
 - The daemon answers nobody while it compares a capture. For 64 MiB and 20 ordinary patterns, that's up to 4 seconds. Very short patterns make a huge capture slow to compare: 60 MiB of one-letter lines, under 20 patterns like `*b*`, takes about 20 seconds in an ordinary build.
 
 Setting the date doesn't affect pauses or the budget. But across a reboot the date is all there is to go by, so a pause can end, or budget come back, early by as much as the date has moved ahead since the daemon last noted it. The daemon notes a change of over a second within a minute, and when it's stopped. If it starts after a reboot with a date that's behind, pages fall due late by up to the time that it was down. Where /proc isn't mounted, every restart counts as a reboot.

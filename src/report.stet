@@ -1,5 +1,6 @@
 // Explains the schedule in words.
 import printf
+import ./address { Site }
 import ./cadence
 import ./closing { Closing }
 import ./estimate
@@ -9,8 +10,24 @@ import ./schedule { Schedule }
 
 // The budget, and then each of these pages.
 pub fn explain(schedule: Schedule, urls: [Text]) -> Text {
-  var text = summary(schedule)
-  for url in urls { text.add("\n{explain_page(schedule, url)}") }
+  var text = summary(schedule), sites_listed = Set<Site>()
+  for url in urls {
+    text.add("\n{explain_page(schedule, url)}")
+
+    // Repeating a site's patterns for each of its pages could make a report of any size.
+    site = schedule.state.pages[url].site
+    marks = schedule.state.marks_of_site(site)
+    if marks.is_empty() { continue }
+    if sites_listed.has(site) {
+      text += line("ignoring", "the whole site's patterns, as above")
+    } else {
+      sites_listed.add(site)
+      for mark in marks {
+        text += line("ignoring", "{printf.replace_control_chars(mark)} (whole site)")
+      }
+    }
+  }
+
   text
 }
 
@@ -57,10 +74,6 @@ fn explain_page(schedule: Schedule, url: Str) -> Text {
   lateness = if late >= 0s { "overdue by {rough(late)}: " } else { "" }
   text += line("next", lateness + status(schedule, url, page))
   for mark in page.marks { text += line("ignoring", printf.replace_control_chars(mark)) }
-  for mark in schedule.state.marks_of_site(page.site) {
-    text += line("ignoring", "{printf.replace_control_chars(mark)} (whole site)")
-  }
-
   text
 }
 
