@@ -1,4 +1,5 @@
 # Reviews
+Bugs 1 to 4 below have since been fixed. NOTES.md and README.md say what holds today.
 
 ## 2027-01-08, at bdd823d
 
