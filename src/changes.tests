@@ -1,6 +1,8 @@
 import io
 import server/scenarios { main_host, run_command }
-import ./machine { Stop, ask, capture, often, start_daemon, stop, watch, with_machine }
+import ./machine {
+  Stop, ask, capture, capture_now, no_pause, often, start_daemon, stop, watch, with_machine,
+}
 
 with scenarios
 
@@ -116,5 +118,32 @@ test "a pattern that swallows both captures is shown up, and doesn't make the pa
     scenarios.wait(10m)
     _ = ask("ignore http://a.example '*Visitors: *'")
     expect ask("changes http://a.example") == shown and ask("overdue") == ""
+  })
+}
+
+test "a changed line isn't shown if its text is elsewhere in both captures" {
+  with_machine(() => {
+    _ = start_daemon(no_pause)
+    watch("http://a.example/", "Mon\nopen\nTue\nopen\nWed\nclosed\nVisitors: 1\n")
+    capture_now("http://a.example/", "Mon\nclosed\nTue\nopen\nWed\nclosed\nVisitors: 2\n")
+    expect ask("changes http://a.example/") == "- Visitors: 1\n+ Visitors: 2\n"
+    _ = ask("ignore http://a.example/ 'Visitors: *'")
+    expect ask("changes http://a.example/") == "the same lines, reordered or repeated\n"
+  })
+}
+
+test "a carriage return doesn't end a line, and a no-break space isn't blank" {
+  with_machine(() => {
+    (first, second) = each(
+      ("News\nVisitors: 1\rConcert\n", "News\nVisitors: 2\rCancelled\n"),
+      ("\u{a0}\nVisitors: 1\n", "\u{a0}\nVisitors: 2\n"),
+    )
+
+    _ = start_daemon(no_pause)
+    _ = ask("ignore-site a.example 'Visitors: *'")
+    watch("http://a.example/", first)
+    capture_now("http://a.example/", second)
+    expect ask("changes http://a.example/") == "no change\n"
+    expect ask("report").contains("changed in 0 of 1 comparison")
   })
 }

@@ -66,3 +66,13 @@ pub fn watch(arguments: Str, content: Str) {
   _ = ask("add {arguments}")
   scenarios.wait(1s)
 }
+
+// A page that's asked for is captured at once.
+pub const no_pause = "--budget 1000 --pause 0s"
+
+// Asks for a page, and waits for that capture, which prints this.
+pub fn capture_now(url: Str, content: Str) {
+  next_capture([:stdout(copy content)])
+  _ = ask("now {url}")
+  scenarios.wait(1s)
+}

@@ -7,7 +7,9 @@ import server/scenarios {
   CommandResult, kill, main_host, move_clock, power_loss, run_command, set_disk_fault,
   start_command, wait, write_file,
 }
-import ./machine { Stop, ask, next_capture, reboot, start_daemon, started, stop, with_machine }
+import ./machine {
+  Stop, ask, next_capture, no_pause, reboot, start_daemon, started, stop, with_machine,
+}
 
 with scenarios
 
@@ -72,6 +74,16 @@ test "a bad command line exits with 2, and a missing daemon with 3" {
 
     expect run_command("add").exit_code == 2
     expect run_command("add http://a.example").exit_code == 3
+  })
+}
+
+test "--socket comes before the variable, and what isn't UTF-8 is refused without a daemon" {
+  with_machine(() => {
+    _ = start_daemon(no_pause)
+    variable = "LOOKAGAIN_SOCKET=none.sock"
+    expect run_command("{variable} overdue").exit_code == 3
+    expect run_command("{variable} --socket lookagain.sock overdue").exit_code == 0
+    expect is_refused_as_not_utf8(concat(["{variable} add http://a.org/caf", [0xe9]]))
   })
 }
 

@@ -167,3 +167,10 @@ test "however a report's pages are mixed, it has each site's patterns once" (
     expect entry.starts_with("site{site}/{own}\n") and entry.ends_with("about to start\n{expected}")
   }
 }
+
+test "an escaped character makes another page, and a fragment doesn't" {
+  var state = State.new()
+  urls = ["%7ea", "~a", "#!/news", "#!/about"].map(rest => "http://a.example/{rest}")
+  expect ask(edit state, json.encode(Request.add(protocol.Add { urls })))
+    == "watching http://a.example/%7ea\nwatching http://a.example/~a\nwatching http://a.example/\n"
+}
