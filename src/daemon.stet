@@ -7,10 +7,11 @@ import ./archive { Archive }
 import ./captures { Captures }
 import ./control { Control }
 import ./fingerprint
+import ./outlook { Policy }
 import ./page { Capture, Outcome }
 import ./protocol { Reply, Request }
 import ./requests
-import ./schedule { Policy, Schedule }
+import ./schedule { Schedule }
 import ./state { State }
 import ./store { Store }
 
@@ -47,8 +48,8 @@ pub fn run(folder: Path, socket: net.Host, policy: Policy, take options: capture
   }
 
   // The reports and the choice of captures both go by the operator's settings.
-  claim before requests.answer(_, plan, _) { plan.policy == policy }
-  claim before Schedule.decide(plan) { plan.policy == policy }
+  claim before requests.answer(_, plan, _) { plan.outlook.policy == policy }
+  claim before Schedule.decide(plan) { plan.outlook.policy == policy }
 
   // Every capture that the journal shows as running is taken to have been cut off.
   claim before Captures.new(_, interrupted) {
@@ -85,7 +86,7 @@ pub fn run(folder: Path, socket: net.Host, policy: Policy, take options: capture
 fn Daemon.now(self) -> Moment { @store.now().time }
 
 fn Daemon.schedule(self) -> Schedule {
-  claim any Store.now(_) returned stamp { result.now == stamp.time }
+  claim any Store.now(_) returned stamp { result.outlook.now == stamp.time }
 
   stamp = @store.now()
   Schedule.new(@store.state, @policy, stamp.time, stamp.clocks.date, @hold?.reason)
@@ -225,8 +226,8 @@ fn Daemon.start_captures(edit self) -> Moment {
   claim before Store.start(kept, target, _, _) {
     last Schedule.decide(plan) returned :capture(chosen)
       and chosen == target
-      and identical(plan.state, kept.state)
-      and plan.policy == old @policy
+      and identical(plan.outlook.state, kept.state)
+      and plan.outlook.policy == old @policy
       and plan.hold is none
   }
 
@@ -237,10 +238,10 @@ fn Daemon.start_captures(edit self) -> Moment {
       :capture(target) => {
         // A signal is only noticed at a wait, and there may have been none for seconds. A sleep of
         // 0s is too short to let one in.
-        if tasks.sleep(1us) is not :woke { return plan.now }
+        if tasks.sleep(1us) is not :woke { return plan.outlook.now }
 
         // A start that's saved has used up the page's try, so nothing may keep its command back.
-        pause = plan.pause(target.site)
+        pause = plan.outlook.pause(target.site)
         tasks.uncanceled(forever, () => {
           permit =
             @store.start(target, pause, @policy.budget) else panic("the schedule obeys the ledger")
@@ -248,7 +249,7 @@ fn Daemon.start_captures(edit self) -> Moment {
         })
       }
       :wait(time) => {
-        later = plan.now + min(time, longest_sleep)
+        later = plan.outlook.now + min(time, longest_sleep)
         @next_look = later
         return later
       }
@@ -292,8 +293,8 @@ fn Daemon.carry_out(edit self, request: Request) -> Reply {
 
   // It answers from the current state, and its only reason of its own to refuse is the disk.
   claim before requests.answer(_, plan, _) {
-    identical(plan.state, (old @store).state)
-      and plan.policy == old @policy
+    identical(plan.outlook.state, (old @store).state)
+      and plan.outlook.policy == old @policy
       and plan.hold == (old @hold)?.reason
   }
 

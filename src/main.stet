@@ -16,9 +16,9 @@ import ./cadence { Bounds }
 import ./captures
 import ./client
 import ./daemon
+import ./outlook { Count, Policy }
 import ./protocol { Request }
 import ./requests
-import ./schedule { Count, Policy }
 
 // Nothing starts a program without a permit from the store.
 claim never uses exec.Exec.spawn except [captures.Captures.launch]

@@ -5,18 +5,19 @@ import ./cadence
 import ./closing { Closing }
 import ./estimate
 import ./ledger
+import ./outlook { Outlook }
 import ./page { Page }
 import ./schedule { Schedule }
 
 // The budget, and then each of these pages.
 pub fn explain(schedule: Schedule, urls: [Text]) -> Text {
-  var text = summary(schedule), sites_listed = Set<Site>()
+  var text = summary(schedule.outlook), sites_listed = Set<Site>()
   for url in urls {
     text.add("\n{explain_page(schedule, url)}")
 
     // Repeating a site's patterns for each of its pages could make a report of any size.
-    site = schedule.state.pages[url].site
-    marks = schedule.state.marks_of_site(site)
+    site = schedule.outlook.state.pages[url].site
+    marks = schedule.outlook.state.marks_of_site(site)
     if marks.is_empty() { continue }
     if sites_listed.has(site) {
       text += line("ignoring", "the whole site's patterns, as above")
@@ -31,30 +32,31 @@ pub fn explain(schedule: Schedule, urls: [Text]) -> Text {
   text
 }
 
-fn summary(schedule: Schedule) -> Text {
-  (state, budget) = (schedule.state, schedule.policy.budget)
+fn summary(outlook: Outlook) -> Text {
+  (state, budget) = (outlook.state, outlook.policy.budget)
   var demand = 0.0
   for _, page in state.pages {
-    demand += ledger.day.float_seconds() / schedule.interval(page).float_seconds()
+    demand += ledger.day.float_seconds() / outlook.interval(page).float_seconds()
   }
 
   """
-    Budget: {state.ledger.spent(schedule.now)} of {budget} used in the last 24 hours, {state.ledger.running.size} running now.
-    Pages: {state.pages.size}, with {schedule.overdue().size} overdue. Their intervals call for {demand.to_fixed(1)} captures a day.
+    Budget: {state.ledger.spent(outlook.now)} of {budget} used in the last 24 hours, {state.ledger.running.size} running now.
+    Pages: {state.pages.size}, with {outlook.overdue().size} overdue. Their intervals call for {demand.to_fixed(1)} captures a day.
 
     """
 }
 
 fn explain_page(schedule: Schedule, url: Str) -> Text {
-  page = schedule.state.pages[url]
+  outlook = schedule.outlook
+  page = outlook.state.pages[url]
   var text = "{url}\n"
   text += line(
     "interval",
-    "{rough(schedule.interval(page))}, because {reason_for_interval(schedule, page)}",
+    "{rough(outlook.interval(page))}, because {reason_for_interval(outlook, page)}",
   )
   text += line("evidence", evidence(page))
-  text += line("site", "{Text(page.site)}, with a pause of {rough(schedule.pause(page.site))}")
-  if schedule.state.closings.get(page.site) is some(closing) {
+  text += line("site", "{Text(page.site)}, with a pause of {rough(outlook.pause(page.site))}")
+  if outlook.state.closings.get(page.site) is some(closing) {
     extra = if closing.date is none { "" } else { ", and again the day before" }
     text += line(
       "priority",
@@ -62,15 +64,15 @@ fn explain_page(schedule: Schedule, url: Str) -> Text {
     )
   }
 
-  captured = page.evidence.map(seen => "{rough(schedule.now - seen.captured)} ago")
+  captured = page.evidence.map(seen => "{rough(outlook.now - seen.captured)} ago")
   text += line("captured", captured else "not yet")
   if page.failures is some(failures) {
-    ago = rough(schedule.now - failures.at)
+    ago = rough(outlook.now - failures.at)
     text += line("failures", "{failures.count} in a row, the last {ago} ago: {failures.reason}")
   }
 
-  if page.ask is some(ask) { text += line("asked", "{rough(schedule.now - ask.at)} ago") }
-  late = schedule.now - schedule.due(page)
+  if page.ask is some(ask) { text += line("asked", "{rough(outlook.now - ask.at)} ago") }
+  late = outlook.now - outlook.due(page)
   lateness = if late >= 0s { "overdue by {rough(late)}: " } else { "" }
   text += line("next", lateness + status(schedule, url, page))
   for mark in page.marks { text += line("ignoring", printf.replace_control_chars(mark)) }
@@ -83,7 +85,7 @@ pub fn closing_words(closing: Closing) -> Text {
   if closing.date is some(date) { "closing on {date}" } else { "closing" }
 }
 
-fn reason_for_interval(schedule: Schedule, page: Page) -> Text {
+fn reason_for_interval(outlook: Outlook, page: Page) -> Text {
   var reason = if page.evidence?.half_life is some(time) {
     "it has an even chance of changing in {rough(time)}"
   } else {
@@ -91,7 +93,7 @@ fn reason_for_interval(schedule: Schedule, page: Page) -> Text {
   }
 
   ideal = cadence.ideal_interval(page)
-  bounds = schedule.policy.bounds
+  bounds = outlook.policy.bounds
   if ideal < bounds.shortest {
     reason.add(", but no interval is under {rough(bounds.shortest)}")
   }
@@ -100,7 +102,7 @@ fn reason_for_interval(schedule: Schedule, page: Page) -> Text {
     reason.add(", but no interval is over {rough(bounds.longest)}")
   }
 
-  if schedule.state.closings.has(page.site) {
+  if outlook.state.closings.has(page.site) {
     reason.add(", and a closing site gets up to {cadence.closing_speedup} times as many visits")
   }
 
@@ -137,13 +139,14 @@ const max_url_column = 100
 // One line for each overdue page, with the one that has waited longest first.
 pub fn list_overdue(schedule: Schedule) -> Text {
   // Every page that's past its time has a line, whatever it's waiting for.
-  claim every url, page in schedule.state.pages {
-    if schedule.due(page) <= schedule.now { has_line(result, url) }
+  claim every url, page in schedule.outlook.state.pages {
+    if schedule.outlook.due(page) <= schedule.outlook.now { has_line(result, url) }
   }
 
-  pages = schedule.state.pages
-  urls = schedule.overdue().sorted_by(url => (schedule.due(pages[url]), url[..]))
-  delays = urls.map(url => "{rough(schedule.now - schedule.due(pages[url]))} late")
+  outlook = schedule.outlook
+  pages = outlook.state.pages
+  urls = outlook.overdue().sorted_by(url => (outlook.due(pages[url]), url[..]))
+  delays = urls.map(url => "{rough(outlook.now - outlook.due(pages[url]))} late")
   url_width = min(widest(urls), max_url_column)
   delay_width = widest(delays)
   var text = ""
@@ -159,9 +162,9 @@ pub fn list_overdue(schedule: Schedule) -> Text {
 
 // One line for each noisy page, with the one that's visited most often first.
 pub fn list_noisy(schedule: Schedule) -> Text {
-  rows = schedule.state.pages
+  rows = schedule.outlook.state.pages
     .filter_map((url, page) => if page.is_noisy() {
-      (schedule.interval(page), copy url)
+      (schedule.outlook.interval(page), copy url)
     } else {
       none
     })

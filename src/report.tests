@@ -1,7 +1,7 @@
 import ./address
 import ./cadence { Bounds }
+import ./outlook { Policy }
 import ./page { Capture, Outcome }
-import ./schedule { Policy }
 import ./state { State }
 
 const policy = Policy {

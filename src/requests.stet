@@ -7,6 +7,7 @@ import ./address { Address, Site }
 import ./archive { Archive }
 import ./changes
 import ./closing { Closing }
+import ./outlook { Outlook }
 import ./protocol { Request }
 import ./report
 import ./schedule { Schedule }
@@ -41,7 +42,7 @@ pub fn answer(request: Request, schedule: Schedule, archive: Archive) -> Answer 
   claim if request is :overdue { succeeds and result.text == report.list_overdue(schedule) }
 
   claim if succeeds and request is :changes(given) {
-    shows_changes(result.text, schedule.state, given.url)
+    shows_changes(result.text, schedule.outlook.state, given.url)
   }
 
   // Adding covers each page that's new, and no other, so it never wipes what was learned.
@@ -52,16 +53,19 @@ pub fn answer(request: Request, schedule: Schedule, archive: Archive) -> Answer 
   }
 
   claim if succeeds and request is :add(given) {
-    adds(result.change, schedule.state, given.urls, given.patterns)
+    adds(result.change, schedule.outlook.state, given.urls, given.patterns)
   }
 
   // Each of the others makes just the change that it asks for.
   claim if succeeds and request is :remove(given) { removes(result.change, given.urls) }
-  claim if succeeds and request is :now(given) { asks(result.change, schedule.state, given.urls) }
-  claim if request is :now(given) { succeeds == are_watched(schedule.state, given.urls) }
+  claim if succeeds and request is :now(given) {
+    asks(result.change, schedule.outlook.state, given.urls)
+  }
+
+  claim if request is :now(given) { succeeds == are_watched(schedule.outlook.state, given.urls) }
   claim if succeeds and request is :ignore(given) {
     page_named(given.url) is some(page)
-      and schedule.state.pages.get(page.url) is some(watched)
+      and schedule.outlook.state.pages.get(page.url) is some(watched)
       and if watched.marks == given.patterns {
         result.change is none
       } else {
@@ -91,11 +95,12 @@ pub fn answer(request: Request, schedule: Schedule, archive: Archive) -> Answer 
       and result.change is some(:set_closing(named, some(closing)))
       and named == site
       and closing.date == given.date
-      and closing.announced == (schedule.state.closings.get(site)?.announced else schedule.now)
+      and closing.announced
+        == (schedule.outlook.state.closings.get(site)?.announced else schedule.outlook.now)
   }
 
   claim if request is :staying(given) and address.parse_site(given.site) returns site {
-    succeeds == schedule.state.closings.has(site)
+    succeeds == schedule.outlook.state.closings.has(site)
       and if succeeds { result.change == :set_closing(site, none) }
   }
 
@@ -103,19 +108,20 @@ pub fn answer(request: Request, schedule: Schedule, archive: Archive) -> Answer 
   claim if succeeds and request is :closing(given) { address.parse_site(given.site) returns _ }
   claim if succeeds and request is :staying(given) { address.parse_site(given.site) returns _ }
 
+  state = schedule.outlook.state
   match request {
-    :add(given) => add(schedule.state, given.urls, given.patterns)
-    :remove(given) => remove(schedule.state, given.urls)
-    :now(given) => ask_for(schedule.state, given.urls)
-    :ignore(given) => ignore(schedule.state, given.url, given.patterns)
-    :ignore_site(given) => ignore_site(schedule.state, parse_site(given.site), given.patterns)
-    :pause(given) => set_pause(schedule, parse_site(given.site), given.seconds)
-    :closing(given) => announce_closing(schedule, parse_site(given.site), given.date)
-    :staying(given) => cancel_closing(schedule.state, parse_site(given.site))
+    :add(given) => add(state, given.urls, given.patterns)
+    :remove(given) => remove(state, given.urls)
+    :now(given) => ask_for(state, given.urls)
+    :ignore(given) => ignore(state, given.url, given.patterns)
+    :ignore_site(given) => ignore_site(state, parse_site(given.site), given.patterns)
+    :pause(given) => set_pause(schedule.outlook, parse_site(given.site), given.seconds)
+    :closing(given) => announce_closing(schedule.outlook, parse_site(given.site), given.date)
+    :staying(given) => cancel_closing(state, parse_site(given.site))
     :report(given) => explain(schedule, given.urls)
     :overdue => Answer { text: report.list_overdue(schedule) }
     :noisy => Answer { text: report.list_noisy(schedule) }
-    :changes(given) => show_changes(schedule.state, archive, given.url)
+    :changes(given) => show_changes(state, archive, given.url)
   }
 }
 
@@ -196,21 +202,21 @@ fn check_room(pages: Size, marks: [Text]) {
   }
 }
 
-fn set_pause(schedule: Schedule, site: Site, pause: Duration?) -> Answer {
+fn set_pause(outlook: Outlook, site: Site, pause: Duration?) -> Answer {
   if pause is some(given) and given < 0s { fail Refusal { text: "a pause can't be negative" } }
-  length = report.rough(pause else schedule.policy.pause)
+  length = report.rough(pause else outlook.policy.pause)
   Answer {
-    text: "{describe(schedule.state, site)} has a pause of {length}\n",
+    text: "{describe(outlook.state, site)} has a pause of {length}\n",
     change: :set_pause(site, pause),
   }
 }
 
 // A second announcement only corrects the date, so it doesn't cost another round of captures.
-fn announce_closing(schedule: Schedule, site: Site, date: time.Date?) -> Answer {
-  announced = schedule.state.closings.get(site)?.announced else schedule.now
+fn announce_closing(outlook: Outlook, site: Site, date: time.Date?) -> Answer {
+  announced = outlook.state.closings.get(site)?.announced else outlook.now
   closing = Closing { announced, date }
   Answer {
-    text: "{describe(schedule.state, site)} is {report.closing_words(closing)}\n",
+    text: "{describe(outlook.state, site)} is {report.closing_words(closing)}\n",
     change: :set_closing(site, closing),
   }
 }
@@ -230,9 +236,9 @@ fn describe(state: State, site: Site) -> Text {
 
 fn explain(schedule: Schedule, urls: [Text]) -> Answer {
   chosen = if urls.is_empty() {
-    schedule.state.pages.keys().sorted()
+    schedule.outlook.state.pages.keys().sorted()
   } else {
-    Set.of(urls.map(url => watched_page(schedule.state, url).url)).keys()
+    Set.of(urls.map(url => watched_page(schedule.outlook.state, url).url)).keys()
   }
 
   Answer { text: report.explain(schedule, chosen) }

@@ -1,8 +1,8 @@
 import json
 import system { FakeDisk, FakeLog }
 import ./cadence { Bounds }
+import ./outlook { Policy }
 import ./page { Capture }
-import ./schedule { Policy }
 
 const policy = Policy {
   budget: 9,

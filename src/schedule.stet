@@ -1,16 +1,11 @@
 // Chooses the next page to capture, and says what the others are waiting for.
 import ./address { Address, Site }
-import ./cadence { Bounds }
-import ./closing { Calls }
+import ./cadence
 import ./ledger
+import ./outlook { Outlook, Policy }
 import ./page { Page }
-import ./reserve { Outlook, Reserve }
+import ./reserve { Backlog, Reserve }
 import ./state { State }
-
-pub type Count = Int where it >= 1
-
-// The operator's settings.
-pub data Policy { budget: Count, jobs: Count, pause: Duration, bounds: Bounds }
 
 // Why a page can't be captured now. A duration says how much longer that will be so.
 pub type Obstacle =
@@ -27,42 +22,29 @@ pub type Obstacle =
 
 pub type Decision = capture(Address) | wait(Duration)
 
-// The state as it looks at one moment.
+// An outlook, and the obstacles that all its pages share.
 pub type Schedule {
-  pub readonly state: read State,
-  pub readonly policy: Policy,
-  pub readonly now: Moment,
+  pub readonly outlook: Outlook,
   // Why the daemon can neither start nor finish any capture, if it can't.
   pub readonly hold: Text?,
-  ahead_of_date: Duration,
-  // These are the same for every page, and take a pass over the ledger to find.
+  // These are worked out once, since they take a pass over the ledger.
   budget_wait: Duration,
   pacing_wait: Duration,
   reserve: Reserve,
 }
-  claim (@budget_wait > 0s) == (@state.ledger.spent(@now) >= @policy.budget)
-  claim if has_ample_budget(@state, @policy.budget, @now) {
-    @pacing_wait <= 0s and @reserve is :nobody
-  }
-  claim is_right(@reserve, Outlook {
-    state: @state,
-    policy: @policy,
-    now: @now,
-    ahead_of_date: @ahead_of_date,
-  })
-
-spec fn is_right(reserve: Reserve, outlook: Outlook) -> Bool {
-  outlook.calls_for(reserve, outlook.backlog())
-}
+  claim (@budget_wait > 0s) == (@outlook.state.ledger.spent(@outlook.now) >= @outlook.policy.budget)
+  claim if has_ample_budget(@outlook) { @pacing_wait <= 0s and @reserve is :nobody }
+  claim @reserve.is_called_for(Backlog.new(@outlook), @outlook)
 
 // Under half of the budget is in use, and the rest would more than cover the closing sites' pages.
-spec fn has_ample_budget(state: State, budget: Count, now: Moment) -> Bool {
-  spent = state.ledger.spent(now)
+spec fn has_ample_budget(outlook: Outlook) -> Bool {
+  state = outlook.state
+  budget = outlook.policy.budget
+  spent = state.ledger.spent(outlook.now)
   2 * spent < budget
     and spent + state.pages.count((_, page) => state.closings.has(page.site)) < budget
 }
 
-// `now` is the daemon's own time, and `date` is what the system's clock says.
 pub fn Schedule.new(
   state: State,
   policy: Policy,
@@ -70,60 +52,34 @@ pub fn Schedule.new(
   date: Moment,
   take hold: Text? = none,
 ) -> Schedule {
-  claim identical(result.state, state) and result.policy == policy and result.now == now
-  claim result.hold == old hold and result.ahead_of_date == now - date
+  claim identical(result.outlook.state, state)
+    and result.outlook.policy == policy
+    and result.outlook.now == now
+  claim result.hold == old hold and result.outlook.ahead_of_date == now - date
 
-  ahead_of_date = now - date
-  outlook = Outlook { state, policy, now, ahead_of_date }
-  backlog = outlook.backlog()
-  budget_wait = state.ledger.time_until_room(policy.budget, now)
+  outlook = Outlook.new(state, policy, now, date)
+  backlog = Backlog.new(outlook)
   Schedule {
-    state,
-    policy,
-    now,
+    outlook,
     hold,
-    ahead_of_date,
-    budget_wait,
-    pacing_wait: pacing_wait(state, policy.budget, backlog.size, now),
-    reserve: outlook.reserve(backlog),
+    budget_wait: state.ledger.time_until_room(policy.budget, now),
+    pacing_wait: pacing_wait(outlook, backlog.size),
+    reserve: Reserve.new(backlog, outlook),
   }
 }
 
 // Half of the budget may be spent at any speed, and the rest only at an even pace. Otherwise a
 // backlog would spend it all in one burst each day, and busy pages would be seen only then. A burst
 // also stops short of what the closing sites' backlog would take.
-fn pacing_wait(state: State, budget: Count, backlog: Size, now: Moment) -> Duration {
-  last_start = state.last_start else return 0s
-  spent = state.ledger.spent(now)
+fn pacing_wait(outlook: Outlook, backlog: Size) -> Duration {
+  (budget, now) = (outlook.policy.budget, outlook.now)
+  last_start = outlook.state.last_start else return 0s
+  spent = outlook.state.ledger.spent(now)
   if budget - spent > max(spent, backlog) { 0s } else { ledger.day / budget - (now - last_start) }
 }
 
-pub fn Schedule.pause(self, site: Site) -> Duration { @state.pauses.get(site) else @policy.pause }
-
-pub fn Schedule.interval(self, page: Page) -> Duration {
-  cadence.interval(page, @policy.bounds, @calls(page.site))
-}
-
-pub fn Schedule.due(self, page: Page) -> Moment {
-  // However quiet a page is, the announcement that its site is closing makes it due.
-  claim if @state.closings.get(page.site) is some(closing)
-      and page.evidence is some(seen)
-      and seen.captured < closing.announced {
-    result <= max(closing.announced, seen.captured + @policy.bounds.shortest)
-  }
-
-  cadence.due(page, @policy.bounds, @calls(page.site))
-}
-
-fn Schedule.calls(self, site: Site) -> Calls? { @state.closings.get(site)?.calls(@ahead_of_date) }
-
 pub fn Schedule.obstacle(self, url: Str, page: Page) -> Obstacle? {
-  claim if result is none {
-    @hold is none
-      and @state.ledger.allows(page.site, @pause(page.site), @policy.budget, @now)
-      and @is_wanted(page)
-      and @state.ledger.running.size < @policy.jobs
-  }
+  claim if result is none { @has_room(page.site) and @is_wanted(page) }
 
   // A page never takes budget that's kept for others, even if it's asked for, and is only said to
   // be held back if it would.
@@ -131,76 +87,83 @@ pub fn Schedule.obstacle(self, url: Str, page: Page) -> Obstacle? {
   claim if result is some(:budget_kept) { @is_kept_from(page) }
 
   // Nothing else holds up a closing site, or any site while the budget is ample.
-  claim if @hold is none
-      and @state.ledger.allows(page.site, @pause(page.site), @policy.budget, @now)
+  claim if @has_room(page.site)
       and @is_wanted(page)
-      and @state.ledger.running.size < @policy.jobs
-      and ((@state.closings.has(page.site) and not @is_kept_from(page))
-        or has_ample_budget(@state, @policy.budget, @now)) {
+      and ((@outlook.state.closings.has(page.site) and not @is_kept_from(page))
+        or has_ample_budget(@outlook)) {
     result is none
   }
 
   // Once its time has come, a page that's asked for waits for nothing but the disk, the ledger, a
   // job and budget that isn't kept for others.
-  claim if page.ask is some(ask) and (page.owed_since else ask.at) <= @now {
-    (result is none)
-      == (@hold is none
-        and @state.ledger.allows(page.site, @pause(page.site), @policy.budget, @now)
-        and @state.ledger.running.size < @policy.jobs
-        and not @is_kept_from(page))
+  claim if page.ask is some(ask) and (page.owed_since else ask.at) <= @outlook.now {
+    (result is none) == (@has_room(page.site) and not @is_kept_from(page))
   }
 
   // However often a page has failed, its site's last day isn't spent waiting to try it again.
   claim if page.failures is some(latest) and @is_last_day(page.site, latest.at) {
-    limit = latest.at + @policy.bounds.shortest * 4
-    (if result is some(:retry_delay(wait)) { @now + wait <= limit })
-      and if limit <= @now and @due(page) <= @now { @is_wanted(page) }
+    limit = latest.at + @outlook.policy.bounds.shortest * 4
+    (if result is some(:retry_delay(wait)) { @outlook.now + wait <= limit })
+      and if limit <= @outlook.now and @outlook.due(page) <= @outlook.now { @is_wanted(page) }
   }
 
-  due = @due(page)
-  if @hold is some(reason) and due <= @now { return :on_hold(reason) }
+  due = @outlook.due(page)
+  if @hold is some(reason) and due <= @outlook.now { return :on_hold(reason) }
 
-  running = @state.ledger.running.get(page.site)
+  running = @outlook.state.ledger.running.get(page.site)
   if running == url { return :being_captured }
-  if due > @now { return :not_due(due - @now) }
-  if cadence.retry_at(page, @policy.bounds, @calls(page.site)) is some(retry) and retry > @now {
-    return :retry_delay(retry - @now)
+  if due > @outlook.now { return :not_due(due - @outlook.now) }
+  if cadence.retry_at(page, @outlook.policy.bounds, @outlook.calls(page.site)) is some(retry)
+      and retry > @outlook.now {
+    return :retry_delay(retry - @outlook.now)
   }
 
   if @budget_wait > 0s { return :budget_spent(@budget_wait) }
-  if @reserve.holds_back(page, @calls(page.site), @now) { return :budget_kept }
+  if @reserve.holds_back(page, @outlook.calls(page.site), @outlook.now) { return :budget_kept }
   if running is not none { return :site_busy }
-  pause_left = @state.ledger.pause_left(page.site, @pause(page.site), @now)
+  pause_left = @outlook.state.ledger.pause_left(page.site, @outlook.pause(page.site), @outlook.now)
   if pause_left > 0s { return :site_paused(pause_left) }
-  if @pacing_wait > 0s and page.ask is none and not @state.closings.has(page.site) {
+  if @pacing_wait > 0s and page.ask is none and not @outlook.state.closings.has(page.site) {
     return :pacing(@pacing_wait)
   }
 
-  if @state.ledger.running.size >= @policy.jobs { return :no_free_job }
+  if @outlook.state.ledger.running.size >= @outlook.policy.jobs { return :no_free_job }
   none
+}
+
+// The disk, the ledger and --jobs all allow a capture of this site.
+spec fn Schedule.has_room(self, site: Site) -> Bool {
+  @hold is none
+    and @outlook.state.ledger.allows(
+      site,
+      @outlook.pause(site),
+      @outlook.policy.budget,
+      @outlook.now,
+    )
+    and @outlook.state.ledger.running.size < @outlook.policy.jobs
 }
 
 // The page is due, and isn't waiting to be tried again after a failure.
 spec fn Schedule.is_wanted(self, page: Page) -> Bool {
-  retry = cadence.retry_at(page, @policy.bounds, @calls(page.site))
-  @due(page) <= @now and (retry else @now) <= @now
+  retry = cadence.retry_at(page, @outlook.policy.bounds, @outlook.calls(page.site))
+  @outlook.due(page) <= @outlook.now and (retry else @outlook.now) <= @outlook.now
 }
 
 // A capture of the page would leave too little budget for the last day's tries when it isn't one,
 // or for closing sites when its own is staying.
 spec fn Schedule.is_kept_from(self, page: Page) -> Bool {
-  outlook = Outlook { state: @state, policy: @policy, now: @now, ahead_of_date: @ahead_of_date }
-  is_last_try = @calls(page.site) is some(calls)
-    and calls.is_last_day(@now)
+  is_last_try = @outlook.calls(page.site) is some(calls)
+    and calls.is_last_day(@outlook.now)
     and (page.last_try() is not some(tried) or not calls.is_last_day(tried))
-  (not is_last_try and not outlook.has_spare(outlook.backlog(), :last_tries))
-    or (not @state.closings.has(page.site) and not outlook.has_spare(outlook.backlog(), :captures))
+  (not is_last_try and not Backlog.new(@outlook).leaves_spare(@outlook, :last_tries))
+    or (not @outlook.state.closings.has(page.site)
+      and not Backlog.new(@outlook).leaves_spare(@outlook, :captures))
 }
 
 // At this time, the site's closing date hadn't begun, and was at most 24 hours away.
 spec fn Schedule.is_last_day(self, site: Site, time: Moment) -> Bool {
-  @state.closings.get(site)?.date is some(date)
-    and 0s < date.start_of_day() - time + @ahead_of_date <= 24h
+  @outlook.state.closings.get(site)?.date is some(date)
+    and 0s < date.start_of_day() - time + @outlook.ahead_of_date <= 24h
 }
 
 fn Obstacle.time_left(self) -> Duration {
@@ -221,12 +184,12 @@ fn Obstacle.time_left(self) -> Duration {
 // been tried since a call, starting with the site that closes soonest.
 fn Schedule.rank(self, page: Page) -> (Int, Int, (Bool, Int)) {
   if page.ask is some(ask) {
-    return (if @state.closings.has(page.site) { 0 } else { 3 }, ask.turn, @need(page))
+    return (if @outlook.state.closings.has(page.site) { 0 } else { 3 }, ask.turn, @need(page))
   }
 
-  calls = @calls(page.site) else return (4, 0, @need(page))
-  is_called =
-    page.last_try() is not some(tried) or (calls.first_after(tried) is some(call) and call <= @now)
+  calls = @outlook.calls(page.site) else return (4, 0, @need(page))
+  is_called = page.last_try() is not some(tried)
+    or (calls.first_after(tried) is some(call) and call <= @outlook.now)
   if not is_called { return (2, 0, @need(page)) }
   (1, calls.last_day?.micros() else Int.max_value(), @need(page))
 }
@@ -237,41 +200,42 @@ fn Schedule.rank(self, page: Page) -> (Int, Int, (Bool, Int)) {
 // fails goes to the back, and it keeps growing, so a slow page gets its turn in the end.
 fn Schedule.need(self, page: Page) -> (Bool, Int) {
   last_try = page.last_try() else return (false, page.added.micros())
-  (true, (last_try - @now) / (@interval(page) / 1000))
+  (true, (last_try - @outlook.now) / (@outlook.interval(page) / 1000))
 }
 
 // Returns the best page that can be captured now, or else how long it's safe to wait if no capture
 // ends and no request comes.
 pub fn Schedule.decide(self) -> Decision {
   // It only waits if every page has an obstacle, and only picks a page that has none.
-  claim (result is :wait(_)) == every url, page in @state.pages { @obstacle(url, page) is not none }
+  claim (result is :wait(_))
+    == every url, page in @outlook.state.pages { @obstacle(url, page) is not none }
   claim if result is :capture(target) {
-    @state.pages.get(target.url) is some(page)
+    @outlook.state.pages.get(target.url) is some(page)
       and page.site == target.site
       and @obstacle(target.url, page) is none
   }
 
   // A closing site's page that's ready is never passed over for a site that's staying.
-  claim if result is :capture(target) and not @state.closings.has(target.site) {
-    every url, page in @state.pages {
-      if @state.closings.has(page.site) { @obstacle(url, page) is not none }
+  claim if result is :capture(target) and not @outlook.state.closings.has(target.site) {
+    every url, page in @outlook.state.pages {
+      if @outlook.state.closings.has(page.site) { @obstacle(url, page) is not none }
     }
   }
 
   // Nor is a page that's asked for, except for a closing site or an earlier request.
   claim if result is :capture(target) {
-    every url, page in @state.pages {
-      if @obstacle(url, page) is none { @may_go_before(@state.pages[target.url], page) }
+    every url, page in @outlook.state.pages {
+      if @obstacle(url, page) is none { @may_go_before(@outlook.state.pages[target.url], page) }
     }
   }
 
   var best: (Str, read Page)? = none, wait = forever
-  for url, page in @state.pages {
+  for url, page in @outlook.state.pages {
     invariant if best is some((chosen, leader)) {
-      @state.pages.get(chosen) == leader and @obstacle(chosen, leader) is none
+      @outlook.state.pages.get(chosen) == leader and @obstacle(chosen, leader) is none
     }
 
-    invariant every done, other in @state.pages {
+    invariant every done, other in @outlook.state.pages {
       if not _rest.has(done) and @obstacle(done, other) is none {
         best is some((_, leader)) and @may_go_before(leader, other)
       }
@@ -289,28 +253,10 @@ pub fn Schedule.decide(self) -> Decision {
 
 // Closing sites lead. On each side of that line, so do the pages that are asked for, in turn.
 spec fn Schedule.may_go_before(self, page: Page, other: Page) -> Bool {
-  is_closing = @state.closings.has(page.site)
-  if is_closing != @state.closings.has(other.site) {
+  is_closing = @outlook.state.closings.has(page.site)
+  if is_closing != @outlook.state.closings.has(other.site) {
     is_closing
   } else {
     other.ask is not some(later) or (page.ask is some(ask) and ask.turn <= later.turn)
   }
-}
-
-// The URLs of the pages whose time has come, and that haven't been captured since.
-pub fn Schedule.overdue(self) -> List<Text> {
-  claim every url: Text {
-    result.has(url) == (@state.pages.get(url) is some(page) and @due(page) <= @now)
-  }
-
-  // However the estimate goes wrong, a page can't be neglected for long without being listed.
-  claim every url, page in @state.pages {
-    if page.evidence is some(seen) {
-      if @now - seen.captured >= @policy.bounds.longest { result.has(url) }
-    } else {
-      if page.added <= @now { result.has(url) }
-    }
-  }
-
-  @state.pages.filter_map((url, page) => if @due(page) <= @now { copy url } else { none })
 }

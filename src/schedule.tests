@@ -1,5 +1,6 @@
 import sha256
 import time
+import ./cadence { Bounds }
 import ./closing { Closing }
 import ./page { Capture, Outcome }
 import ./report
@@ -83,7 +84,7 @@ test "each obstacle is named" {
   expect world.obstacle("c") == :pacing(6h)
   world.policy.budget = 2
   expect world.obstacle("c") == :budget_spent(24h)
-  expect world.schedule().overdue() == ["http://a/2", "http://b/", "http://c/"]
+  expect world.schedule().outlook.overdue() == ["http://a/2", "http://b/", "http://c/"]
 }
 
 test "a new page goes first, then the one most likely to have changed, and then a failed one" {
@@ -125,8 +126,8 @@ test "with budget to spare, no page is left overdue" {
   var world = World {}
   world.watch(["every1", "every12", "every200"])
   _ = world.run(24h * 60 + 1s, edition)
-  expect world.schedule().overdue().is_empty()
-  intervals = world.state.pages.values().map(watched => world.schedule().interval(watched))
+  expect world.schedule().outlook.overdue().is_empty()
+  intervals = world.state.pages.values().map(watched => world.schedule().outlook.interval(watched))
   expect intervals[0] == 1h and 4h < intervals[1] < 12h and 60h < intervals[2] < 200h
 }
 
@@ -179,7 +180,7 @@ test "a dead page of a closing site lets other closing sites go first, but stays
   world.announce("later", 90)
   world.visit("dead", :failed("down"))
   world.now += 2h
-  expect world.schedule().overdue().has("http://dead/")
+  expect world.schedule().outlook.overdue().has("http://dead/")
   expect world.run(1s, (_, _) => "").map(visit => visit.0) == ["later", "dead", "staying"]
 }
 
@@ -293,7 +294,7 @@ fn World.ask(edit self, names: [Str]) {
   @state.apply(:ask(names.map(name => page_at(name).url)), @now)
 }
 
-fn World.due(self, name: Str) -> Moment { @schedule().due(@state.pages[page_at(name).url]) }
+fn World.due(self, name: Str) -> Moment { @schedule().outlook.due(@state.pages[page_at(name).url]) }
 fn World.order(edit self) -> List<Text> { @run(1s, (_, _) => "").map(visit => visit.0) }
 
 test "a page that's asked for is due from then, unless it was due already" {
@@ -360,7 +361,7 @@ test "a try that fails leaves its page overdue, with the usual delay and place i
 
   world.now += 1h
   world.watch(["new"])
-  expect world.order() == ["new", "asked"] and world.schedule().overdue().is_empty()
+  expect world.order() == ["new", "asked"] and world.schedule().outlook.overdue().is_empty()
 }
 
 test "a capture that was running isn't the try, even if it's the try of an earlier request" {
