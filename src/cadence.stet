@@ -80,6 +80,19 @@ pub fn retry_at(page: Page, bounds: Bounds, closing: Calls?) -> Moment? {
   next_visit(failures.at, min(delay, bounds.longest), bounds, closing)
 }
 
+// Whether a page wants a capture now. A duration says how much longer it won't.
+pub type Timing = not_due(Duration) | retry_delay(Duration) | wanted
+
+pub fn timing(page: Page, bounds: Bounds, closing: Calls?, now: Moment) -> Timing {
+  due_at = due(page, bounds, closing)
+  if due_at > now { return :not_due(due_at - now) }
+  if retry_at(page, bounds, closing) is some(retry) and retry > now {
+    return :retry_delay(retry - now)
+  }
+
+  :wanted
+}
+
 // The time that's `delay` after the last visit, or sooner if a closing calls for it.
 fn next_visit(last: Moment, delay: Duration, bounds: Bounds, closing: Calls?) -> Moment {
   call = closing?.first_after(last) else return last + delay

@@ -80,11 +80,7 @@ fn need_of(outlook: Outlook, url: Str, page: Page) -> Need? {
   }
 
   calls = try outlook.calls(page.site)
-  if cadence.due(page, outlook.policy.bounds, calls) > outlook.now { return none }
-  if cadence.retry_at(page, outlook.policy.bounds, calls) is some(retry) and retry > outlook.now {
-    return none
-  }
-
+  if cadence.timing(page, outlook.policy.bounds, calls, outlook.now) is not :wanted { return none }
   if outlook.state.ledger.running.get(page.site) == url {
     return Need { captures: Int(page.ask is not none) }
   }

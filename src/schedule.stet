@@ -107,27 +107,26 @@ pub fn Schedule.obstacle(self, url: Str, page: Page) -> Obstacle? {
       and if limit <= @outlook.now and @outlook.due(page) <= @outlook.now { @is_wanted(page) }
   }
 
-  due = @outlook.due(page)
-  if @hold is some(reason) and due <= @outlook.now { return :on_hold(reason) }
+  Outlook { state, policy, now, .. } = @outlook
+  calls = @outlook.calls(page.site)
+  timing = cadence.timing(page, policy.bounds, calls, now)
+  if @hold is some(reason) and timing is not :not_due(_) { return :on_hold(reason) }
 
-  running = @outlook.state.ledger.running.get(page.site)
+  running = state.ledger.running.get(page.site)
   if running == url { return :being_captured }
-  if due > @outlook.now { return :not_due(due - @outlook.now) }
-  if cadence.retry_at(page, @outlook.policy.bounds, @outlook.calls(page.site)) is some(retry)
-      and retry > @outlook.now {
-    return :retry_delay(retry - @outlook.now)
+  match timing {
+    :not_due(time) => return :not_due(time)
+    :retry_delay(time) => return :retry_delay(time)
+    :wanted => {}
   }
 
   if @budget_wait > 0s { return :budget_spent(@budget_wait) }
-  if @reserve.holds_back(page, @outlook.calls(page.site), @outlook.now) { return :budget_kept }
+  if @reserve.holds_back(page, calls, now) { return :budget_kept }
   if running is not none { return :site_busy }
-  pause_left = @outlook.state.ledger.pause_left(page.site, @outlook.pause(page.site), @outlook.now)
+  pause_left = state.ledger.pause_left(page.site, @outlook.pause(page.site), now)
   if pause_left > 0s { return :site_paused(pause_left) }
-  if @pacing_wait > 0s and page.ask is none and not @outlook.state.closings.has(page.site) {
-    return :pacing(@pacing_wait)
-  }
-
-  if @outlook.state.ledger.running.size >= @outlook.policy.jobs { return :no_free_job }
+  if @pacing_wait > 0s and page.ask is none and calls is none { return :pacing(@pacing_wait) }
+  if state.ledger.running.size >= policy.jobs { return :no_free_job }
   none
 }
 
