@@ -4,6 +4,7 @@ import ./cadence
 import ./ledger
 import ./outlook { Outlook, Policy }
 import ./page { Page }
+import ./rank { Rank }
 import ./reserve { Backlog, Reserve }
 import ./state { State }
 
@@ -178,30 +179,6 @@ fn Obstacle.time_left(self) -> Duration {
   }
 }
 
-// The lowest rank goes first. Closing sites come before all others, and on each side of that line
-// the pages that are asked for lead. Next among the closing sites' pages are those that haven't
-// been tried since a call, starting with the site that closes soonest.
-fn Schedule.rank(self, page: Page) -> (Int, Int, (Bool, Int)) {
-  if page.ask is some(ask) {
-    return (if @outlook.state.closings.has(page.site) { 0 } else { 3 }, ask.turn, @need(page))
-  }
-
-  calls = @outlook.calls(page.site) else return (4, 0, @need(page))
-  is_called = page.last_try() is not some(tried)
-    or (calls.first_after(tried) is some(call) and call <= @outlook.now)
-  if not is_called { return (2, 0, @need(page)) }
-  (1, calls.last_day?.micros() else Int.max_value(), @need(page))
-}
-
-// Orders the pages within a rank. Pages that have never been tried lead, oldest first, since
-// nothing of them is preserved. The rest go by how many of their own intervals have passed, which
-// is the order of their chances of having changed. That counts from the last try, so a page that
-// fails goes to the back, and it keeps growing, so a slow page gets its turn in the end.
-fn Schedule.need(self, page: Page) -> (Bool, Int) {
-  last_try = page.last_try() else return (false, page.added.micros())
-  (true, (last_try - @outlook.now) / (@outlook.interval(page) / 1000))
-}
-
 // Returns the best page that can be captured now, or else how long it's safe to wait if no capture
 // ends and no request comes.
 pub fn Schedule.decide(self) -> Decision {
@@ -242,7 +219,7 @@ pub fn Schedule.decide(self) -> Decision {
 
     if @obstacle(url, page) is some(obstacle) {
       wait = min(wait, obstacle.time_left())
-    } else if best is not some((_, rival)) or @rank(page) < @rank(rival) {
+    } else if best is not some((_, rival)) or Rank.of(page, @outlook) < Rank.of(rival, @outlook) {
       best = (url, page)
     }
   }
