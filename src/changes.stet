@@ -2,8 +2,8 @@
 import printf
 import ./fingerprint
 
-pub fn describe(older: [u8], newer: [u8], marks: [Text]) -> Text {
-  (before, after) = (fingerprint.lines(older, marks), fingerprint.lines(newer, marks))
+pub fn describe(older: [u8], newer: [u8], patterns: [Text]) -> Text {
+  (before, after) = (fingerprint.lines(older, patterns), fingerprint.lines(newer, patterns))
   if are_blank(before) and are_blank(after) { return "nothing but boilerplate\n" }
   if before == after { return "no change\n" }
   text = show("-", only_in(before, after)) + show("+", only_in(after, before))

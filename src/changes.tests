@@ -37,9 +37,9 @@ type Lines = List<Line> where it.size <= 3
 test "there's no change exactly when the fingerprints are the same" (first: Lines, second: Lines) {
   older = "title\n" + first.map(line => line.text).join("\n")
   newer = "title\n" + second.map(line => line.text).join("\n")
-  marks: List<Text> = ["Visitors: *"]
-  expect (describe(older, newer, marks) == "no change\n")
-    == (fingerprint.of(older, marks) == fingerprint.of(newer, marks))
+  patterns: List<Text> = ["Visitors: *"]
+  expect (describe(older, newer, patterns) == "no change\n")
+    == (fingerprint.of(older, patterns) == fingerprint.of(newer, patterns))
 }
 
 test "there's nothing but boilerplate exactly when both captures would fail" (
@@ -48,9 +48,9 @@ test "there's nothing but boilerplate exactly when both captures would fail" (
 ) {
   older = first.map(line => line.text).join("\n")
   newer = second.map(line => line.text).join("\n")
-  marks: List<Text> = ["Visitors: *"]
-  expect (describe(older, newer, marks) == "nothing but boilerplate\n")
-    == (fingerprint.of(older, marks) is none and fingerprint.of(newer, marks) is none)
+  patterns: List<Text> = ["Visitors: *"]
+  expect (describe(older, newer, patterns) == "nothing but boilerplate\n")
+    == (fingerprint.of(older, patterns) is none and fingerprint.of(newer, patterns) is none)
 }
 
 const too_few = "there aren't two captures to compare\n"

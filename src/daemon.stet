@@ -148,10 +148,10 @@ fn Daemon.finish_captures(edit self) {
 
 // The run succeeded, and printed more than blank lines and this page's boilerplate.
 spec fn shows_page(ending: captures.Result, state: State, url: Str) -> Bool {
-  ending is :content(content) and fingerprint.has_substance(content, state.all_marks(url))
+  ending is :content(content) and fingerprint.has_substance(content, state.all_patterns(url))
 }
 
-// The fingerprint uses the page's marks as they are now, which may not be as they were at the
+// The fingerprint uses the page's patterns as they are now, which may not be as they were at the
 // start.
 fn Daemon.outcome(self, url: Str, ending: captures.Result) -> Outcome {
   claim if succeeds {
@@ -160,21 +160,21 @@ fn Daemon.outcome(self, url: Str, ending: captures.Result) -> Outcome {
 
   // Both sides of a comparison go by the patterns as they are now.
   claim if succeeds and result is :captured(seen) and ending is :content(content) {
-    marks = @store.state.all_marks(url)
-    fingerprint.of(content, marks) == seen.fingerprint
+    patterns = @store.state.all_patterns(url)
+    fingerprint.of(content, patterns) == seen.fingerprint
       and (if seen.kept is some(kept) { kept.digest == sha256.sha256(content) })
       and if seen.differs_from_kept is some(differs) {
         any Daemon.reread(_, asked) returned some(last) {
-          asked == url and differs == (fingerprint.of(last, marks) != seen.fingerprint)
+          asked == url and differs == (fingerprint.of(last, patterns) != seen.fingerprint)
         }
       }
   }
 
   match ending {
     :content(content) => {
-      marks = @store.state.all_marks(url)
-      seen = fingerprint.of(content, marks) else return :failed(page.only_boilerplate)
-      differs_from_kept = @reread(url).map(last => fingerprint.of(last, marks) != seen)
+      patterns = @store.state.all_patterns(url)
+      seen = fingerprint.of(content, patterns) else return :failed(page.only_boilerplate)
+      differs_from_kept = @reread(url).map(last => fingerprint.of(last, patterns) != seen)
       kept = @archive.keep(@store.state, url, content)
       :captured(Capture { fingerprint: seen, kept, differs_from_kept })
     }

@@ -1,6 +1,6 @@
-const marks: List<Text> = ["Visitors: *", "<!-- built in ?? ms -->"]
+const boilerplate: List<Text> = ["Visitors: *", "<!-- built in ?? ms -->"]
 
-fn is_same(a: Str, b: Str) -> Bool { of(a, marks) == of(b, marks) }
+fn is_same(a: Str, b: Str) -> Bool { of(a, boilerplate) == of(b, boilerplate) }
 
 test is_same {
   "news\nVisitors: 1\n", "news\nVisitors: 2\n"               => true
@@ -13,7 +13,7 @@ test is_same {
 }
 
 test "bytes that aren't text are compared too" {
-  expect of([0xff, 0], marks) != of([0xfe, 0], marks)
+  expect of([0xff, 0], boilerplate) != of([0xfe, 0], boilerplate)
 }
 
 table Line | text: Str     | is_content: Bool {
@@ -44,10 +44,10 @@ type Symbols = List<Symbol> where it.size <= 4
 fn spell(symbols: Symbols) -> Text { symbols.map(symbol => symbol.text).join("") }
 
 test "a line is ignored exactly when the pattern matches it" (pattern: Symbols, line: Symbols) {
-  mark = spell(pattern)
+  spelled = spell(pattern)
   lines: List<Text> = ["title\n", "{spell(line)}\n"]
-  kept = lines.filter(text => not glob.matches_wildcard(mark.trim(), text.trim()))
-  expect of(lines.join(""), [mark]) == of(kept.join(""), [])
+  kept = lines.filter(text => not glob.matches_wildcard(spelled.trim(), text.trim()))
+  expect of(lines.join(""), [spelled]) == of(kept.join(""), [])
 }
 
 test "a capture has no fingerprint exactly when each line is blank or matches a pattern" (
@@ -57,11 +57,12 @@ test "a capture has no fingerprint exactly when each line is blank or matches a 
   (given, texts) = (patterns.map(spell), lines.map(spell))
   content = texts.join(each("\n", "\r\n")) + each("", "\n")
   expect (of(content, given) is none) == texts.all(
-    text => text.is_blank() or given.any(mark => glob.matches_wildcard(mark.trim(), text.trim()))
+    text => text.is_blank()
+      or given.any(pattern => glob.matches_wildcard(pattern.trim(), text.trim()))
   )
 }
 
 // Fingerprints are saved, so one that came out differently would make every page look changed.
 test "a fingerprint is the SHA-256 of the lines that are kept" {
-  expect of(" news\r\n\nVisitors: 1\nend", marks) == sha256.sha256(" news\r\n\nend\n")
+  expect of(" news\r\n\nVisitors: 1\nend", boilerplate) == sha256.sha256(" news\r\n\nend\n")
 }

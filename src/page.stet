@@ -3,7 +3,7 @@ import bytes { Bytes }
 import ./address { Site }
 import ./estimate { Comparison }
 import ./fingerprint { Fingerprint }
-import ./patterns { Replacement, Shift }
+import ./patterns { Replacement, Shift, shift_between }
 
 // Older comparisons are dropped, so that the estimate follows a page whose habits change.
 pub const remembered_comparisons = 20
@@ -54,7 +54,7 @@ pub data Ask { at: Moment, turn: Size }
 
 pub type Page {
   pub readonly site: Site,
-  pub readonly marks: List<Text>,
+  pub readonly patterns: List<Text>,
   pub readonly added: Moment,
   pub readonly evidence: Evidence? = none,
   pub readonly failures: Failures? = none,
@@ -65,10 +65,11 @@ pub type Page {
   pub readonly owed_since: Moment? = none,
 }
 
-pub Page is Bytes
+// Fields are saved by name, and existing state folders have this one under its old name.
+pub Page is Bytes { patterns as "marks" }
 
-pub fn Page.new(site: Site, marks: [Text], now: Moment) -> Page {
-  Page { site, marks: copy marks, added: now }
+pub fn Page.new(site: Site, patterns: [Text], now: Moment) -> Page {
+  Page { site, patterns: copy patterns, added: now }
 }
 
 pub fn Page.last_try(self) -> Moment? { @failures?.at else @evidence?.captured }
@@ -180,17 +181,17 @@ fn Evidence.followed_by(self, seen: Capture, now: Moment) -> Evidence {
   }
 }
 
-pub fn Page.set_marks(edit self, marks: [Text], site_marks: [Text]) {
-  claim @marks == marks
-  claim @follows(old self, patterns.shift_between(old @marks, marks, site_marks))
+pub fn Page.set_patterns(edit self, patterns: [Text], site_patterns: [Text]) {
+  claim @patterns == patterns
+  claim @follows(old self, shift_between(old @patterns, patterns, site_patterns))
 
-  @adapt(Replacement.new(@marks, marks).shift(site_marks))
-  @marks = copy marks
+  @adapt(Replacement.new(@patterns, patterns).shift(site_patterns))
+  @patterns = copy patterns
 }
 
 // Forgets what can't be trusted now that the page's patterns have shifted.
 pub fn Page.adapt(edit self, shift: Shift) {
-  claim @marks == old @marks and @follows(old self, shift)
+  claim @patterns == old @patterns and @follows(old self, shift)
 
   if shift is :same { return }
   if @failures is some(latest) and latest.reason == only_boilerplate { @failures = none }

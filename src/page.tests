@@ -48,7 +48,7 @@ test "the evidence is the same with the failures as without them" (results: List
 
 test "comparisons outlast the same patterns, and added ones unless they found a change" {
   second = each("a", "b")
-  (marks, is_kept): (List<Text>, Bool) = each(
+  (patterns, is_kept): (List<Text>, Bool) = each(
     (["y", "x", "y"], true),
     (["x", "y", "z"], second == "a"),
     (["x", "z"], false),
@@ -57,8 +57,8 @@ test "comparisons outlast the same patterns, and added ones unless they found a 
 
   var page = Page.new(Site("example.org"), ["x", "y"], at(0s))
   for hour, content in ["a", second, second] { page.record(showing(content), at(1h * hour)) }
-  page.set_marks(marks, [])
-  expect page.marks == marks and page.evidence?.captured == at(2h)
+  page.set_patterns(patterns, [])
+  expect page.patterns == patterns and page.evidence?.captured == at(2h)
   expect page.comparisons().size == if is_kept { 2 } else { 0 }
   expect (page.evidence?.half_life is not none) == is_kept
 }
@@ -67,8 +67,8 @@ test "new patterns clear the failures only if the latest was for boilerplate" {
   (first, latest) = each(("down", only_boilerplate), (only_boilerplate, "down"))
   var page = Page.new(Site("example.org"), ["x"], at(0s))
   for reason in [first, latest] { page.record(:failed(reason), at(1h)) }
-  page.set_marks(["x", "x"], [])
+  page.set_patterns(["x", "x"], [])
   expect page.failures?.count == 2
-  page.set_marks(["x", "y"], [])
+  page.set_patterns(["x", "y"], [])
   expect page.failures?.count == if latest == "down" { 2 } else { none }
 }

@@ -5,9 +5,9 @@ pub type Shift = same | only_added | some_dropped
 
 // One of the page's two lists goes from `before` to `after`, and `others` stays as it is.
 pub spec fn shift_between(before: [Text], after: [Text], others: [Text]) -> Shift {
-  if any mark in before { not after.has(mark) and not others.has(mark) } {
+  if any pattern in before { not after.has(pattern) and not others.has(pattern) } {
     :some_dropped
-  } else if any mark in after { not before.has(mark) and not others.has(mark) } {
+  } else if any pattern in after { not before.has(pattern) and not others.has(pattern) } {
     :only_added
   } else {
     :same
@@ -36,9 +36,9 @@ pub fn Replacement.shift(self, others: [Text]) -> Shift {
 }
 
 pub spec fn Replacement.expected_shift(self, others: [Text]) -> Shift {
-  if any mark in @dropped { not others.has(mark) } {
+  if any pattern in @dropped { not others.has(pattern) } {
     :some_dropped
-  } else if any mark in @added { not others.has(mark) } {
+  } else if any pattern in @added { not others.has(pattern) } {
     :only_added
   } else {
     :same

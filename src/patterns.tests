@@ -156,18 +156,18 @@ test "taking away a site's pattern frees the page that it swallowed, and no othe
   })
 }
 
-type Mark = u8 where it < 4
+type Pattern = u8 where it < 4
 
-fn spell(marks: [Mark]) -> List<Text> { marks.map(mark => "{mark}") }
+fn spell(patterns: [Pattern]) -> List<Text> { patterns.map(pattern => "{pattern}") }
 
 test "a shift goes by both lists together, as sets" (
-  before: List<Mark>,
-  after: List<Mark>,
-  others: List<Mark>,
+  before: List<Pattern>,
+  after: List<Pattern>,
+  others: List<Pattern>,
 ) {
   (had, has) = (before + others, after + others)
   shift = Replacement.new(spell(before), spell(after)).shift(spell(others))
-  expect (shift is :some_dropped) == had.any(mark => not has.has(mark))
+  expect (shift is :some_dropped) == had.any(pattern => not has.has(pattern))
   expect (shift is :same) == (Set.of(had) == Set.of(has))
 }
 

@@ -17,14 +17,14 @@ pub fn explain(schedule: Schedule, urls: [Text]) -> Text {
 
     // Repeating a site's patterns for each of its pages could make a report of any size.
     site = schedule.outlook.state.pages[url].site
-    marks = schedule.outlook.state.marks_of_site(site)
-    if marks.is_empty() { continue }
+    patterns = schedule.outlook.state.patterns_of_site(site)
+    if patterns.is_empty() { continue }
     if sites_listed.has(site) {
       text += line("ignoring", "the whole site's patterns, as above")
     } else {
       sites_listed.add(site)
-      for mark in marks {
-        text += line("ignoring", "{printf.replace_control_chars(mark)} (whole site)")
+      for pattern in patterns {
+        text += line("ignoring", "{printf.replace_control_chars(pattern)} (whole site)")
       }
     }
   }
@@ -75,7 +75,10 @@ fn explain_page(schedule: Schedule, url: Str) -> Text {
   late = outlook.now - outlook.due(page)
   lateness = if late >= 0s { "overdue by {rough(late)}: " } else { "" }
   text += line("next", lateness + status(schedule, url, page))
-  for mark in page.marks { text += line("ignoring", printf.replace_control_chars(mark)) }
+  for pattern in page.patterns {
+    text += line("ignoring", printf.replace_control_chars(pattern))
+  }
+
   text
 }
 

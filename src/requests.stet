@@ -26,12 +26,13 @@ pub fn answer(request: Request, schedule: Schedule, archive: Archive) -> Answer 
   claim if succeeds { result.change is not some(:start(_) | :end(_, _)) }
 
   // No request stores more than 128 MiB of patterns, though each page has a copy of its own.
-  claim if succeeds and result.change is some(:watch(pages, marks)) {
-    pages.size * marks.sum(mark => mark.size + 32) <= 128 << 20
+  claim if succeeds and result.change is some(:watch(pages, patterns)) {
+    pages.size * patterns.sum(pattern => pattern.size + 32) <= 128 << 20
   }
 
-  claim if succeeds and result.change is some(:set_marks(_, marks) | :set_site_marks(_, marks)) {
-    marks.sum(mark => mark.size + 32) <= 128 << 20
+  claim if succeeds
+      and result.change is some(:set_patterns(_, patterns) | :set_site_patterns(_, patterns)) {
+    patterns.sum(pattern => pattern.size + 32) <= 128 << 20
   }
 
   // Reading changes nothing, and the overdue list is passed on whole.
@@ -48,7 +49,7 @@ pub fn answer(request: Request, schedule: Schedule, archive: Archive) -> Answer 
   // Adding covers each page that's new, and no other, so it never wipes what was learned.
   claim if request is :add(given) {
     succeeds
-      == (given.urls.size * given.patterns.sum(mark => mark.size + 32) <= 128 << 20
+      == (given.urls.size * given.patterns.sum(pattern => pattern.size + 32) <= 128 << 20
         and every url in given.urls { page_named(url) is not none })
   }
 
@@ -66,17 +67,17 @@ pub fn answer(request: Request, schedule: Schedule, archive: Archive) -> Answer 
   claim if succeeds and request is :ignore(given) {
     page_named(given.url) is some(page)
       and schedule.outlook.state.pages.get(page.url) is some(watched)
-      and if watched.marks == given.patterns {
+      and if watched.patterns == given.patterns {
         result.change is none
       } else {
-        result.change == :set_marks(page.url, given.patterns)
+        result.change == :set_patterns(page.url, given.patterns)
       }
   }
 
   claim if request is :ignore_site(given) {
     if address.parse_site(given.site) returns site
-        and given.patterns.sum(mark => mark.size + 32) <= 128 << 20 {
-      succeeds and result.change == :set_site_marks(site, given.patterns)
+        and given.patterns.sum(pattern => pattern.size + 32) <= 128 << 20 {
+      succeeds and result.change == :set_site_patterns(site, given.patterns)
     } else {
       fails
     }
@@ -125,13 +126,13 @@ pub fn answer(request: Request, schedule: Schedule, archive: Archive) -> Answer 
   }
 }
 
-fn add(state: State, urls: [Text], marks: [Text]) -> Answer {
-  claim if succeeds { adds(result.change, state, urls, marks) }
+fn add(state: State, urls: [Text], patterns: [Text]) -> Answer {
+  claim if succeeds { adds(result.change, state, urls, patterns) }
   claim succeeds
-    == (urls.size * marks.sum(mark => mark.size + 32) <= 128 << 20
+    == (urls.size * patterns.sum(pattern => pattern.size + 32) <= 128 << 20
       and every url in urls { page_named(url) is not none })
 
-  check_room(urls.size, marks)
+  check_room(urls.size, patterns)
   named = urls.map(url => parse_url(url))
   prove every i, url in urls { page_named(url) == named[i] }
   pages = Set.of(named).keys()
@@ -147,7 +148,7 @@ fn add(state: State, urls: [Text], marks: [Text]) -> Answer {
     }
   }
 
-  Answer { text, change: if new.is_empty() { none } else { :watch(new, copy marks) } }
+  Answer { text, change: if new.is_empty() { none } else { :watch(new, copy patterns) } }
 }
 
 fn remove(state: State, urls: [Text]) -> Answer {
@@ -175,29 +176,30 @@ fn ask_for(state: State, urls: [Text]) -> Answer {
   Answer { text, change: if new.is_empty() { none } else { :ask(new) } }
 }
 
-fn ignore(state: State, url: Str, marks: [Text]) -> Answer {
-  check_room(1, marks)
+fn ignore(state: State, url: Str, patterns: [Text]) -> Answer {
+  check_room(1, patterns)
   page = watched_page(state, url)
   Answer {
-    text: "{page.url} has {marks.size.with_noun("pattern", "patterns")}\n",
-    change: if state.pages[page.url].marks == marks {
+    text: "{page.url} has {patterns.size.with_noun("pattern", "patterns")}\n",
+    change: if state.pages[page.url].patterns == patterns {
       none
     } else {
-      :set_marks(page.url, copy marks)
+      :set_patterns(page.url, copy patterns)
     },
   }
 }
 
-fn ignore_site(state: State, site: Site, marks: [Text]) -> Answer {
-  check_room(1, marks)
+fn ignore_site(state: State, site: Site, patterns: [Text]) -> Answer {
+  check_room(1, patterns)
   Answer {
-    text: "{describe(state, site)} has {marks.size.with_noun("pattern", "patterns")}\n",
-    change: :set_site_marks(site, copy marks),
+    text: "{describe(state, site)} has {patterns.size.with_noun("pattern", "patterns")}\n",
+    change: :set_site_patterns(site, copy patterns),
   }
 }
 
-fn check_room(pages: Size, marks: [Text]) {
-  if pages > 0 and marks.sum(mark => mark.size + bytes_per_pattern) > max_stored_bytes / pages {
+fn check_room(pages: Size, patterns: [Text]) {
+  if pages > 0
+      and patterns.sum(pattern => pattern.size + bytes_per_pattern) > max_stored_bytes / pages {
     fail Refusal { text: "the patterns come to over 128 MiB, with a copy for each page" }
   }
 }
@@ -253,7 +255,7 @@ fn show_changes(state: State, archive: Archive, given: Str) -> Answer {
   page = state.pages[url]
   if archive.read(url, page.evidence?.kept_before) is some(older)
       and archive.read(url, page.evidence?.kept) is some(newer) {
-    return Answer { text: changes.describe(older, newer, state.all_marks(url)) }
+    return Answer { text: changes.describe(older, newer, state.all_patterns(url)) }
   }
 
   Answer { text: "there aren't two captures to compare\n" }
@@ -283,11 +285,11 @@ pub fn refusal(subject: Str, problem: Str) -> Refusal {
 }
 
 // The rest of this file is only for the claims.
-spec fn adds(change: Change?, state: State, urls: [Text], marks: [Text]) -> Bool {
+spec fn adds(change: Change?, state: State, urls: [Text], patterns: [Text]) -> Bool {
   pages = urls.map(url => page_named(url))
   match change {
     none => every page in pages { page is some(named) and state.pages.has(named.url) }
-    some(:watch(new, new_marks)) => new_marks == marks
+    some(:watch(new, new_patterns)) => new_patterns == patterns
       and (every page in new { pages.has(page) and not state.pages.has(page.url) })
       and every page in pages {
         page is some(named) and (new.has(named) or state.pages.has(named.url))
@@ -333,7 +335,7 @@ spec fn shows_changes(text: Str, state: State, url: Str) -> Bool {
       and any older: List<u8>, newer: List<u8> {
         seen.kept_before?.digest == sha256.sha256(older)
           and seen.kept?.digest == sha256.sha256(newer)
-          and text == changes.describe(older, newer, state.all_marks(named.url))
+          and text == changes.describe(older, newer, state.all_patterns(named.url))
       })
 }
 

@@ -60,14 +60,14 @@ test "one bad address refuses the whole request" {
   expect state.pages.is_empty()
 }
 
-test "new marks keep a page's last capture, and the same marks change nothing" {
+test "new patterns keep a page's last capture, and the same patterns change nothing" {
   var state = with_captured_page()
   expect ask(edit state, `{"command":"ignore","url":"http://a","patterns":["x*"]}`)
     == "http://a/ has 1 pattern\n"
   expect state == with_captured_page()
   expect ask(edit state, `{"command":"ignore","url":"http://a","patterns":["y*"]}`)
     == "http://a/ has 1 pattern\n"
-  expect state.pages["http://a/"].marks == ["y*"]
+  expect state.pages["http://a/"].patterns == ["y*"]
   expect state.pages["http://a/"].evidence?.captured == now
 }
 
@@ -115,7 +115,7 @@ test "a site's patterns reach its own pages alone, and are listed after theirs" 
 
   expect ask(edit state, `{"command":"ignore-site","site":"b","patterns":["y*","z*"]}`)
     == "b (0 pages) has 2 patterns\n"
-  expect state.pages == with_captured_page().pages and state.all_marks("http://a/") == ["x*"]
+  expect state.pages == with_captured_page().pages and state.all_patterns("http://a/") == ["x*"]
 
   _ = ask(edit state, `{"command":"ignore-site","site":"a","patterns":["\u001b*"]}`)
   expect ask(edit state, `{"command":"report"}`)
@@ -140,8 +140,8 @@ test "however a report's pages are mixed, it has each site's patterns once" (
   // Site n has n patterns, and page n has n of its own.
   var state = State.new()
   for site in 0..=2 {
-    marks = List.filled_by(site, n => "site{site} {n}")
-    state.apply(:set_site_marks(Site("site{site}"), marks), now)
+    patterns = List.filled_by(site, n => "site{site} {n}")
+    state.apply(:set_site_patterns(Site("site{site}"), patterns), now)
     for own in 0..=2 {
       state.apply(:watch([address.parse("http://site{site}/{own}")], List.filled(own, "own")), now)
     }

@@ -12,36 +12,43 @@ pub type State {
   pub readonly closings: Map<Site, Closing> = Map(),
   pub readonly ledger: Ledger = Ledger.new(),
   pub readonly last_start: Moment? = none,
-  pub readonly site_marks: Map<Site, List<Text>> = Map(),
+  pub readonly site_patterns: Map<Site, List<Text>> = Map(),
   pub readonly next_turn: Size = 0,  // for the next page that's asked for
 }
 
-pub State is Bytes
+// Fields are saved by name, and existing state folders have this one under its old name.
+pub State is Bytes { site_patterns as "site_marks" }
 
 pub type Change =
   // A page that's watched already starts afresh. Older journals have that for `ignore`.
-  | watch(pages: List<Address>, marks: List<Text>)
+  | watch(pages: List<Address>, patterns: List<Text>)
   | unwatch(urls: List<Text>)
   | set_pause(Site, Duration?)
   | set_closing(Site, Closing?)
   | start(Address)
   | end(Site, Outcome)
-  | set_marks(url: Text, marks: List<Text>)
-  | set_site_marks(Site, List<Text>)
+  | set_patterns(url: Text, patterns: List<Text>)
+  | set_site_patterns(Site, List<Text>)
   | ask(urls: List<Text>)
+
+// Cases are saved by name too, and existing journals have these two under their old names.
+pub Change is Bytes {
+  set_patterns as "set_marks"
+  set_site_patterns as "set_site_marks"
+}
 
 pub fn State.new() -> State { State {} }
 
-pub fn State.marks_of_site(self, site: Site) -> [Text] { @site_marks.get(site) else [] }
+pub fn State.patterns_of_site(self, site: Site) -> [Text] { @site_patterns.get(site) else [] }
 
 // The page's own patterns, and then its site's.
-pub fn State.all_marks(self, url: Str) -> List<Text> {
+pub fn State.all_patterns(self, url: Str) -> List<Text> {
   claim if @pages.get(url) is some(page) {
-    every mark: Text { result.has(mark) == @has_mark(page, mark) }
+    every pattern: Text { result.has(pattern) == @has_pattern(page, pattern) }
   }
 
   page = @pages.get(url) else return []
-  page.marks + @marks_of_site(page.site)
+  page.patterns + @patterns_of_site(page.site)
 }
 
 pub fn State.apply(edit self, change: Change, now: Moment) {
@@ -62,9 +69,9 @@ pub fn State.apply(edit self, change: Change, now: Moment) {
   }
 
   claim every site: Site {
-    @marks_of_site(site) == match change {
-      :set_site_marks(named, marks) if named == site => marks
-      else => (old self).marks_of_site(site)
+    @patterns_of_site(site) == match change {
+      :set_site_patterns(named, patterns) if named == site => patterns
+      else => (old self).patterns_of_site(site)
     }
   }
 
@@ -74,10 +81,10 @@ pub fn State.apply(edit self, change: Change, now: Moment) {
     if not concerns(change, url, old self) { @pages.get(url) == (old @pages).get(url) }
   }
 
-  claim if change is :watch(pages, marks) {
+  claim if change is :watch(pages, patterns) {
     every new in pages {
       @pages.get(new.url) is some(page)
-        and page.marks == marks
+        and page.patterns == patterns
         and page.added == now
         and page.evidence is none
         and page.failures is none
@@ -91,20 +98,23 @@ pub fn State.apply(edit self, change: Change, now: Moment) {
   }
 
   // New patterns reach each page that they're for, which keeps just what's still true of it.
-  claim if change is :set_marks(url, marks) and (old @pages).get(url) is some(before) {
+  claim if change is :set_patterns(url, patterns) and (old @pages).get(url) is some(before) {
     @pages.get(url) is some(after)
-      and after.marks == marks
-      and after.follows(before, shift_between(before.marks, marks, @marks_of_site(before.site)))
+      and after.patterns == patterns
+      and after.follows(
+        before,
+        shift_between(before.patterns, patterns, @patterns_of_site(before.site)),
+      )
   }
 
-  claim if change is :set_site_marks(site, marks) {
+  claim if change is :set_site_patterns(site, patterns) {
     every url, before in old @pages {
       if before.site == site {
         @pages.get(url) is some(after)
-          and after.marks == before.marks
+          and after.patterns == before.patterns
           and after.follows(
             before,
-            shift_between((old self).marks_of_site(site), marks, before.marks),
+            shift_between((old self).patterns_of_site(site), patterns, before.patterns),
           )
       }
     }
@@ -122,8 +132,9 @@ pub fn State.apply(edit self, change: Change, now: Moment) {
           and after.kept == before.kept
           and after.kept_before == before.kept_before
           and if not after.is_stale {
-            not before.is_stale
-              and every mark: Text { @has_mark(page, mark) == (old self).has_mark(earlier, mark) }
+            not before.is_stale and every pattern: Text {
+              @has_pattern(page, pattern) == (old self).has_pattern(earlier, pattern)
+            }
           }
       }
     }
@@ -195,12 +206,14 @@ pub fn State.apply(edit self, change: Change, now: Moment) {
   }
 
   match change {
-    :watch(pages, marks) => for new in pages { @pages[new.url] = Page.new(new.site, marks, now) }
-    :unwatch(urls) => for url in urls { @pages.swap_remove(url) }
-    :set_marks(url, marks) => if edit @pages.get(url) is some(watched) {
-      watched.set_marks(marks, @site_marks.get(watched.site) else [])
+    :watch(pages, patterns) => for new in pages {
+      @pages[new.url] = Page.new(new.site, patterns, now)
     }
-    :set_site_marks(site, marks) => @set_site_marks(site, marks)
+    :unwatch(urls) => for url in urls { @pages.swap_remove(url) }
+    :set_patterns(url, patterns) => if edit @pages.get(url) is some(watched) {
+      watched.set_patterns(patterns, @site_patterns.get(watched.site) else [])
+    }
+    :set_site_patterns(site, patterns) => @set_site_patterns(site, patterns)
     :ask(urls) => ask_for_pages(edit @pages, edit @next_turn, urls, now)
     :set_pause(site, some(pause)) => @pauses[site] = pause
     :set_pause(site, none) => _ = @pauses.swap_remove(site)
@@ -248,9 +261,13 @@ fn ask_for_pages(edit pages: Map<Text, Page>, edit next_turn: Size, urls: [Text]
   }
 }
 
-fn State.set_site_marks(edit self, site: Site, marks: [Text]) {
-  adapt_pages(edit @pages, site, @site_marks.get(site) else [], marks)
-  if marks.is_empty() { @site_marks.swap_remove(site) } else { @site_marks[site] = copy marks }
+fn State.set_site_patterns(edit self, site: Site, patterns: [Text]) {
+  adapt_pages(edit @pages, site, @site_patterns.get(site) else [], patterns)
+  if patterns.is_empty() {
+    @site_patterns.swap_remove(site)
+  } else {
+    @site_patterns[site] = copy patterns
+  }
 }
 
 // The site's patterns have gone from `had` to `has`.
@@ -269,28 +286,29 @@ fn adapt_pages(edit pages: Map<Text, Page>, site: Site, had: [Text], has: [Text]
       }
     }
 
-    if page.site == site { page.adapt(replacement.shift(page.marks)) }
+    if page.site == site { page.adapt(replacement.shift(page.patterns)) }
   }
 }
 
 spec fn is_adapted(page: Page, before: Page, site: Site, had: [Text], has: [Text]) -> Bool {
   if before.site == site {
-    page.marks == before.marks and page.follows(before, shift_between(had, has, before.marks))
+    page.patterns == before.patterns
+      and page.follows(before, shift_between(had, has, before.patterns))
   } else {
     page == before
   }
 }
 
-pub spec fn State.has_mark(self, page: Page, mark: Text) -> Bool {
-  page.marks.has(mark) or @marks_of_site(page.site).has(mark)
+pub spec fn State.has_pattern(self, page: Page, pattern: Text) -> Bool {
+  page.patterns.has(pattern) or @patterns_of_site(page.site).has(pattern)
 }
 
 spec fn concerns(change: Change, url: Text, state: State) -> Bool {
   match change {
     :watch(pages, _) => any new in pages { new.url == url }
     :unwatch(urls) | :ask(urls) => urls.has(url)
-    :set_marks(named, _) => named == url
-    :set_site_marks(site, _) => state.pages.get(url)?.site == site
+    :set_patterns(named, _) => named == url
+    :set_site_patterns(site, _) => state.pages.get(url)?.site == site
     :end(site, _) => state.ledger.running.get(site) == url
     :start(target) => target.url == url and state.pages.get(url)?.ask is not none
     :set_pause(_, _) | :set_closing(_, _) => false

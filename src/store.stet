@@ -66,7 +66,7 @@ pub fn Store.commit(edit self, change: Change) {
   @commit_at(change, @now())
 }
 
-// Charges a capture to the budget and marks its site as busy. Returns none if the ledger doesn't
+// Charges a capture to the budget and patterns its site as busy. Returns none if the ledger doesn't
 // allow it, whatever the schedule thought.
 pub fn Store.start(edit self, target: Address, pause: Duration, budget: Int) -> Permit? {
   claim if succeeds and result is some(permit) {

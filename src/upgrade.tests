@@ -136,5 +136,5 @@ const state_with_marks = """
 
 test "the patterns in a checkpoint outlast an upgrade" {
   saved = bytes.try_decode<State>(decode(state_with_marks))
-  expect saved?.all_marks("http://a.example/") == ["Footer", "Visitors: *"]
+  expect saved?.all_patterns("http://a.example/") == ["Footer", "Visitors: *"]
 }
