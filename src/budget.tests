@@ -6,7 +6,7 @@ import ./machine { ask, start_daemon, started, stop, with_machine }
 
 with scenarios
 
-const kept = "the budget is kept for a closing site"
+const held_back = "the budget is kept for a closing site"
 
 fn pages_of(site: Str, count: Size) -> List<Text> {
   List.filled_by(count, n => "http://{site}/{n}")
@@ -50,7 +50,7 @@ test "a closing site that has a long pause gets all its pages, and other sites g
     expect tries_of(others(100)).size == 10
     listed =
       ask("overdue").lines().filter(line => line.starts_with("http://other")).map(line => copy line)
-    expect listed.size == 90 and listed.all(line => line.ends_with(kept))
+    expect listed.size == 90 and listed.all(line => line.ends_with(held_back))
     wait_exactly(11h + 59m)
     expect is_each_tried_once(choir()) and tries_of(others(100)).size == 10
   })
@@ -68,7 +68,7 @@ test "pages that are asked for can't take a closing site's budget, and keep thei
   })
 }
 
-test "the budget that was kept is free as soon as its site is staying" {
+test "the budget that was reserved is free as soon as its site is staying" {
   with_machine(() => {
     begin_choirs_last_day()
     _ = ask("now {others(100).join(" ")}")

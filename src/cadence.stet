@@ -1,4 +1,4 @@
-// When one page should be visited, whatever the others need. In each function, `closing` is none
+// When one page should be visited, whatever the others need. In each function, `calls` is none
 // unless the page's site is closing.
 import ./closing { Calls }
 import ./estimate
@@ -16,49 +16,49 @@ const last_day_backoff = 4
 // A page is worth a visit once it has an even chance of having changed.
 pub fn ideal_interval(page: Page) -> Duration { page.evidence?.half_life else estimate.first_guess }
 
-pub fn interval(page: Page, bounds: Bounds, closing: Calls?) -> Duration {
+pub fn interval(page: Page, bounds: Bounds, calls: Calls?) -> Duration {
   claim bounds.shortest <= result <= bounds.longest
 
   usual = ideal_interval(page).clamp(bounds.shortest, bounds.longest)
-  if closing is none { usual } else { max(usual / closing_speedup, bounds.shortest) }
+  if calls is none { usual } else { max(usual / closing_speedup, bounds.shortest) }
 }
 
 // A failure doesn't move this, so a page that keeps failing stays overdue.
-pub fn due(page: Page, bounds: Bounds, closing: Calls?) -> Moment {
+pub fn due(page: Page, bounds: Bounds, calls: Calls?) -> Moment {
   // Only a request makes it sooner than usual, and then it's the time of the request.
-  claim result <= usual_due(page, bounds, closing)
-  claim result == usual_due(page, bounds, closing)
+  claim result <= usual_due(page, bounds, calls)
+  claim result == usual_due(page, bounds, calls)
     or result == page.owed_since
     or result == page.ask?.at
   claim if page.ask is some(ask) { result <= (page.owed_since else ask.at) }
 
-  usual = usual_due(page, bounds, closing)
+  usual = usual_due(page, bounds, calls)
   min(usual, page.wanted_since() else usual)
 }
 
 // When the page is due if nobody asks for it.
-fn usual_due(page: Page, bounds: Bounds, closing: Calls?) -> Moment {
+fn usual_due(page: Page, bounds: Bounds, calls: Calls?) -> Moment {
   claim if page.evidence is none { result == page.added }
   claim if page.evidence is some(seen) {
-    usual = seen.captured + interval(page, bounds, closing)
-    seen.captured + bounds.shortest <= result <= usual and if closing is none { result == usual }
+    usual = seen.captured + interval(page, bounds, calls)
+    seen.captured + bounds.shortest <= result <= usual and if calls is none { result == usual }
   }
 
   // A page that was last captured before its site's last day is due again on that day.
   claim if page.evidence is some(seen)
-      and closing is some(Calls { announced, last_day: some(last_day) })
+      and calls is some(Calls { announced, last_day: some(last_day) })
       and seen.captured < last_day {
     result <= max(max(last_day, announced), seen.captured + bounds.shortest)
   }
 
   evidence = page.evidence else return page.added
-  next_visit(evidence.captured, interval(page, bounds, closing), bounds, closing)
+  next_visit(evidence.captured, interval(page, bounds, calls), bounds, calls)
 }
 
 // When a page that has failed may be tried again. The delay doubles with each failure, so that dead
 // pages don't use up the budget. It stays short on a site's last day, which is the last chance.
 // A page that's asked for has no delay.
-pub fn retry_at(page: Page, bounds: Bounds, closing: Calls?) -> Moment? {
+pub fn retry_at(page: Page, bounds: Bounds, calls: Calls?) -> Moment? {
   // A page that keeps failing is neither hammered nor given up on.
   claim (result is none) == (page.failures is none or page.ask is not none)
   claim if result is some(retry) and page.failures is some(latest) {
@@ -73,20 +73,20 @@ pub fn retry_at(page: Page, bounds: Bounds, closing: Calls?) -> Moment? {
     delay *= 2
   }
 
-  if closing is some(calls) and calls.is_last_day(failures.at) {
+  if calls is some(own) and own.is_last_day(failures.at) {
     delay = min(delay, bounds.shortest * last_day_backoff)
   }
 
-  next_visit(failures.at, min(delay, bounds.longest), bounds, closing)
+  next_visit(failures.at, min(delay, bounds.longest), bounds, calls)
 }
 
 // Whether a page wants a capture now. A duration says how much longer it won't.
 pub type Timing = not_due(Duration) | retry_delay(Duration) | wanted
 
-pub fn timing(page: Page, bounds: Bounds, closing: Calls?, now: Moment) -> Timing {
-  due_at = due(page, bounds, closing)
+pub fn timing(page: Page, bounds: Bounds, calls: Calls?, now: Moment) -> Timing {
+  due_at = due(page, bounds, calls)
   if due_at > now { return :not_due(due_at - now) }
-  if retry_at(page, bounds, closing) is some(retry) and retry > now {
+  if retry_at(page, bounds, calls) is some(retry) and retry > now {
     return :retry_delay(retry - now)
   }
 
@@ -94,7 +94,7 @@ pub fn timing(page: Page, bounds: Bounds, closing: Calls?, now: Moment) -> Timin
 }
 
 // The time that's `delay` after the last visit, or sooner if a closing calls for it.
-fn next_visit(last: Moment, delay: Duration, bounds: Bounds, closing: Calls?) -> Moment {
-  call = closing?.first_after(last) else return last + delay
+fn next_visit(last: Moment, delay: Duration, bounds: Bounds, calls: Calls?) -> Moment {
+  call = calls?.first_after(last) else return last + delay
   min(last + delay, max(call, last + bounds.shortest))
 }

@@ -52,13 +52,13 @@ fn captured_at(time: Duration) -> Page {
 }
 
 test "a closing site's page is due at the announcement, four times as often, and on the last day" {
-  closing = Calls { announced: at(10h), last_day: at(100h) }
-  expect due(captured_at(0s), bounds, closing) == at(6h)
-  expect due(captured_at(8h), bounds, closing) == at(10h)
-  expect due(captured_at(10h), bounds, closing) == at(16h)
-  expect due(captured_at(97h), bounds, closing) == at(100h)
-  expect due(captured_at(99h + 30m), bounds, closing) == at(100h + 30m)
-  expect due(captured_at(100h), bounds, closing) == at(106h)
+  calls = Calls { announced: at(10h), last_day: at(100h) }
+  expect due(captured_at(0s), bounds, calls) == at(6h)
+  expect due(captured_at(8h), bounds, calls) == at(10h)
+  expect due(captured_at(10h), bounds, calls) == at(16h)
+  expect due(captured_at(97h), bounds, calls) == at(100h)
+  expect due(captured_at(99h + 30m), bounds, calls) == at(100h + 30m)
+  expect due(captured_at(100h), bounds, calls) == at(106h)
 }
 
 test "a page that has failed for weeks gets another try on its site's last day" {

@@ -9,22 +9,22 @@ pub fn failure_keeps_due(
   reason: Text,
   now: Moment,
   bounds: Bounds,
-  closing: Calls?,
+  calls: Calls?,
 ) -> Bool {
   claim result
 
   var after = copy page
   after.record(:failed(reason), now)
-  due(after, bounds, closing) == due(page, bounds, closing)
+  due(after, bounds, calls) == due(page, bounds, calls)
 }
 
 // Nor does the start of a capture, so a try that fails leaves its page as overdue as it was.
-pub fn start_keeps_due(page: Page, bounds: Bounds, closing: Calls?) -> Bool {
+pub fn start_keeps_due(page: Page, bounds: Bounds, calls: Calls?) -> Bool {
   claim result
 
   var after = copy page
   after.start_try()
-  due(after, bounds, closing) == due(page, bounds, closing)
+  due(after, bounds, calls) == due(page, bounds, calls)
 }
 
 // A capture that doesn't find a change never shortens the page's interval, whether it finds none or
@@ -34,7 +34,7 @@ pub fn no_change_keeps_interval(
   seen: Capture,
   now: Moment,
   bounds: Bounds,
-  closing: Calls?,
+  calls: Calls?,
 ) -> Bool {
   claim result
 
@@ -47,5 +47,5 @@ pub fn no_change_keeps_interval(
       seen.fingerprint != last.fingerprint
     }
 
-  is_changed or interval(after, bounds, closing) >= interval(page, bounds, closing)
+  is_changed or interval(after, bounds, calls) >= interval(page, bounds, calls)
 }

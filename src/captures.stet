@@ -18,7 +18,7 @@ pub type Result = content(List<u8>) | failed(reason: Text)
 
 // How long a command has between SIGTERM and SIGKILL, and how long its helpers have after it exits.
 const grace = 3s
-const kept_error_bytes = 200
+const max_error_bytes = 200
 
 // A shutdown lets a command run for this long. A signal just after its launch would end it before
 // its first line, and its page would have lost a try for nothing.
@@ -155,7 +155,7 @@ pub fn Captures.collect(edit self) {
       }
       :error(site, chunk) => {
         edit errors = @outputs[site].errors
-        errors = (errors + chunk).last_items(kept_error_bytes)
+        errors = (errors + chunk).last_items(max_error_bytes)
       }
       :exited(site, run) => {
         output = @outputs.swap_remove(site) else panic("every child has an output")

@@ -43,8 +43,8 @@ pub fn run(folder: Path, socket: net.Host, policy: Policy, take options: capture
   claim never uses Store.start except [Daemon.start_captures]
   claim never uses Store.commit except [Daemon.finish_captures, Daemon.carry_out]
 
-  claim before Store.start(kept, target, pause, budget) {
-    budget == policy.budget and pause == (kept.state.pauses.get(target.site) else policy.pause)
+  claim before Store.start(store, target, pause, budget) {
+    budget == policy.budget and pause == (store.state.pauses.get(target.site) else policy.pause)
   }
 
   // The reports and the choice of captures both go by the operator's settings.
@@ -120,12 +120,12 @@ fn Daemon.advance(edit self) -> Duration {
 fn Daemon.finish_captures(edit self) {
   // A capture only ends once its command has ended and its site's lock is free. It's saved as a
   // success exactly when it shows something of its page.
-  claim before Store.commit(kept, change) {
+  claim before Store.commit(store, change) {
     change is :end(site, outcome)
       and last Captures.is_lingering(_, site) returned false
       and (old @captures).ended.get(site) is some(ending)
-      and kept.state.ledger.running.get(site) is some(url)
-      and (outcome is :captured(_)) == shows_page(ending, kept.state, url)
+      and store.state.ledger.running.get(site) is some(url)
+      and (outcome is :captured(_)) == shows_page(ending, store.state, url)
       and last Daemon.outcome(_, url, ending) returned outcome
   }
 
@@ -217,16 +217,16 @@ fn Daemon.sweep_if_due(edit self) {
 fn Daemon.start_captures(edit self) -> Moment {
   proved require @hold is none
 
-  claim before Store.start(kept, target, pause, budget) {
+  claim before Store.start(store, target, pause, budget) {
     budget == (old @policy).budget
-      and pause == (kept.state.pauses.get(target.site) else (old @policy).pause)
+      and pause == (store.state.pauses.get(target.site) else (old @policy).pause)
   }
 
   // It starts only what the schedule has just chosen, from the state as it is then.
-  claim before Store.start(kept, target, _, _) {
+  claim before Store.start(store, target, _, _) {
     last Schedule.decide(plan) returned :capture(chosen)
       and chosen == target
-      and identical(plan.outlook.state, kept.state)
+      and identical(plan.outlook.state, store.state)
       and plan.outlook.policy == old @policy
       and plan.hold is none
   }

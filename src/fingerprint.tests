@@ -46,8 +46,8 @@ fn spell(symbols: Symbols) -> Text { symbols.map(symbol => symbol.text).join("")
 test "a line is ignored exactly when the pattern matches it" (pattern: Symbols, line: Symbols) {
   spelled = spell(pattern)
   lines: List<Text> = ["title\n", "{spell(line)}\n"]
-  kept = lines.filter(text => not glob.matches_wildcard(spelled.trim(), text.trim()))
-  expect of(lines.join(""), [spelled]) == of(kept.join(""), [])
+  left = lines.filter(text => not glob.matches_wildcard(spelled.trim(), text.trim()))
+  expect of(lines.join(""), [spelled]) == of(left.join(""), [])
 }
 
 test "a capture has no fingerprint exactly when each line is blank or matches a pattern" (

@@ -72,7 +72,7 @@ pub fn Page.new(site: Site, patterns: [Text], now: Moment) -> Page {
   Page { site, patterns: copy patterns, added: now }
 }
 
-pub fn Page.last_try(self) -> Moment? { @failures?.at else @evidence?.captured }
+pub fn Page.latest_attempt(self) -> Moment? { @failures?.at else @evidence?.captured }
 
 pub fn Page.uses(self, slot: Slot) -> Bool {
   @evidence is some(seen) and (seen.kept?.slot == slot or seen.kept_before?.slot == slot)

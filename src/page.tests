@@ -48,7 +48,7 @@ test "the evidence is the same with the failures as without them" (results: List
 
 test "comparisons outlast the same patterns, and added ones unless they found a change" {
   second = each("a", "b")
-  (patterns, is_kept): (List<Text>, Bool) = each(
+  (patterns, do_they_last): (List<Text>, Bool) = each(
     (["y", "x", "y"], true),
     (["x", "y", "z"], second == "a"),
     (["x", "z"], false),
@@ -59,8 +59,8 @@ test "comparisons outlast the same patterns, and added ones unless they found a 
   for hour, content in ["a", second, second] { page.record(showing(content), at(1h * hour)) }
   page.set_patterns(patterns, [])
   expect page.patterns == patterns and page.evidence?.captured == at(2h)
-  expect page.comparisons().size == if is_kept { 2 } else { 0 }
-  expect (page.evidence?.half_life is not none) == is_kept
+  expect page.comparisons().size == if do_they_last { 2 } else { 0 }
+  expect (page.evidence?.half_life is not none) == do_they_last
 }
 
 test "new patterns clear the failures only if the latest was for boilerplate" {

@@ -23,7 +23,7 @@ pub fn Rank.of(page: Page, outlook: Outlook) -> Rank {
   Rank {
     tier: Int(tier),
     place_in_tier,
-    has_been_tried: page.last_try() is not none,
+    has_been_tried: page.latest_attempt() is not none,
     freshness: freshness(page, outlook),
   }
 }
@@ -35,7 +35,7 @@ fn tier_and_place(page: Page, outlook: Outlook) -> (Tier, Int) {
   }
 
   calls = outlook.calls(page.site) else return (:ordinary, 0)
-  is_called = page.last_try() is not some(tried)
+  is_called = page.latest_attempt() is not some(tried)
     or (calls.first_after(tried) is some(call) and call <= outlook.now)
   if not is_called { return (:closing, 0) }
   (:closing_and_called, calls.last_day?.micros() else Int.max_value())
@@ -46,6 +46,6 @@ fn tier_and_place(page: Page, outlook: Outlook) -> (Tier, Int) {
 // attempt, so a page that fails goes to the back, and it keeps growing, so a slow page gets its
 // turn in the end.
 fn freshness(page: Page, outlook: Outlook) -> Int {
-  tried = page.last_try() else return page.added.micros()
+  tried = page.latest_attempt() else return page.added.micros()
   (tried - outlook.now) / (outlook.interval(page) / 1000)
 }

@@ -128,7 +128,7 @@ fn status(schedule: Schedule, url: Str, page: Page) -> Text {
     :not_due(time) => "due in {rough(time)}"
     :retry_delay(time) => "it failed, and can be tried again in {rough(time)}"
     :budget_spent(time) => "the budget is spent, and has room again in {rough(time)}"
-    :budget_kept => "the budget is kept for a closing site"
+    :budget_reserved => "the budget is kept for a closing site"
     :site_busy => "its site has a capture running"
     :site_paused(time) => "its site's pause ends in {rough(time)}"
     :pacing(time) => "the budget is running low, so the next capture is in {rough(time)}"

@@ -12,13 +12,13 @@ const policy = Policy {
 }
 
 const now = Moment.epoch()
-const kept = Archive { folder: "kept" }
+const empty_archive = Archive { folder: "kept" }
 
 with Fs, Disk, FileInfo, FileControl = FakeDisk.new(), Log = FakeLog.new()
 
 fn ask(edit state: State, line: Str) -> Text {
   request = json.decode_strict<Request>(line) catch e { panic("the test's request is wrong: {e}") }
-  Answer { text, change } = answer(request, Schedule.new(state, policy, now, now), kept)
+  Answer { text, change } = answer(request, Schedule.new(state, policy, now, now), empty_archive)
   if change is some(made) { state.apply(made, now) }
   text
 }
@@ -87,7 +87,7 @@ fn add_line(pages: Int, patterns: [Text]) -> Text {
 test "a small request can't store a gigabyte of patterns" {
   var state = State.new()
   request = json.decode<Request>(add_line(10_000, ["x".repeat(100_000)]))
-  expect answer(request, Schedule.new(state, policy, now, now), kept) fails Refusal { .. }
+  expect answer(request, Schedule.new(state, policy, now, now), empty_archive) fails Refusal { .. }
 }
 
 test "a page that's named many times is explained once" {
@@ -104,7 +104,8 @@ test "patterns are accepted right up to the limit" {
   }
 
   request = json.decode<Request>(add_line(1024, ["x".repeat((128 << 10) - 32)]))
-  expect answer(request, Schedule.new(state, policy, now, now), kept).change is some(:watch(_, _))
+  expect answer(request, Schedule.new(state, policy, now, now), empty_archive).change
+    is some(:watch(_, _))
 }
 
 test "a site's patterns reach its own pages alone, and are listed after theirs" {

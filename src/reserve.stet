@@ -1,4 +1,4 @@
-// Keeps back the budget that closing sites will need in the next 24 hours. Their pauses stop them
+// Reserves the budget that closing sites will need in the next 24 hours. Their pauses stop them
 // from taking it first, so priority alone would leave them none.
 //
 // This reckons that captures succeed, take no time, and come as fast as their site's pause allows.
@@ -9,34 +9,36 @@ import ./ledger { day }
 import ./outlook { Outlook }
 import ./page { Page }
 
-// Which pages the budget is kept for, since a capture of any other would put off one of theirs.
-pub type Reserve = nobody | closing_sites | last_tries
+// Which pages the budget is reserved for, since a capture of any other would put off one of theirs.
+pub type Reserve = nobody | closing_sites | last_day_tries
 
 // `calls` is none unless the page's site is closing.
 pub fn Reserve.holds_back(self, page: Page, calls: Calls?, now: Moment) -> Bool {
   match self {
     :nobody => false
     :closing_sites => calls is none
-    :last_tries => calls is not some(closing) or not awaits_last_try(page, closing, now)
+    :last_day_tries => calls is not some(own) or not awaits_last_day_try(page, own, now)
   }
 }
 
 // It's the site's last day, and the page hasn't been tried since that began.
-fn awaits_last_try(page: Page, calls: Calls, now: Moment) -> Bool {
-  calls.is_last_day(now) and (page.last_try() is not some(tried) or not calls.is_last_day(tried))
+fn awaits_last_day_try(page: Page, calls: Calls, now: Moment) -> Bool {
+  calls.is_last_day(now)
+    and (page.latest_attempt() is not some(tried) or not calls.is_last_day(tried))
 }
 
 // The pages of closing sites that are due, and aren't waiting to be tried again after a failure.
 pub type Backlog { pub readonly size: Size, needs: Map<Site, Need> }
   claim @needs.values().sum(need => need.captures) <= @size
 
-// How many captures have yet to start for some of those pages, and how many of them are last tries.
-data Need { captures: Size = 0, last_tries: Size = 0 } where last_tries <= captures
+// How many captures have yet to start for some of those pages, and how many of them are last-day
+// tries.
+data Need { captures: Size = 0, last_day_tries: Size = 0 } where last_day_tries <= captures
 
-pub type Kind = captures | last_tries
+pub type Kind = captures | last_day_tries
 
 fn Need.count(self, kind: Kind) -> Size {
-  if kind is :captures { @captures } else { @last_tries }
+  if kind is :captures { @captures } else { @last_day_tries }
 }
 
 pub fn Backlog.new(outlook: Outlook) -> Backlog {
@@ -66,7 +68,7 @@ pub fn Backlog.new(outlook: Outlook) -> Backlog {
     edit total = needs.get_or_insert(page.site, Need {})
     total = Need {
       captures: total.captures + own.captures,
-      last_tries: total.last_tries + own.last_tries,
+      last_day_tries: total.last_day_tries + own.last_day_tries,
     }
   }
 
@@ -85,7 +87,7 @@ fn need_of(outlook: Outlook, url: Str, page: Page) -> Need? {
     return Need { captures: Int(page.ask is not none) }
   }
 
-  Need { captures: 1, last_tries: Int(awaits_last_try(page, calls, outlook.now)) }
+  Need { captures: 1, last_day_tries: Int(awaits_last_day_try(page, calls, outlook.now)) }
 }
 
 pub fn Reserve.new(backlog: Backlog, outlook: Outlook) -> Reserve {
@@ -96,7 +98,10 @@ pub fn Reserve.new(backlog: Backlog, outlook: Outlook) -> Reserve {
 
   (record, budget) = (outlook.state.ledger, outlook.policy.budget)
   if record.spent(outlook.now) + backlog.size < budget { return :nobody }
-  if not record.can_spare(budget, backlog.starts(outlook, :last_tries)) { return :last_tries }
+  if not record.can_spare(budget, backlog.starts(outlook, :last_day_tries)) {
+    return :last_day_tries
+  }
+
   if record.can_spare(budget, backlog.starts(outlook, :captures)) {
     :nobody
   } else {
@@ -141,9 +146,10 @@ fn site_starts(outlook: Outlook, site: Site, count: Size) -> List<Moment> {
 
 // The rest of this file is only for the claims.
 pub spec fn Reserve.is_called_for(self, backlog: Backlog, outlook: Outlook) -> Bool {
-  (self is :last_tries) == not backlog.leaves_spare(outlook, :last_tries)
+  (self is :last_day_tries) == not backlog.leaves_spare(outlook, :last_day_tries)
     and (self is :nobody)
-      == (backlog.leaves_spare(outlook, :last_tries) and backlog.leaves_spare(outlook, :captures))
+      == (backlog.leaves_spare(outlook, :last_day_tries)
+        and backlog.leaves_spare(outlook, :captures))
 }
 
 // At every moment of the next 24 hours, the budget would have room for one capture now, beside all
@@ -182,6 +188,6 @@ spec fn has_need(outlook: Outlook, kind: Kind, url: Str, page: Page) -> Bool {
     and (cadence.retry_at(page, outlook.policy.bounds, calls) else outlook.now) <= outlook.now
     and match kind {
       :captures => not is_running or page.ask is not none
-      :last_tries => not is_running and awaits_last_try(page, calls, outlook.now)
+      :last_day_tries => not is_running and awaits_last_day_try(page, calls, outlook.now)
     }
 }

@@ -15,7 +15,7 @@ pub type Obstacle =
   | not_due(Duration)
   | retry_delay(Duration)
   | budget_spent(Duration)
-  | budget_kept
+  | budget_reserved
   | site_busy
   | site_paused(Duration)
   | pacing(Duration)
@@ -82,23 +82,23 @@ fn pacing_wait(outlook: Outlook, backlog: Size) -> Duration {
 pub fn Schedule.obstacle(self, url: Str, page: Page) -> Obstacle? {
   claim if result is none { @has_room(page.site) and @is_wanted(page) }
 
-  // A page never takes budget that's kept for others, even if it's asked for, and is only said to
-  // be held back if it would.
-  claim if result is none { not @is_kept_from(page) }
-  claim if result is some(:budget_kept) { @is_kept_from(page) }
+  // A page never takes budget that's reserved for others, even if it's asked for, and is only said
+  // to be held back if it would.
+  claim if result is none { not @would_take_reserve(page) }
+  claim if result is some(:budget_reserved) { @would_take_reserve(page) }
 
   // Nothing else holds up a closing site, or any site while the budget is ample.
   claim if @has_room(page.site)
       and @is_wanted(page)
-      and ((@outlook.state.closings.has(page.site) and not @is_kept_from(page))
+      and ((@outlook.state.closings.has(page.site) and not @would_take_reserve(page))
         or has_ample_budget(@outlook)) {
     result is none
   }
 
   // Once its time has come, a page that's asked for waits for nothing but the disk, the ledger, a
-  // job and budget that isn't kept for others.
+  // job and budget that isn't reserved for others.
   claim if page.ask is some(ask) and (page.owed_since else ask.at) <= @outlook.now {
-    (result is none) == (@has_room(page.site) and not @is_kept_from(page))
+    (result is none) == (@has_room(page.site) and not @would_take_reserve(page))
   }
 
   // However often a page has failed, its site's last day isn't spent waiting to try it again.
@@ -122,7 +122,7 @@ pub fn Schedule.obstacle(self, url: Str, page: Page) -> Obstacle? {
   }
 
   if @budget_wait > 0s { return :budget_spent(@budget_wait) }
-  if @reserve.holds_back(page, calls, now) { return :budget_kept }
+  if @reserve.holds_back(page, calls, now) { return :budget_reserved }
   if running is not none { return :site_busy }
   pause_left = state.ledger.pause_left(page.site, @outlook.pause(page.site), now)
   if pause_left > 0s { return :site_paused(pause_left) }
@@ -151,11 +151,11 @@ spec fn Schedule.is_wanted(self, page: Page) -> Bool {
 
 // A capture of the page would leave too little budget for the last day's tries when it isn't one,
 // or for closing sites when its own is staying.
-spec fn Schedule.is_kept_from(self, page: Page) -> Bool {
-  is_last_try = @outlook.calls(page.site) is some(calls)
+spec fn Schedule.would_take_reserve(self, page: Page) -> Bool {
+  is_last_day_try = @outlook.calls(page.site) is some(calls)
     and calls.is_last_day(@outlook.now)
-    and (page.last_try() is not some(tried) or not calls.is_last_day(tried))
-  (not is_last_try and not Backlog.new(@outlook).leaves_spare(@outlook, :last_tries))
+    and (page.latest_attempt() is not some(tried) or not calls.is_last_day(tried))
+  (not is_last_day_try and not Backlog.new(@outlook).leaves_spare(@outlook, :last_day_tries))
     or (not @outlook.state.closings.has(page.site)
       and not Backlog.new(@outlook).leaves_spare(@outlook, :captures))
 }
@@ -175,7 +175,8 @@ fn Obstacle.time_left(self) -> Duration {
       | :pacing(time) => time
     :being_captured | :site_busy | :no_free_job => forever  // These last until a capture ends.
     :on_hold(_) => forever
-    :budget_kept => 1m  // Time alone can end this, as when a last day is over, so it's tried again.
+    // Time alone can end this, as when a last day is over, so it's tried again.
+    :budget_reserved => 1m
   }
 }
 

@@ -253,7 +253,7 @@ test "a retry on the last day goes behind a closing page that hasn't had its try
   world.policy.budget = 3
   expect world.obstacle("flaky") is none and world.decide() == :capture(page_at("untried"))
   world.policy.budget = 2
-  expect world.obstacle("flaky") == :budget_kept and world.obstacle("untried") is none
+  expect world.obstacle("flaky") == :budget_reserved and world.obstacle("untried") is none
   expect world.run(1s, (_, _) => "").map(visit => visit.0) == ["untried"]
   expect report.list_overdue(world.schedule())
     == "http://flaky/  2d 4h late  the budget is spent, and has room again in 19h 59m\n"
@@ -381,7 +381,7 @@ test "a capture that was running isn't the try, even if it's the try of an earli
   expect world.run(1h, (_, _) => "").size == 1
 }
 
-test "nothing is kept for the page that's being captured, unless it's asked for again" {
+test "nothing is reserved for the page that's being captured, unless it's asked for again" {
   var world = World { policy: Policy { ..usual, budget: 2 } }
   world.watch(["closing", "later", "staying"])
   world.announce("closing", 1)
@@ -389,14 +389,14 @@ test "nothing is kept for the page that's being captured, unless it's asked for 
   world.ask(["staying"])
   expect world.obstacle("staying") is none
   world.ask(["closing"])
-  expect world.obstacle("staying") == :budget_kept
+  expect world.obstacle("staying") == :budget_reserved
 
   // That second capture won't be its last day's try.
   world.announce("later", 90)
   expect world.obstacle("later") is none
 }
 
-test "budget is kept for a page once it's due, and isn't waiting out a failure" {
+test "budget is reserved for a page once it's due, and isn't waiting out a failure" {
   var world = World { policy: Policy { ..usual, budget: 2 } }
   (outcome, wait) = each((showing("one"), 6h), (Outcome.failed("down"), 1h))
   world.watch(["closing", "staying"])
@@ -406,10 +406,10 @@ test "budget is kept for a page once it's due, and isn't waiting out a failure" 
   world.now += wait - 1us
   expect world.obstacle("staying") is none
   world.now += 1us
-  expect world.obstacle("staying") == :budget_kept
+  expect world.obstacle("staying") == :budget_reserved
 }
 
-test "a site keeps budget from other closing sites on its last day, and on no other" {
+test "a site reserves budget against other closing sites on its last day, and on no other" {
   var world = World { policy: Policy { ..usual, budget: 2, pause: 1h } }
   (time_left, is_last_day) = each((24h + 1us, false), (24h, true), (1us, true), (0s, false))
   world.watch(["sooner/1", "sooner/2", "later", "staying"])
@@ -417,8 +417,8 @@ test "a site keeps budget from other closing sites on its last day, and on no ot
   world.announce("later", 90)
   world.now += 24h * 9 - time_left
   world.visit("sooner/1", showing("one"))
-  expect world.obstacle("later") == if is_last_day { Obstacle.budget_kept } else { none }
-  expect world.obstacle("staying") == :budget_kept
+  expect world.obstacle("later") == if is_last_day { Obstacle.budget_reserved } else { none }
+  expect world.obstacle("staying") == :budget_reserved
 }
 
 // The day on which a site closes. The tests below run through day 9.
@@ -510,7 +510,7 @@ test "pages get their last day's try just when they would if nothing else wanted
   expect tries == alone.first_tries(24h)
 }
 
-test "a page is held back exactly when its capture would put off one that the budget is kept for" (
+test "a page is held back exactly when its capture would put off one that the budget is reserved for" (
   scene: Scene,
   minutes: Minutes,
 ) {
