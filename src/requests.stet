@@ -154,10 +154,7 @@ fn add(state: State, urls: [Text], patterns: [Text]) -> Answer {
 fn remove(state: State, urls: [Text]) -> Answer {
   claim if succeeds { removes(result.change, urls) }
 
-  named = urls.map(url => watched_page(state, url).url)
-  prove every i, url in urls { page_named(url)?.url == named[i] }
-  removed = Set.of(named).keys()
-  prove every url in named { removed.has(url) }
+  removed = watched_urls(state, urls)
   text = removed.map(url => "no longer watching {url}\n").join("")
   Answer { text, change: :unwatch(removed) }
 }
@@ -166,11 +163,7 @@ fn ask_for(state: State, urls: [Text]) -> Answer {
   claim if succeeds { asks(result.change, state, urls) }
   claim succeeds == are_watched(state, urls)
 
-  named = urls.map(url => watched_page(state, url).url)
-  prove every i, url in urls { page_named(url)?.url == named[i] }
-  asked = Set.of(named).keys()
-  prove every url in named { asked.has(url) }
-  prove every url in asked { named.has(url) }
+  asked = watched_urls(state, urls)
   new = asked.filter(url => state.pages[url].ask is none)
   text = asked.map(url => "asked for {url}\n").join("")
   Answer { text, change: if new.is_empty() { none } else { :ask(new) } }
@@ -240,7 +233,7 @@ fn explain(schedule: Schedule, urls: [Text]) -> Answer {
   chosen = if urls.is_empty() {
     schedule.outlook.state.pages.keys().sorted()
   } else {
-    Set.of(urls.map(url => watched_page(schedule.outlook.state, url).url)).keys()
+    watched_urls(schedule.outlook.state, urls)
   }
 
   Answer { text: report.explain(schedule, chosen) }
@@ -269,6 +262,24 @@ fn parse_url(url: Str) -> Address {
 
 fn parse_site(text: Str) -> Site {
   address.parse_site(text) catch problem { fail refusal(text, problem.message) }
+}
+
+// The URL of each page that's named, just once and in the order given.
+fn watched_urls(state: State, urls: [Text]) -> List<Text> {
+  claim succeeds == are_watched(state, urls)
+  claim if succeeds {
+    (every url in urls { page_named(url) is some(page) and result.has(page.url) })
+      and every found in result {
+        any url in urls { page_named(url)?.url == found }
+      }
+  }
+
+  named = urls.map(url => watched_page(state, url).url)
+  prove every i, url in urls { page_named(url)?.url == named[i] }
+  once_each = Set.of(named).keys()
+  prove every url in named { once_each.has(url) }
+  prove every url in once_each { named.has(url) }
+  once_each
 }
 
 fn watched_page(state: State, url: Str) -> Address {
