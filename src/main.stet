@@ -14,11 +14,10 @@ import tasks
 import time
 import ./cadence { Bounds }
 import ./captures
-import ./client
+import ./client { all_as_typed, as_typed }
 import ./daemon
 import ./outlook { Count, Policy }
 import ./protocol { Request }
-import ./requests
 
 // Nothing starts a program without a permit from the store.
 claim never uses exec.Exec.spawn except [captures.Captures.launch]
@@ -108,15 +107,6 @@ fn send(socket: net.Host, request: Request) -> u8 {
 
 fn refuse(reason: Str) -> u8 { io.report(1, "lookagain: {system.unquoted_line(reason)}") }
 
-// In an argument, other characters stand for any bytes that aren't UTF-8. The daemon couldn't tell
-// those from real ones, so each URL, site and pattern has to go through this.
-fn typed(argument: Str) -> Text {
-  raw = system.raw_name_bytes(argument)
-  raw.utf8() else fail requests.refusal(raw.utf8_lossy(), "isn't UTF-8")
-}
-
-fn all_typed(arguments: [Text]) -> List<Text> { arguments.map(argument => typed(argument)) }
-
 fn find_socket(option: cli.Setting?) -> net.Host {
   if option is some(given) {
     return settings.parse_socket(given.setting()) else fail error.other("--socket can't be empty")
@@ -131,20 +121,20 @@ fn main() -> u8 {
   request: Request = match options.command {
     :serve(given) => return serve(socket, given)
     :add(urls, given) =>
-      :add(protocol.Add { urls: all_typed(urls), patterns: all_typed(given.ignore) })
-    :remove(urls) => :remove(protocol.Remove { urls: all_typed(urls) })
-    :now(urls) => :now(protocol.Now { urls: all_typed(urls) })
+      :add(protocol.Add { urls: all_as_typed(urls), patterns: all_as_typed(given.ignore) })
+    :remove(urls) => :remove(protocol.Remove { urls: all_as_typed(urls) })
+    :now(urls) => :now(protocol.Now { urls: all_as_typed(urls) })
     :ignore(url, patterns) =>
-      :ignore(protocol.Ignore { url: typed(url), patterns: all_typed(patterns) })
+      :ignore(protocol.Ignore { url: as_typed(url), patterns: all_as_typed(patterns) })
     :ignore_site(site, patterns) =>
-      :ignore_site(protocol.IgnoreSite { site: typed(site), patterns: all_typed(patterns) })
-    :pause(site, duration) => :pause(protocol.Pause { site: typed(site), seconds: duration })
-    :closing(site, date) => :closing(protocol.Closing { site: typed(site), date })
-    :staying(site) => :staying(protocol.Staying { site: typed(site) })
-    :report(urls) => :report(protocol.Report { urls: all_typed(urls) })
+      :ignore_site(protocol.IgnoreSite { site: as_typed(site), patterns: all_as_typed(patterns) })
+    :pause(site, duration) => :pause(protocol.Pause { site: as_typed(site), seconds: duration })
+    :closing(site, date) => :closing(protocol.Closing { site: as_typed(site), date })
+    :staying(site) => :staying(protocol.Staying { site: as_typed(site) })
+    :report(urls) => :report(protocol.Report { urls: all_as_typed(urls) })
     :overdue => :overdue
     :noisy => :noisy
-    :changes(url) => :changes(protocol.Changes { url: typed(url) })
+    :changes(url) => :changes(protocol.Changes { url: as_typed(url) })
   } catch refusal {
     return refuse(refusal.text)
   }

@@ -1,6 +1,7 @@
 // What goes over the socket. A connection carries one request and then its reply, each as a line of
 // JSON, such as {"command":"add","urls":["https://example.org/"]} and {"ok":true,"text":"…"}.
 import json { Json }
+import printf
 import time
 
 pub type Request =
@@ -42,3 +43,10 @@ pub fn Request.only_reads(self) -> Bool { self is :report(_) | :overdue | :noisy
 pub data Reply { ok: Bool, text: Text }
 
 pub Reply is Json
+
+// Why a request is refused. Either end of the socket may find the mistake.
+pub data Refusal { text: Text }
+
+pub fn refusal(subject: Str, problem: Str) -> Refusal {
+  Refusal { text: "\"{printf.replace_control_chars(subject)}\" {problem}" }
+}

@@ -1,6 +1,5 @@
 // Works out what a volunteer's request would change, and what to tell them once that's saved. A
 // request with any mistake in it is refused whole.
-import printf
 import sha256
 import time
 import ./address { Address, Site }
@@ -8,13 +7,12 @@ import ./archive { Archive }
 import ./changes
 import ./closing { Closing }
 import ./outlook { Outlook }
-import ./protocol { Request }
+import ./protocol { Refusal, Request, refusal }
 import ./report
 import ./schedule { Schedule }
 import ./state { Change, State }
 
 pub data Answer { text: Text, change: Change? = none }
-pub data Refusal { text: Text }
 
 // Each page keeps a copy of its patterns, so without a limit a small request could use up the
 // memory, and do so again whenever the journal was replayed. An empty pattern takes room too.
@@ -289,10 +287,6 @@ fn watched_page(state: State, url: Str) -> Address {
   page = parse_url(url)
   if not state.pages.has(page.url) { fail refusal(url, "isn't being watched") }
   page
-}
-
-pub fn refusal(subject: Str, problem: Str) -> Refusal {
-  Refusal { text: "\"{printf.replace_control_chars(subject)}\" {problem}" }
 }
 
 // The rest of this file is only for the claims.
