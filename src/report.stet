@@ -8,25 +8,15 @@ import ./ledger
 import ./outlook { Outlook }
 import ./page { Page }
 import ./schedule { Schedule }
+import ./state { State }
 
 // The budget, and then each of these pages.
 pub fn explain(schedule: Schedule, urls: [Text]) -> Text {
   var text = summary(schedule.outlook), sites_listed = Set<Site>()
   for url in urls {
-    text.add("\n{explain_page(schedule, url)}")
-
-    // Repeating a site's patterns for each of its pages could make a report of any size.
-    site = schedule.outlook.state.pages[url].site
-    patterns = schedule.outlook.state.patterns_of_site(site)
-    if patterns.is_empty() { continue }
-    if sites_listed.has(site) {
-      text += line("ignoring", "the whole site's patterns, as above")
-    } else {
-      sites_listed.add(site)
-      for pattern in patterns {
-        text += line("ignoring", "{printf.replace_control_chars(pattern)} (whole site)")
-      }
-    }
+    page = schedule.outlook.state.pages[url]
+    text.add("\n{explain_page(schedule, url, page)}")
+    text += ignoring_lines(schedule.outlook.state, page, edit sites_listed)
   }
 
   text
@@ -46,9 +36,8 @@ fn summary(outlook: Outlook) -> Text {
     """
 }
 
-fn explain_page(schedule: Schedule, url: Str) -> Text {
+fn explain_page(schedule: Schedule, url: Str, page: Page) -> Text {
   outlook = schedule.outlook
-  page = outlook.state.pages[url]
   var text = "{url}\n"
   text += line(
     "interval",
@@ -75,8 +64,26 @@ fn explain_page(schedule: Schedule, url: Str) -> Text {
   late = outlook.now - outlook.due(page)
   lateness = if late >= 0s { "overdue by {rough(late)}: " } else { "" }
   text += line("next", lateness + status(schedule, url, page))
+  text
+}
+
+// The page's own patterns, and then its site's. Those are only listed for the first of its pages,
+// since repeating them for each could make a report of any size.
+fn ignoring_lines(state: State, page: Page, edit sites_listed: Set<Site>) -> Text {
+  var text = ""
   for pattern in page.patterns {
     text += line("ignoring", printf.replace_control_chars(pattern))
+  }
+
+  site_patterns = state.patterns_of_site(page.site)
+  if site_patterns.is_empty() { return text }
+  if sites_listed.has(page.site) {
+    return text + line("ignoring", "the whole site's patterns, as above")
+  }
+
+  sites_listed.add(page.site)
+  for pattern in site_patterns {
+    text += line("ignoring", "{printf.replace_control_chars(pattern)} (whole site)")
   }
 
   text
