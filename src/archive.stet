@@ -2,7 +2,7 @@
 //
 // The journal says which files count. A file is synced before the entry that names it is written,
 // and is only deleted once the journal no longer names it. So whenever the daemon is cut off, the
-// worst that can be left is a spare file.
+// worst that can be left is a spare file, which is one that no page uses.
 import codec
 import error
 import io
@@ -64,9 +64,9 @@ pub fn Archive.read(self, url: Str, kept: Kept?) -> List<u8>? {
   content
 }
 
-// Deletes the files of these pages that aren't in use. The journal has to be in order, or a restart
+// Deletes the spare files of just these pages. The journal has to be in order, or a restart
 // could still need them.
-pub fn Archive.tidy(self, state: State, urls: [Text]) {
+pub fn Archive.delete_spare_files_of(self, state: State, urls: [Text]) {
   for url in urls {
     for slot in slots {
       if not is_in_use(state, url, slot) { io.remove(@path(url, slot), durable: false) }
@@ -76,9 +76,9 @@ pub fn Archive.tidy(self, state: State, urls: [Text]) {
   io.sync(@folder)
 }
 
-// Deletes every file that isn't in use, such as those left by a crash. The journal has to be in
-// order for this too.
-pub fn Archive.sweep(self, state: State) {
+// Goes through the whole folder for spare files, such as those left by a crash. The journal has to
+// be in order for this too.
+pub fn Archive.delete_all_spare_files(self, state: State) {
   names = io.list_names(@folder) catch io.Error { reason: :missing, .. } { return }
   var in_use = Set<Text>(), trouble: io.Error? = none
   for url, page in state.pages {

@@ -30,7 +30,7 @@ type Daemon {
   next_look: Moment? = none,
   hold: Hold? = none,
   // When to look for spare files in the archive. It's none if there can't be any.
-  next_sweep: Moment?,
+  next_spare_file_search: Moment?,
 }
 
 // After trouble with the disk, no capture is started or finished until it's time to try again.
@@ -61,7 +61,7 @@ pub fn run(folder: Path, socket: net.Host, policy: Policy, take options: capture
   commands = Captures.new(options, interrupted: store.state.ledger.running.keys())
   var daemon = Daemon {
     policy,
-    next_sweep: store.now().time,
+    next_spare_file_search: store.now().time,
     store,
     archive: Archive { folder: "{folder}/kept" },
     captures: commands,
@@ -103,7 +103,7 @@ fn Daemon.wait(edit self, limit: Duration) {
 fn Daemon.advance(edit self) -> Duration {
   if @hold is some(hold) and hold.until > @now() { return hold.until - @now() }
   @hold = none
-  @sweep_if_due()
+  @delete_all_spare_files_if_due()
   {
     @store.save_clocks_if_stale()
     @finish_captures()
@@ -112,7 +112,7 @@ fn Daemon.advance(edit self) -> Duration {
   } catch e {
     Log.line("captures are on hold: {e}")
     @hold = Hold { until: @now() + disk_retry_delay, reason: "{e}" }
-    @next_sweep = @now()
+    @next_spare_file_search = @now()
     disk_retry_delay
   }
 }
@@ -126,7 +126,7 @@ fn Daemon.finish_captures(edit self) {
       and (old @captures).ended.get(site) is some(ending)
       and store.state.ledger.running.get(site) is some(url)
       and (outcome is :captured(_)) == shows_page(ending, store.state, url)
-      and last Daemon.outcome(_, url, ending) returned outcome
+      and last Daemon.compare_and_keep(_, url, ending) returned outcome
   }
 
   for site in @captures.ended.keys() {
@@ -134,10 +134,10 @@ fn Daemon.finish_captures(edit self) {
 
     if @captures.is_lingering(site) { continue }
     url = copy @store.state.ledger.running[site]
-    outcome = @outcome(url, @captures.ended[site])
+    outcome = @compare_and_keep(url, @captures.ended[site])
     @store.commit(:end(site, outcome))
     @captures.forget(site)
-    @tidy([copy url])
+    @delete_spare_files_of([copy url])
     @next_look = none
     match outcome {
       :captured(_) => Log.line("captured {url}")
@@ -151,9 +151,10 @@ spec fn shows_page(ending: captures.Result, state: State, url: Str) -> Bool {
   ending is :content(content) and fingerprint.has_substance(content, state.all_patterns(url))
 }
 
-// The fingerprint uses the page's patterns as they are now, which may not be as they were at the
-// start.
-fn Daemon.outcome(self, url: Str, ending: captures.Result) -> Outcome {
+// Works out what a run shows of its page, by the patterns as they are now and not as they were at
+// its start. If it succeeded, this also writes the capture to the archive, since that has to be on
+// the disk before the outcome that names it is saved.
+fn Daemon.compare_and_keep(self, url: Str, ending: captures.Result) -> Outcome {
   claim if succeeds {
     (result is :captured(_)) == shows_page(ending, @store.state, url)
   }
@@ -193,24 +194,25 @@ fn Daemon.reread(self, url: Str) -> List<u8>? {
   if last.is_stale { @archive.read(url, last.kept) } else { none }
 }
 
-// Call this just after a commit.
-fn Daemon.tidy(edit self, urls: [Text]) {
-  @archive.tidy(@store.state, urls) catch e {
+// Call this just after a commit has succeeded, which shows that the journal matches the state in
+// memory. At other times a restart might come back to a state that still needs these files.
+fn Daemon.delete_spare_files_of(edit self, urls: [Text]) {
+  @archive.delete_spare_files_of(@store.state, urls) catch e {
     Log.line("a capture couldn't be deleted: {e}")
-    @next_sweep = @now()
+    @next_spare_file_search = @now()
   }
 }
 
-fn Daemon.sweep_if_due(edit self) {
-  if @next_sweep is not some(time) or time > @now() { return }
-  @next_sweep = @now() + disk_retry_delay
+fn Daemon.delete_all_spare_files_if_due(edit self) {
+  if @next_spare_file_search is not some(time) or time > @now() { return }
+  @next_spare_file_search = @now() + disk_retry_delay
   if not @store.repair() { return }
-  @archive.sweep(@store.state) catch e {
+  @archive.delete_all_spare_files(@store.state) catch e {
     Log.line("a capture couldn't be deleted: {e}")
     return
   }
 
-  @next_sweep = none
+  @next_spare_file_search = none
 }
 
 // Returns when there may be more to start.
@@ -318,7 +320,7 @@ fn Daemon.carry_out(edit self, request: Request) -> Reply {
     }
 
     @next_look = none
-    if change is :unwatch(urls) { @tidy(urls) }
+    if change is :unwatch(urls) { @delete_spare_files_of(urls) }
   }
 
   Reply { ok: true, text: answer.text }
