@@ -3,6 +3,7 @@ import net
 import sha256
 import tasks
 import server/wal
+import ./address { Address }
 import ./archive { Archive }
 import ./captures { Captures }
 import ./control { Control }
@@ -238,17 +239,8 @@ fn Daemon.start_captures(edit self) -> Moment {
     plan = @schedule()
     match plan.decide() {
       :capture(target) => {
-        // A signal is only noticed at a wait, and there may have been none for seconds. A sleep of
-        // 0s is too short to let one in.
-        if tasks.sleep(1us) is not :woke { return plan.outlook.now }
-
-        // A start that's saved has used up the page's try, so nothing may keep its command back.
-        pause = plan.outlook.pause(target.site)
-        tasks.uncanceled(forever, () => {
-          permit =
-            @store.start(target, pause, @policy.budget) else panic("the schedule obeys the ledger")
-          @captures.launch(permit)
-        })
+        if poll_for_stop() { return plan.outlook.now }
+        @save_start_and_launch(target, plan.outlook.pause(target.site))
       }
       :wait(time) => {
         later = plan.outlook.now + min(time, longest_sleep)
@@ -257,6 +249,18 @@ fn Daemon.start_captures(edit self) -> Moment {
       }
     }
   }
+}
+
+// Lets in any signal that has come, and returns whether the daemon has been told to stop. A signal
+// is only noticed at a wait, and there may have been none for seconds. A sleep of 0s is too short.
+fn poll_for_stop() -> Bool { tasks.sleep(1us) is not :woke }
+
+// A start that's saved has used up the page's try, so not even a stop may keep its command back.
+fn Daemon.save_start_and_launch(edit self, target: Address, pause: Duration) {
+  tasks.uncanceled(forever, () => {
+    permit = @store.start(target, pause, @policy.budget) else panic("the schedule obeys the ledger")
+    @captures.launch(permit)
+  })
 }
 
 fn Daemon.answer_requests(edit self) {
