@@ -1,8 +1,7 @@
 // Runs the real daemon on a simulated machine, with a budget that closing sites need.
 import exec { Script }
-import time
-import server/scenarios { move_clock, wait }
-import ./machine { ask, start_daemon, started, stop, with_machine }
+import server/scenarios { wait }
+import ./machine { ask, set_date, start_daemon, started, stop, wait_exactly, with_machine }
 
 with scenarios
 
@@ -18,15 +17,9 @@ fn others(count: Size) -> List<Text> { List.filled_by(count, n => "http://other{
 fn tries_of(urls: [Text]) -> List<Text> { started().filter(url => urls.has(url)) }
 fn is_each_tried_once(urls: [Text]) -> Bool { tries_of(urls).sorted() == urls.sorted() }
 
-// A short wait keeps exact time.
-fn wait_exactly(length: Duration) {
-  for _ in 0..length / 1h { wait(1h) }
-  wait(length - 1h * (length / 1h))
-}
-
 // Starts at 00:00 on 2030-06-29 with a budget of 100, makes these requests, and adds these pages.
 fn begin(requests: [Str], urls: [Text]) {
-  move_clock((time.parse("2030-06-29T00:00:00Z") else panic("it's a time")) - Clock.now())
+  set_date("2030-06-29T00:00:00Z")
   _ = start_daemon()
   for request in requests { _ = ask(request) }
   _ = ask("add {urls.join(" ")}")

@@ -1,20 +1,13 @@
-import sha256
-import ./address { Site }
 import ./page { Capture }
+import ./samples { at, new_page, showing }
 
 const bounds = Bounds { shortest: 1h, longest: 24h * 30 }
-
-fn at(time: Duration) -> Moment { Moment.epoch() + time }
-fn new_page() -> Page { Page.new(Site("example.org"), [], at(0s)) }
 
 // Visits a page each time that it's due, and returns the intervals in minutes.
 fn intervals(visits: Int, content: fn(Int) -> Text) -> List<Int> {
   var watched = new_page(), minutes = List<Int>()
   for visit in 0..visits {
-    watched.record(
-      :captured(Capture { fingerprint: sha256.sha256(content(visit)) }),
-      due(watched, bounds, none),
-    )
+    watched.record(showing(content(visit)), due(watched, bounds, none))
     minutes.push((interval(watched, bounds, none) + 30s) / 1m)
   }
 

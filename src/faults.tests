@@ -1,8 +1,8 @@
 // Runs the real daemon through crashes, power cuts and a failing disk. The capture command notes
 // when it runs, so the rules are checked as the sites would see them.
-import exec
 import tasks
 import server/scenarios { run_command, wait }
+import ./machine { boot_id }
 import ./main
 
 data Visit { site: Text, start: MonotonicTime, last_seen: MonotonicTime }
@@ -36,7 +36,7 @@ const serve = "serve --state state --capture fetch --budget 5 --pause 4s --timeo
 with scenarios, Sites = Visits {}
 
 fn with_daemon(scene: fn()) {
-  files: [(Str, [u8])] = [("/proc/sys/kernel/random/boot_id", "one")]
+  files: [(Str, [u8])] = [(boot_id, "one")]
   scenarios.run(main.main, autostart: false, files: files, other_programs: _ => fetch(), () => {
     scenarios.main_host().start_service(serve)
     wait(1s)
@@ -135,7 +135,7 @@ test "whatever fails, the captures that are shown and kept are the last two in t
 }
 
 test "whatever fails, a page that's asked for gets its try, and only one" {
-  files: [(Str, [u8])] = [("/proc/sys/kernel/random/boot_id", "one")]
+  files: [(Str, [u8])] = [(boot_id, "one")]
   scenarios.run(main.main, autostart: false, files: files, other_programs: _ => fetch(), () => {
     scenarios.main_host()
       .start_service("serve --state state --capture fetch --budget 100 --pause 8s")

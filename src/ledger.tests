@@ -1,3 +1,5 @@
+import ./samples { at }
+
 table Host | site: Str {
   library  | "library.example"
   choir    | "choir.example"
@@ -5,8 +7,6 @@ table Host | site: Str {
 }
 
 fn Host.page(self) -> Address { Address { url: "http://{@site}/", site: Site(copy @site) } }
-
-fn at(time: Duration) -> Moment { Moment.epoch() + time }
 
 test "a site is busy until its capture ends, and then has its pause" {
   page = Host.choir.page()

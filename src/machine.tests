@@ -1,6 +1,9 @@
 // Helpers for the tests that run the real daemon and its clients on a simulated machine.
 import exec { Script }
-import server/scenarios { kill, main_host, power_loss, run_command, start_command, write_file }
+import time
+import server/scenarios {
+  kill, main_host, move_clock, power_loss, run_command, start_command, wait, write_file,
+}
 import ./main
 
 with scenarios
@@ -57,14 +60,14 @@ pub const often = "--budget 1000 --pause 0s --shortest 2m --longest 2m"
 pub fn capture(content: Str, code: Int = 0) {
   before = started().size
   next_capture([:stdout(copy content)], code)
-  while started().size == before { scenarios.wait(1m) }
+  while started().size == before { wait(1m) }
 }
 
 // Adds a page, and waits for its first capture, which prints this.
 pub fn watch(arguments: Str, content: Str) {
   next_capture([:stdout(copy content)])
   _ = ask("add {arguments}")
-  scenarios.wait(1s)
+  wait(1s)
 }
 
 // A page that's asked for is captured at once.
@@ -74,5 +77,17 @@ pub const no_pause = "--budget 1000 --pause 0s"
 pub fn capture_now(url: Str, content: Str) {
   next_capture([:stdout(copy content)])
   _ = ask("now {url}")
-  scenarios.wait(1s)
+  wait(1s)
+}
+
+// A long `wait` moves the simulated clock in about a hundred jumps, and the daemon only runs
+// between them, so its captures start and end late. A wait of an hour has a jump for each minute
+// that the daemon sleeps.
+pub fn wait_exactly(length: Duration) {
+  for _ in 0..length / 1h { wait(1h) }
+  wait(length - 1h * (length / 1h))
+}
+
+pub fn set_date(date: Str) {
+  move_clock((time.parse(date) else panic("it's a time")) - Clock.now())
 }

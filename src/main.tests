@@ -2,13 +2,12 @@
 import exec { Script }
 import system
 import tasks
-import time
 import server/scenarios {
-  CommandResult, kill, main_host, move_clock, power_loss, run_command, set_disk_fault,
-  start_command, wait, write_file,
+  CommandResult, kill, main_host, move_clock, run_command, set_disk_fault, start_command, wait,
+  write_file,
 }
 import ./machine {
-  Stop, ask, next_capture, no_pause, reboot, start_daemon, started, stop, with_machine,
+  Stop, ask, next_capture, no_pause, reboot, set_date, start_daemon, started, stop, with_machine,
 }
 
 with scenarios
@@ -137,7 +136,8 @@ test "neither a failure, a restart nor a new date refunds the budget" {
     _ = start_daemon("--budget 2")
     _ = ask("add http://a.example http://b.example http://c.example")
 
-    // Half of the budget is gone, so the rest is paced. A short wait keeps exact time.
+    // Half of the budget is gone, so the rest is paced. Each start falls in a short wait, for
+    // the reason that `wait_exactly` gives.
     wait(11h + 55m)
     expect started().size == 1
     wait(10m)
@@ -607,10 +607,6 @@ test "whether a capture is all boilerplate goes by the patterns when it ends" {
     expect ask("report http://a.example").contains("printed nothing but boilerplate")
     expect ask("report http://b.example").contains("captured  5s ago")
   })
-}
-
-fn set_date(date: Str) {
-  move_clock((time.parse(date) else panic("it's a time")) - Clock.now())
 }
 
 // Announces in May that a.example closes on 2030-06-30, and adds its page at this time. The site is

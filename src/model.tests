@@ -6,6 +6,7 @@ import tasks
 import server/scenarios {
   HostProcess, kill, move_clock, power_loss, run_command, start_command, wait, write_file,
 }
+import ./machine { boot_id, set_date }
 import ./main
 
 type Host = a | b | c
@@ -48,7 +49,6 @@ type Actions = List<Action> where it.size <= 24
 const interval = 1m
 const usual_pause = 15s
 const jobs = 2
-const boot_id = "/proc/sys/kernel/random/boot_id"
 
 // The daemon notes each thing a moment after a site sees it. So it has to have done what was due
 // this long ago.

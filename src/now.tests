@@ -2,17 +2,12 @@
 import tasks
 import server/scenarios { CommandResult, run_command, set_disk_fault, wait }
 import ./machine {
-  Stop, ask, capture, next_capture, start_daemon, started, stop, watch, with_machine,
+  Stop, ask, next_capture, start_daemon, started, stop, wait_exactly, watch, with_machine,
 }
 
 with scenarios
 
 const news = "https://choir.example/news"
-
-// A short wait keeps exact time.
-fn wait_hours(hours: Int) {
-  for _ in 0..hours { wait(1h) }
-}
 
 test "a page that's asked for is captured at once, and compared like any other" {
   with_machine(() => {
@@ -56,7 +51,7 @@ fn new_pages() -> List<Text> { List.filled_by(50, n => "http://new{n}/") }
 fn build_backlog() {
   _ = start_daemon(one_job)
   for url in [p, q] { watch(url, "News\n") }
-  wait_hours(2)
+  wait_exactly(2h)
   next_capture([:sleep(9m), :stdout("At last\n")])
   _ = ask("add http://slow/ {new_pages().join(" ")}")
 }
@@ -126,7 +121,7 @@ test "a page that's asked for doesn't wait out the delay after its failures" {
     for _ in 0..6 { next_capture([], code: 1) }
     _ = start_daemon()
     _ = ask("add {news}")
-    wait_hours(32)
+    wait_exactly(32h)
     report = ask("report")
     expect report.contains("6 in a row, the last 1h ago") and report.contains("again in 1d 7h")
     _ = ask("now {news}")
@@ -249,7 +244,7 @@ test "asking again and again for a page that hasn't changed doesn't shorten its 
   with_machine(() => {
     _ = start_daemon()
     watch(news, "News\n")
-    wait_hours(24)
+    wait_exactly(24h)
     wait(5m)
     expect interval_of(news) == 12h
     for _ in 0..25 {

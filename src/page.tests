@@ -1,8 +1,5 @@
-import sha256
+import ./samples { at, new_page, showing }
 
-fn at(time: Duration) -> Moment { Moment.epoch() + time }
-fn showing(content: Str) -> Outcome { :captured(Capture { fingerprint: sha256.sha256(content) }) }
-fn new_page() -> Page { Page.new(Site("example.org"), [], at(0s)) }
 fn Page.comparisons(self) -> List<Comparison> { copy @evidence?.comparisons else [] }
 
 test "a capture is compared with the last one that succeeded" {

@@ -1,7 +1,9 @@
 import exec { Script }
 import tasks
 import server/scenarios { wait }
-import ./machine { Stop, ask, capture, often, start_daemon, stop, watch, with_machine }
+import ./machine {
+  Stop, ask, capture, often, start_daemon, stop, wait_exactly, watch, with_machine,
+}
 
 with scenarios
 
@@ -143,7 +145,7 @@ test "taking away a site's pattern frees the page that it swallowed, and no othe
     expect ask("ignore-site choir.example '*Visitors: *'")
       == "choir.example (0 pages) has 1 pattern\n"
     _ = ask("add {url} https://choir.example/gone")
-    for _ in 0..31 { wait(1h) }  // A short wait keeps exact time.
+    wait_exactly(31h)
     wait(90s)
     expect ask("report").count("6 in a row") == 2 and reports("printed nothing but boilerplate")
 

@@ -2,6 +2,7 @@ import ./address
 import ./cadence { Bounds }
 import ./outlook { Policy }
 import ./page { Capture, Outcome }
+import ./samples { at }
 import ./state { State }
 
 const policy = Policy {
@@ -10,8 +11,6 @@ const policy = Policy {
   pause: 1m,
   bounds: Bounds { shortest: 1h, longest: 48h },
 }
-
-fn at(time: Duration) -> Moment { Moment.epoch() + time }
 
 fn schedule_at(state: State, time: Duration) -> Schedule {
   Schedule.new(state, policy, at(time), at(time))

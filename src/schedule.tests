@@ -1,9 +1,9 @@
-import sha256
 import time
 import ./cadence { Bounds }
 import ./closing { Closing }
-import ./page { Capture, Outcome }
+import ./page { Outcome }
 import ./report
+import ./samples { showing }
 
 const usual = Policy {
   budget: 100,
@@ -19,7 +19,6 @@ fn page_at(name: Str) -> Address {
   address.parse("http://{name}") catch _ { panic("it's a URL") }
 }
 
-fn showing(content: Str) -> Outcome { :captured(Capture { fingerprint: sha256.sha256(content) }) }
 fn World.schedule(self) -> Schedule { Schedule.new(@state, @policy, @now, date: @now) }
 fn World.decide(self) -> Decision { @schedule().decide() }
 fn World.start(edit self, name: Str) { @state.apply(:start(page_at(name)), @now) }
