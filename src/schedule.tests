@@ -1,67 +1,8 @@
-import time
 import ./cadence { Bounds }
-import ./closing { Closing }
 import ./page { Outcome }
 import ./report
 import ./samples { showing }
-
-const usual = Policy {
-  budget: 100,
-  jobs: 2,
-  pause: 1m,
-  bounds: Bounds { shortest: 1h, longest: 24h * 30 },
-}
-
-// A scheduler and its clock, with captures that take no time.
-type World { state: State = State.new(), policy: Policy = usual, now: Moment = Moment.epoch() }
-
-fn page_at(name: Str) -> Address {
-  address.parse("http://{name}") catch _ { panic("it's a URL") }
-}
-
-fn World.schedule(self) -> Schedule { Schedule.new(@state, @policy, @now, date: @now) }
-fn World.decide(self) -> Decision { @schedule().decide() }
-fn World.start(edit self, name: Str) { @state.apply(:start(page_at(name)), @now) }
-
-fn World.watch(edit self, names: [Str]) {
-  @state.apply(:watch(names.map(name => page_at(name)), []), @now)
-}
-
-fn World.visit(edit self, name: Str, outcome: Outcome) {
-  @start(name)
-  @state.apply(:end(page_at(name).site, outcome), @now)
-}
-
-fn World.obstacle(self, name: Str) -> Obstacle? {
-  url = page_at(name).url
-  @schedule().obstacle(url, @state.pages[url])
-}
-
-// Does what the scheduler says for that long, and returns the site and time of each capture.
-fn World.run(
-  edit self,
-  length: Duration,
-  content: fn(Text, Moment) -> Text,
-) -> List<(Text, Moment)> {
-  end = @now + length
-  var visits = List<(Text, Moment)>()
-  while @now < end {
-    match @decide() {
-      :wait(delay) => {
-        expect delay > 0s
-        @now = min(@now + delay, end)
-      }
-      :capture(target) => {
-        expect @state.ledger.allows(target.site, @policy.pause, @policy.budget, @now)
-        site = Text(target.site)
-        @visit(target.url.trim_prefix("http://"), showing(content(site, @now)))
-        visits.push((site, @now))
-      }
-    }
-  }
-
-  visits
-}
+import ./world { Visit, World, page_at, unchanging, usual }
 
 test "each obstacle is named" {
   var world = World {}
@@ -97,13 +38,13 @@ test "a new page goes first, then the one most likely to have changed, and then 
   world.visit("failed", :failed("down"))
   world.now += 2h
   world.watch(["new"])
-  expect world.run(1s, (_, _) => "").map(visit => visit.0) == ["new", "fast", "slow", "failed"]
+  expect world.order() == ["new", "fast", "slow", "failed"]
 }
 
 // A site named "every6" changes every 6 hours.
-fn edition(site: Text, now: Moment) -> Text {
-  hours = site.trim_prefix("every").to_int() else panic("the name has the period")
-  "{(now - Moment.epoch()) / (1h * hours)}"
+fn edition(visit: Visit) -> Outcome {
+  hours = visit.site.trim_prefix("every").to_int() else panic("the name has the period")
+  showing("{(visit.at - Moment.epoch()) / (1h * hours)}")
 }
 
 test "a tight budget goes to the pages that change, evenly through the day, and none starves" {
@@ -114,11 +55,11 @@ test "a tight budget goes to the pages that change, evenly through the day, and 
 
   visits = world.run(24h * 10, edition)
   expect 235 <= visits.size <= 240
-  expect visits.count(visit => visit.0 != "every99999") > 215
-  for i in 1..visits.size { expect visits[i].1 - visits[i - 1].1 <= 2h }
+  expect visits.count(visit => visit.site != "every99999") > 215
+  for i in 1..visits.size { expect visits[i].at - visits[i - 1].at <= 2h }
 
   later = world.run(24h * 120, edition)
-  expect later.count(visit => visit.0 == "every99999") >= 20
+  expect later.count(visit => visit.site == "every99999") >= 20
 }
 
 test "with budget to spare, no page is left overdue" {
@@ -130,11 +71,6 @@ test "with budget to spare, no page is left overdue" {
   expect intervals[0] == 1h and 4h < intervals[1] < 12h and 60h < intervals[2] < 200h
 }
 
-fn World.announce(edit self, site: Str, day: Int?) {
-  date = day.map(number => time.date(Moment.epoch() + 24h * number))
-  @state.apply(:set_closing(Site(copy site), Closing { announced: @now, date }), @now)
-}
-
 test "closing sites go first, the soonest of them leading, and aren't paced" {
   var world = World { policy: Policy { ..usual, budget: 6 } }
   world.watch(["staying", "someday", "later", "sooner"])
@@ -143,7 +79,7 @@ test "closing sites go first, the soonest of them leading, and aren't paced" {
   world.announce("someday", none)
   world.announce("later", 90)
   world.announce("sooner", 9)
-  expect world.run(1s, (_, _) => "").map(visit => visit.0) == ["sooner", "later", "someday"]
+  expect world.order() == ["sooner", "later", "someday"]
   expect world.obstacle("staying") is some(:pacing(_))
 }
 
@@ -169,7 +105,7 @@ test "a closing site keeps its priority long after its date" {
   world.now += 24h * 400
   world.visit("lingering", showing("one"))
   world.now += 6h
-  expect world.run(1s, (_, _) => "").map(visit => visit.0) == ["lingering", "staying"]
+  expect world.order() == ["lingering", "staying"]
 }
 
 test "a dead page of a closing site lets other closing sites go first, but stays overdue" {
@@ -180,7 +116,7 @@ test "a dead page of a closing site lets other closing sites go first, but stays
   world.visit("dead", :failed("down"))
   world.now += 2h
   expect world.schedule().outlook.overdue().has("http://dead/")
-  expect world.run(1s, (_, _) => "").map(visit => visit.0) == ["later", "dead", "staying"]
+  expect world.order() == ["later", "dead", "staying"]
 }
 
 test "a site's own pause replaces the usual one, even if it's shorter or is under way" {
@@ -200,7 +136,7 @@ fn saved_on_last_day(closing_pages: Int, other_pages: Int, policy: Policy) -> In
   for n in 0..other_pages { world.watch(["other{n}"]) }
   for n in 0..closing_pages { world.watch(["closing/{n}"]) }
   world.announce("closing", 1)
-  _ = world.run(24h, (_, _) => "")
+  _ = world.run(24h, unchanging)
   world.state.pages.count((_, page) => page.site == Site("closing") and page.evidence is not none)
 }
 
@@ -223,8 +159,8 @@ test "a closing site that can't keep up leaves the rest of the budget to others"
   var world = World { policy: Policy { ..usual, budget: 24, pause: 6h } }
   for n in 0..30 { world.watch(["other{n}", "closing/{n}"]) }
   world.announce("closing", none)
-  visits = world.run(24h, (_, _) => "")
-  expect visits.size == 24 and visits.count(visit => visit.0 == "closing") >= 3
+  visits = world.run(24h, unchanging)
+  expect visits.size == 24 and visits.count(visit => visit.site == "closing") >= 3
 }
 
 test "a closing site's pages hold up nobody once they've been captured, or have failed" {
@@ -236,7 +172,7 @@ test "a closing site's pages hold up nobody once they've been captured, or have 
   world.policy.bounds = Bounds { shortest: 48h, longest: 48h }
   world.now += 24h
   world.watch(["a", "b", "c"])
-  expect world.run(1s, (_, _) => "").size == 3
+  expect world.run(1s, unchanging).size == 3
 }
 
 test "a retry on the last day goes behind a closing page that hasn't had its try" {
@@ -253,7 +189,7 @@ test "a retry on the last day goes behind a closing page that hasn't had its try
   expect world.obstacle("flaky") is none and world.decide() == :capture(page_at("untried"))
   world.policy.budget = 2
   expect world.obstacle("flaky") == :budget_reserved and world.obstacle("untried") is none
-  expect world.run(1s, (_, _) => "").map(visit => visit.0) == ["untried"]
+  expect world.order() == ["untried"]
   expect report.list_overdue(world.schedule())
     == "http://flaky/  2d 4h late  the budget is spent, and has room again in 19h 59m\n"
 }
@@ -289,13 +225,6 @@ test "a failure's delay is cut short on its site's last day, and on no other" (
   expect schedule.obstacle(url, world.state.pages[url]) == :retry_delay(delay)
 }
 
-fn World.ask(edit self, names: [Str]) {
-  @state.apply(:ask(names.map(name => page_at(name).url)), @now)
-}
-
-fn World.due(self, name: Str) -> Moment { @schedule().outlook.due(@state.pages[page_at(name).url]) }
-fn World.order(edit self) -> List<Text> { @run(1s, (_, _) => "").map(visit => visit.0) }
-
 test "a page that's asked for is due from then, unless it was due already" {
   var world = World {}
   world.watch(["new", "fresh"])
@@ -316,7 +245,7 @@ test "pages that are asked for go in that order and once each, even within one m
   world.ask(["failed", "b"])
   world.ask(["a", "b", "failed"])
   expect world.order() == ["failed", "b", "a", "new"]
-  expect world.run(59m, (_, _) => "").is_empty()
+  expect world.run(59m, unchanging).is_empty()
 }
 
 test "a page that's asked for still waits for its site, the budget and a job, but isn't paced" {
@@ -377,7 +306,7 @@ test "a capture that was running isn't the try, even if it's the try of an earli
   )
   expect world.due("a") == if has_failed { world.now - 5s } else { world.now }
   expect world.obstacle("a") == :site_paused(1m)
-  expect world.run(1h, (_, _) => "").size == 1
+  expect world.run(1h, unchanging).size == 1
 }
 
 test "nothing is reserved for the page that's being captured, unless it's asked for again" {
@@ -471,22 +400,15 @@ fn Scene.world(self, fates: [Fate], bounds: Bounds) -> World {
   world
 }
 
-// Does what the scheduler says for that long, and returns when each page first had a try.
-fn World.first_tries(edit self, length: Duration) -> Map<Text, Moment> {
-  end = @now + length
+// Runs the world for that long, and returns when each page first had a try.
+fn first_tries(edit world: World, length: Duration) -> Map<Text, Moment> {
   var tries = Map<Text, Moment>()
-  while @now < end {
-    match @decide() {
-      :wait(delay) => @now = min(@now + delay, end)
-      :capture(target) => {
-        _ = tries.get_or_insert(target.url, @now)
-        outcome = if target.url.contains("dead") { Outcome.failed("down") } else { showing("one") }
-        @visit(target.url.trim_prefix("http://"), outcome)
-      }
-    }
-  }
-
+  for visit in world.run(length, fail_if_dead) { _ = tries.get_or_insert(visit.url, visit.at) }
   tries
+}
+
+fn fail_if_dead(visit: Visit) -> Outcome {
+  if visit.site.starts_with("dead") { :failed("down") } else { showing("one") }
 }
 
 const closing_fates: List<Fate> = [:undated, :next_year, :lingering, :last_day]
@@ -495,18 +417,18 @@ test "closing sites' pages are tried just when they would be if no site were sta
   scene: Scene,
 ) {
   var alone = scene.world(closing_fates, once), crowded = scene.world(Fate.all, once)
-  var tries = crowded.first_tries(24h)
+  var tries = first_tries(edit crowded, 24h)
   tries.retain((url, _) => not url.contains("staying"))
-  expect tries == alone.first_tries(24h)
+  expect tries == first_tries(edit alone, 24h)
 }
 
 test "pages get their last day's try just when they would if nothing else wanted the budget" (
   scene: Scene,
 ) {
   var alone = scene.world([:last_day], once), crowded = scene.world(Fate.all, usual.bounds)
-  var tries = crowded.first_tries(24h)
+  var tries = first_tries(edit crowded, 24h)
   tries.retain((url, _) => url.contains("last-day"))
-  expect tries == alone.first_tries(24h)
+  expect tries == first_tries(edit alone, 24h)
 }
 
 test "a page is held back exactly when its capture would put off one that the budget is reserved for" (
@@ -515,11 +437,11 @@ test "a page is held back exactly when its capture would put off one that the bu
 ) {
   is_closing = each(true, false)
   var world = scene.world(if is_closing { [:last_day] } else { closing_fates }, once)
-  _ = world.first_tries(1m * minutes)
+  _ = first_tries(edit world, 1m * minutes)
 
   var without = copy world, taken = copy world
   taken.visit("rival", showing("one"))
-  is_harmless = taken.first_tries(24h) == without.first_tries(24h)
+  is_harmless = first_tries(edit taken, 24h) == first_tries(edit without, 24h)
 
   world.watch(["rival"])
   world.ask(["rival"])
