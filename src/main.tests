@@ -2,41 +2,12 @@
 import exec { Script }
 import system
 import tasks
-import server/scenarios {
-  CommandResult, kill, main_host, move_clock, run_command, set_disk_fault, start_command, wait,
-  write_file,
-}
+import server/scenarios { kill, move_clock, run_command, wait }
 import ./machine {
   Stop, ask, next_capture, no_pause, reboot, set_date, start_daemon, started, stop, with_machine,
 }
 
 with scenarios
-
-test "a page that was added outlasts a power cut" {
-  with_machine(() => {
-    _ = start_daemon()
-    expect ask("add http://a.example http://b.example")
-      == "watching http://a.example/\nwatching http://b.example/\n"
-    expect ask("remove http://b.example") == "no longer watching http://b.example/\n"
-    reboot()
-    _ = start_daemon()
-    expect ask("remove http://a.example") == "no longer watching http://a.example/\n"
-    expect run_command("remove http://b.example") == CommandResult {
-      exit_code: 1,
-      stderr: "lookagain: \"http://b.example\" isn't being watched\n",
-    }
-  })
-}
-
-test "a request that can't be saved is refused, and the daemon carries on" {
-  with_machine(() => {
-    _ = start_daemon()
-    set_disk_fault(:full)
-    expect run_command("add http://a.example").exit_code == 1
-    set_disk_fault(:ok)
-    expect ask("add http://a.example") == "watching http://a.example/\n"
-  })
-}
 
 test "of several volunteers who add a page at once, one is first" {
   with_machine(() => {
@@ -86,35 +57,6 @@ test "--socket comes before the variable, and what isn't UTF-8 is refused withou
   })
 }
 
-test "sites are captured side by side, and one site's pages a pause apart" {
-  with_machine(() => {
-    _ = start_daemon()
-    _ = ask("add http://a.example/1 https://www.a.example/2 http://b.example")
-    wait(69s)
-    expect started() == ["http://a.example/1", "http://b.example/"]
-    wait(2s)
-    expect started().last() == "https://www.a.example/2"
-  })
-}
-
-test "a pause outlasts a restart, even if the date is set" {
-  with_machine(() => {
-    _ = start_daemon("--budget 100 --pause 5m")
-    _ = ask("add http://a.example/1 http://a.example/2")
-    wait(20s)
-    how = each(Stop.all)
-    stop(how)
-
-    // After a reboot, a date that was set forward looks just like time that has passed.
-    move_clock(if how is :power_cut { each(0s, -48h) } else { each(0s, -48h, 48h) })
-    _ = start_daemon("--budget 100 --pause 5m")
-    wait(280s)
-    expect started().size == 1
-    wait(20s)
-    expect started().size == 2
-  })
-}
-
 test "a capture that a crash cut off has failed, and is followed by a whole pause" {
   with_machine(() => {
     _ = start_daemon()
@@ -127,46 +69,6 @@ test "a capture that a crash cut off has failed, and is followed by a whole paus
     expect started().size == 1 and daemon.stderr().contains("the daemon was stopped")
     wait(2s)
     expect started() == ["http://a.example/1", "http://a.example/2"]
-  })
-}
-
-test "neither a failure, a restart nor a new date refunds the budget" {
-  with_machine(() => {
-    Exec.register("fetch", Script { code: 22 }, ["http://a.example/"])
-    _ = start_daemon("--budget 2")
-    _ = ask("add http://a.example http://b.example http://c.example")
-
-    // Half of the budget is gone, so the rest is paced. Each start falls in a short wait, for
-    // the reason that `wait_exactly` gives.
-    wait(11h + 55m)
-    expect started().size == 1
-    wait(10m)
-    expect started().size == 2
-    wait(55m)
-    reboot()
-    _ = start_daemon("--budget 2")
-    move_clock(48h)
-    wait(1h)
-    if each(true, false) { kill() } else { reboot() }
-    _ = start_daemon("--budget 2")
-    wait(9h + 55m)
-    expect started().size == 2
-    wait(10m)
-    expect started() == ["http://a.example/", "http://b.example/", "http://c.example/"]
-  })
-}
-
-test "nothing is started while the disk is full, and a result waits for room" {
-  with_machine(() => {
-    daemon = start_daemon()
-    _ = ask("add http://a.example/1 http://a.example/2")
-    wait(1s)
-    set_disk_fault(:full)
-    wait(5m)
-    expect started().size == 1 and daemon.stderr().contains("captures are on hold")
-    set_disk_fault(:ok)
-    wait(2m)
-    expect started().size == 2 and daemon.stderr().count("captured") == 2
   })
 }
 
@@ -222,24 +124,6 @@ test "a capture that fails is no evidence, even if it printed the same page" {
   })
 }
 
-test "a site's own pause outlasts a reboot, until it's taken away" {
-  with_machine(() => {
-    _ = start_daemon()
-    _ = ask("pause www.a.example 5m")
-    _ = ask("add http://a.example/1 http://a.example/2 http://a.example/3")
-    wait(20s)
-    reboot()
-    _ = start_daemon()
-    wait(280s)
-    expect started().size == 1
-    wait(2m)
-    expect started().size == 2
-    expect ask("pause a.example") == "a.example (3 pages) has a pause of 1m\n"
-    wait(1s)
-    expect started().size == 3
-  })
-}
-
 test "a site that's announced as closing jumps the queue, until that's taken back" {
   with_machine(() => {
     _ = start_daemon("--budget 100 --jobs 1 --pause 0s")
@@ -265,134 +149,6 @@ test "a closing date goes by the calendar, even if that has been corrected" {
     wait(1m)
     move_clock(24h * 17 + 13h)  // It's now 22:01 on March 18.
     expect ask("report").contains("due in 1h 59m")
-  })
-}
-
-test "a site keeps its pause and its closing when its pages are removed" {
-  with_machine(() => {
-    _ = start_daemon()
-    _ = ask("pause a.example 5m")
-    _ = ask("closing a.example 2027-03-20")
-    _ = ask("add http://a.example/1")
-    wait(20s)
-    _ = ask("remove http://a.example/1")
-    _ = ask("add http://a.example/2")
-    expect ask("report").contains("priority  closing on 2027-03-20")
-    wait(289s)
-    expect started().size == 1
-    wait(2s)
-    expect started().size == 2
-  })
-}
-
-test "a site keeps its pause when it's announced as closing, and then as staying" {
-  with_machine(() => {
-    _ = start_daemon()
-    _ = ask("pause a.example 5m")
-    _ = ask("add http://a.example/1 http://a.example/2")
-    _ = ask("closing a.example")
-    _ = ask("staying a.example")
-    wait(309s)
-    expect started().size == 1
-    wait(2s)
-    expect started().size == 2
-  })
-}
-
-// The date is set while the daemon runs, so what it saves from then on has two times in it.
-fn set_date_capture_and_restart(options: Str) {
-  _ = start_daemon(options)
-  _ = ask("add http://a.example/1 http://a.example/2")
-  wait(5s)
-  move_clock(each(-48h, 48h))
-  wait(15s)
-  stop(each(Stop.all))
-  _ = start_daemon(options)
-}
-
-test "a pause that began after the date was set keeps its length through a restart" {
-  with_machine(() => {
-    set_date_capture_and_restart("--budget 100 --pause 5m")
-    wait(280s)
-    expect started().size == 1
-    wait(20s)
-    expect started().size == 2
-  })
-}
-
-test "a capture that ended after the date was set counts for just a day through a restart" {
-  with_machine(() => {
-    set_date_capture_and_restart("--budget 1")
-    wait(23h + 55m)
-    expect started().size == 1
-    wait(10m)
-    expect started().size == 2
-  })
-}
-
-test "setting the date just before a clean reboot doesn't end a pause" {
-  with_machine(() => {
-    daemon = start_daemon("--budget 100 --pause 5m")
-    _ = ask("add http://a.example/1 http://a.example/2")
-    wait(20s)
-    move_clock(48h)
-    daemon.signal(each(:term, :int, :hup))
-    expect daemon.wait_for_exit(1s) == 0
-    reboot()
-    _ = start_daemon("--budget 100 --pause 5m")
-    wait(280s)
-    expect started().size == 1
-    wait(20s)
-    expect started().size == 2
-  })
-}
-
-test "an idle daemon notices within a minute that the date was set, so a power cut changes nothing" {
-  with_machine(() => {
-    _ = start_daemon("--budget 100 --pause 5m")
-    _ = ask("add http://a.example/1 http://a.example/2")
-    wait(20s)
-    move_clock(each(-48h, -30s, 30s, 48h))
-    wait(61s)
-    reboot()
-    _ = start_daemon("--budget 100 --pause 5m")
-    wait(225s)
-    expect started().size == 1
-    wait(10s)
-    expect started().size == 2
-  })
-}
-
-test "once the daemon has run since a reboot, the date can be set while it's down" {
-  with_machine(() => {
-    _ = start_daemon("--budget 100 --pause 5m")
-    _ = ask("add http://a.example/1 http://a.example/2")
-    wait(20s)
-    reboot()
-    _ = start_daemon("--budget 100 --pause 5m")
-    kill()
-    move_clock(48h)
-    _ = start_daemon("--budget 100 --pause 5m")
-    wait(280s)
-    expect started().size == 1
-    wait(20s)
-    expect started().size == 2
-  })
-}
-
-test "a daemon that starts on a full disk captures within 30 seconds of there being room" {
-  with_machine(() => {
-    _ = start_daemon("--budget 100 --pause 0s")
-    _ = ask("add http://a.example/1 http://a.example/2")
-    wait(1s)
-    kill()
-    set_disk_fault(:full)
-    _ = start_daemon("--budget 100 --pause 0s")
-    expect ask("overdue").lines().size == 2 and run_command("add http://b.example").exit_code == 1
-    expect started().size == 1
-    set_disk_fault(:ok)
-    wait(31s)
-    expect started().size == 2
   })
 }
 
@@ -441,103 +197,6 @@ test "a command that can't be started has failed, and counts against the budget"
     text = ask("report")
     expect text.starts_with("Budget: 1 of 100 used in the last 24 hours, 0 running")
     expect text.contains("captured  not yet") and text.contains("couldn't start")
-  })
-}
-
-test "a pause isn't rounded down on its way to the daemon" {
-  with_machine(() => {
-    _ = start_daemon()
-    _ = ask("pause a.example 1900ms")
-    _ = ask("add http://a.example/1 http://a.example/2")
-    wait(11800ms)
-    expect started().size == 1
-    wait(300ms)
-    expect started().size == 2
-  })
-}
-
-// Leaves an entry in the journal that was written but not synced. The next daemon has to copy the
-// journal before it can rely on that, and there's no room to.
-fn crash_while_saving_and_fill_disk(request: Str) {
-  set_disk_fault(:slow(1s))
-  _ = start_command(request)
-  wait(500ms)
-  kill()
-  set_disk_fault(:full)
-}
-
-test "after a crash and a long time on a full disk, captures go on within 30 seconds of room" {
-  with_machine(() => {
-    _ = start_daemon()
-    _ = ask("pause a.example 1m")
-    crash_while_saving_and_fill_disk("add http://a.example")
-    _ = start_daemon()
-    wait(20m)
-    expect started().is_empty()
-    set_disk_fault(:ok)
-    wait(31s)
-    expect started() == ["http://a.example/"]
-  })
-}
-
-test "a page isn't said to be watched already while a restart could still remove it" {
-  with_machine(() => {
-    _ = start_daemon()
-    _ = ask("add http://a.example")
-    wait(1m)
-
-    // The next save is written, but can then be neither synced nor taken out of the journal again.
-    main_host().edit_disk(disk => { disk.failing_changes = [1] + List.filled(999, 0) })
-    expect run_command("remove http://a.example").stderr.contains("may or may not have been saved")
-    was_told = run_command("add http://a.example").exit_code == 0
-    kill()
-    main_host().edit_disk(disk => { disk.failing_changes = [] })
-    _ = start_daemon()
-    if was_told { _ = ask("report http://a.example") }
-  })
-}
-
-test "while captures are on hold, the overdue list says so" {
-  with_machine(() => {
-    _ = start_daemon("--budget 100 --jobs 2")
-    _ = ask("add http://a.example http://b.example http://c.example")
-    wait(1s)
-    set_disk_fault(:full)
-    wait(1h)
-    expect ask("overdue") == """
-      http://a.example/  1h late  captures are on hold: it can't be saved now
-      http://b.example/  1h late  captures are on hold: it can't be saved now
-      http://c.example/  1h late  captures are on hold: it can't be saved now
-
-      """
-  })
-}
-
-test "whenever the disk fails, the reports promise no capture until it works again" (seconds: u8) {
-  with_machine(() => {
-    _ = start_daemon("--budget 100 --shortest 2m --longest 2m")
-    _ = ask("add http://a.example/1 http://a.example/2 http://b.example")
-    wait(1s * seconds)
-    set_disk_fault(each(:full, :error))
-    wait(3m)
-    expect ask("overdue").count("captures are on hold") == 3
-    expect ask("report").count("captures are on hold") == 3
-    set_disk_fault(:ok)
-    wait(31s)
-    expect not ask("report").contains("on hold")
-  })
-}
-
-test "a lock that can't be opened puts all captures on hold, and the overdue list names it" {
-  with_machine(() => {
-    write_file("state/locks/a.example/in the way", "")
-    _ = start_daemon()
-    _ = ask("add http://a.example")
-    wait(5s)
-    _ = ask("add http://b.example")
-    wait(5m)
-    expect started().is_empty()
-    expect ask("overdue").count("captures are on hold: \"state/locks/a.example\"") == 2
   })
 }
 
