@@ -1,5 +1,11 @@
+import server/scenarios { wait }
+import ./machine {
+  ask, maybe_restart, next_capture, start_daemon, started, wait_exactly, watch, with_machine,
+}
 import ./page { Capture }
 import ./samples { at, new_page, showing }
+
+with scenarios
 
 const bounds = Bounds { shortest: 1h, longest: 24h * 30 }
 
@@ -70,4 +76,55 @@ test "a page that's captured once a day has just the interval that its compariso
     watched.record(:captured(seen), at(24h * (days + 1)))
     expect ideal_interval(watched) == estimate.half_life(watched.evidence?.comparisons else [])
   }
+}
+
+const news = "https://choir.example/news"
+
+// The interval in the report, to its two largest units.
+fn interval_of(url: Str) -> Duration {
+  words = ask("report {url}").cut_text("  interval  ").1?.cut(',').0 else panic("it has one")
+  var total = 0s
+  for word in words.words() {
+    unit = match word.last_bytes(1) {
+      "d" => 24h
+      "h" => 1h
+      "m" => 1m
+      else => 1s
+    }
+
+    total += unit * (word[..word.size - 1].to_int() else panic("it's a number"))
+  }
+
+  total
+}
+
+test "asking again and again for a page that hasn't changed doesn't shorten its interval" {
+  with_machine(() => {
+    _ = start_daemon()
+    watch(news, "News\n")
+    wait_exactly(24h)
+    wait(5m)
+    expect interval_of(news) == 12h
+    for _ in 0..25 {
+      before = interval_of(news)
+      _ = ask("now {news}")
+      wait(5m)
+      expect interval_of(news) >= before
+    }
+
+    expect started().size == 27
+  })
+}
+
+test "a new page that hasn't changed keeps the first guess, even after a restart" {
+  with_machine(() => {
+    _ = start_daemon()
+    watch(news, "News\n")
+    wait(5m)
+    next_capture([:stdout("News\n")])
+    _ = ask("now {news}")
+    wait(1s)
+    maybe_restart("--budget 1000 --jobs 1")
+    expect ask("report").contains("changed in 0 of 1 comparison") and interval_of(news) == 24h
+  })
 }

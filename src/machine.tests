@@ -91,3 +91,11 @@ pub fn wait_exactly(length: Duration) {
 pub fn set_date(date: Str) {
   move_clock((time.parse(date) else panic("it's a time")) - Clock.now())
 }
+
+// Takes a second, which lets a daemon that gets a signal stop its capture and exit.
+pub fn maybe_restart(options: Str) {
+  is_restarted = each(true, false)
+  if is_restarted { stop(each(Stop.all)) }
+  wait(1s)
+  if is_restarted { _ = start_daemon(options) }
+}

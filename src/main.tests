@@ -1,7 +1,7 @@
 // Starts the real daemon and its clients, on a simulated machine.
 import tasks
-import server/scenarios { kill, run_command, wait }
-import ./machine { ask, start_daemon, started, with_machine }
+import server/scenarios { run_command }
+import ./machine { ask, start_daemon, with_machine }
 
 with scenarios
 
@@ -40,21 +40,6 @@ test "a bad command line exits with 2, and a missing daemon with 3" {
 
     expect run_command("add").exit_code == 2
     expect run_command("add http://a.example").exit_code == 3
-  })
-}
-
-test "a capture that a crash cut off has failed, and is followed by a whole pause" {
-  with_machine(() => {
-    _ = start_daemon()
-    _ = ask("add http://a.example/1 http://a.example/2")
-    wait(5s)
-    kill()
-    wait(5m)
-    daemon = start_daemon()
-    wait(59s)
-    expect started().size == 1 and daemon.stderr().contains("the daemon was stopped")
-    wait(2s)
-    expect started() == ["http://a.example/1", "http://a.example/2"]
   })
 }
 

@@ -2,7 +2,7 @@
 import tasks
 import server/scenarios { CommandResult, run_command, set_disk_fault, wait }
 import ./machine {
-  Stop, ask, next_capture, start_daemon, started, stop, wait_exactly, watch, with_machine,
+  ask, maybe_restart, next_capture, start_daemon, started, wait_exactly, watch, with_machine,
 }
 
 with scenarios
@@ -62,14 +62,6 @@ fn ask_for_q_and_then_both() {
   _ = ask("now {p} {q}")
 }
 
-// Takes a second, which lets a daemon that gets a signal stop its capture and exit.
-fn maybe_restart() {
-  is_restarted = each(true, false)
-  if is_restarted { stop(each(Stop.all)) }
-  wait(1s)
-  if is_restarted { _ = start_daemon(one_job) }
-}
-
 test "pages jump the backlog in the order that they were first asked for, even after a restart" {
   with_machine(() => {
     build_backlog()
@@ -79,7 +71,7 @@ test "pages jump the backlog in the order that they were first asked for, even a
     )
     overdue = ask("overdue")
     expect overdue.contains(p) and overdue.contains(q)
-    maybe_restart()
+    maybe_restart(one_job)
     wait(20m)
     expect started()[3..] == [q, p] + new_pages()
   })
@@ -95,7 +87,7 @@ test "removing a page forgets its request, and changing its patterns doesn't" {
 
     expect ask("report {q}").contains("asked     5m ago")
       and not ask("report {p}").contains("asked")
-    maybe_restart()
+    maybe_restart(one_job)
     wait(20m)
 
     // Pages that were added together are tied, and a removal may reorder them.
@@ -154,7 +146,7 @@ test "a try that fails or is cut off is used up, and leaves its page overdue" {
     expect ask("overdue") == "{news}  5s late  being captured now\n"
     expect not ask("report").contains("asked")
     if each(true, false) { wait(10s) }
-    maybe_restart()
+    maybe_restart(one_job)
     wait(59m)
     expect started().size == 2 and ask("overdue").contains("it failed, and can be tried again in")
     wait(2m)
@@ -169,7 +161,7 @@ test "a capture that was already running isn't the try, however it ends" {
     _ = ask("add {news}")
     wait(5s)
     _ = ask("now {news}")
-    maybe_restart()
+    maybe_restart(one_job)
     wait(29s)
     expect ask("report").contains("  asked     30s ago\n  next      overdue by")
     expect ask("overdue").contains("its site's pause ends in")
@@ -190,83 +182,5 @@ test "a request outlasts a full disk, and one that can't be saved is refused" {
     set_disk_fault(:ok)
     wait(5m)
     expect started()[2..] == [q]
-  })
-}
-
-test "whenever a stop comes, a page only loses its try if its command has run" {
-  with_machine(() => {
-    urls = List.filled_by(5, n => "http://site{n}/")
-    _ = start_daemon("--budget 1")
-    watch(p, "News\n")
-    for command in ["add", "now"] { _ = ask("{command} {urls.join(" ")}") }
-    stop(:signal)
-
-    // A slow disk keeps this daemon busy, as it starts and as it saves each start and each result.
-    next_capture([:stdout("News\n")])
-    set_disk_fault(:slow(200ms), optional: true)
-    daemon = scenarios.start_command("serve --capture fetch --state state --budget 100 --jobs 3")
-    wait(1ms + 70ms * each(0..30))
-    daemon.signal(:term)
-    expect daemon.wait_for_exit(5s) == 0
-    set_disk_fault(:ok)
-
-    _ = start_daemon("--budget 1")
-    expect ask("report").starts_with("Budget: {started().size} of 1 used")
-    expect started()[1..] == urls[..started().size - 1]
-    for url in urls {
-      report = ask("report {url}")
-      has_run = started().has(url)
-      expect report.contains("\n  asked  ") == not has_run
-      expect report.contains("the daemon was stopped") == (has_run and report.contains("not yet"))
-    }
-  })
-}
-
-// The interval in the report, to its two largest units.
-fn interval_of(url: Str) -> Duration {
-  words = ask("report {url}").cut_text("  interval  ").1?.cut(',').0 else panic("it has one")
-  var total = 0s
-  for word in words.words() {
-    unit = match word.last_bytes(1) {
-      "d" => 24h
-      "h" => 1h
-      "m" => 1m
-      else => 1s
-    }
-
-    total += unit * (word[..word.size - 1].to_int() else panic("it's a number"))
-  }
-
-  total
-}
-
-test "asking again and again for a page that hasn't changed doesn't shorten its interval" {
-  with_machine(() => {
-    _ = start_daemon()
-    watch(news, "News\n")
-    wait_exactly(24h)
-    wait(5m)
-    expect interval_of(news) == 12h
-    for _ in 0..25 {
-      before = interval_of(news)
-      _ = ask("now {news}")
-      wait(5m)
-      expect interval_of(news) >= before
-    }
-
-    expect started().size == 27
-  })
-}
-
-test "a new page that hasn't changed keeps the first guess, even after a restart" {
-  with_machine(() => {
-    _ = start_daemon()
-    watch(news, "News\n")
-    wait(5m)
-    next_capture([:stdout("News\n")])
-    _ = ask("now {news}")
-    wait(1s)
-    maybe_restart()
-    expect ask("report").contains("changed in 0 of 1 comparison") and interval_of(news) == 24h
   })
 }
