@@ -189,22 +189,3 @@ test "volunteers who mark a page and its site at once each have their way" {
     expect reports("changed in 0 of 1 comparison")
   })
 }
-
-test "a report lists a site's patterns under the first of its pages that it shows" {
-  with_machine(() => {
-    (a, b) = ("http://choir.example/a", "http://choir.example/b")
-    _ = start_daemon()
-    for request in [
-      "ignore-site choir.example 'Visitors: *'",
-      "add {a}",
-      "add {b} --ignore Footer",
-    ] {
-      _ = ask(request)
-    }
-
-    whole = ask("report")
-    expect whole.contains("  ignoring  Visitors: * (whole site)\n\n{b}\n")
-    expect whole.ends_with("  ignoring  Footer\n  ignoring  the whole site's patterns, as above\n")
-    expect ask("report {b}").ends_with("  ignoring  Footer\n  ignoring  Visitors: * (whole site)\n")
-  })
-}

@@ -1,9 +1,16 @@
+import json
+import server/scenarios
 import ./address
 import ./cadence { Bounds }
+import ./machine { ask, start_daemon, with_machine }
 import ./outlook { Policy }
 import ./page { Capture, Outcome }
+import ./protocol { Request }
+import ./requests { carry_out, with_captured_page }
 import ./samples { at }
 import ./state { State }
+
+with scenarios
 
 const policy = Policy {
   budget: 3,
@@ -158,4 +165,77 @@ test "noisy pages are listed by interval, and then by address" {
 
   add_history(edit state, "http://e/{"x".repeat(5000)}", "xxxxx")
   expect list_noisy(schedule_at(state, 999h)).starts_with("{"http://c/".pad_end(100)}  every 1h\n")
+}
+
+test "a site's patterns are listed after a page's own, and are safe to print" {
+  var state = with_captured_page()
+  _ = carry_out(edit state, `{"command":"ignore-site","site":"a","patterns":["\u001b*"]}`)
+  expect carry_out(edit state, `{"command":"report"}`)
+    .ends_with("  ignoring  x*\n  ignoring  �* (whole site)\n")
+}
+
+test "a page that's named many times is explained once" {
+  var state = with_captured_page()
+  expect carry_out(
+    edit state,
+    `{"command":"report","urls":["http://a","http://a/#1","http://a/#2"]}`,
+  ) == carry_out(edit state, `{"command":"report","urls":["http://a"]}`)
+}
+
+type Few = Int where 0 <= it <= 2
+
+test "however a report's pages are mixed, it has each site's patterns once" (
+  named: List<(Few, Few)>,
+) {
+  // Site n has n patterns, and page n has n of its own.
+  var state = State.new()
+  for site in 0..=2 {
+    patterns = List.filled_by(site, n => "site{site} {n}")
+    state.apply(:set_site_patterns(Site("site{site}"), patterns), at(0s))
+    for own in 0..=2 {
+      state.apply(
+        :watch([address.parse("http://site{site}/{own}")], List.filled(own, "own")),
+        at(0s),
+      )
+    }
+  }
+
+  shown = if named.is_empty() {
+    List.filled_by(9, n => (n / 3, n % 3))
+  } else {
+    Set.of(named.map(((site, own)) => (Int(site), Int(own)))).keys()
+  }
+
+  urls = named.map(((site, own)) => "http://site{site}/{own}")
+  text = carry_out(edit state, json.encode(Request.report(protocol.Report { urls })))
+  for at, (site, own) in shown {
+    var expected = "  ignoring  own\n".repeat(own)
+    if not shown[..at].any(earlier => earlier.0 == site) {
+      for n in 0..site { expected.add("  ignoring  site{site} {n} (whole site)\n") }
+    } else if site > 0 {
+      expected.add("  ignoring  the whole site's patterns, as above\n")
+    }
+
+    entry = text.split_text("\nhttp://").get(at + 1) else panic("each page has one")
+    expect entry.starts_with("site{site}/{own}\n") and entry.ends_with("about to start\n{expected}")
+  }
+}
+
+test "a report lists a site's patterns under the first of its pages that it shows" {
+  with_machine(() => {
+    (a, b) = ("http://choir.example/a", "http://choir.example/b")
+    _ = start_daemon()
+    for request in [
+      "ignore-site choir.example 'Visitors: *'",
+      "add {a}",
+      "add {b} --ignore Footer",
+    ] {
+      _ = ask(request)
+    }
+
+    whole = ask("report")
+    expect whole.contains("  ignoring  Visitors: * (whole site)\n\n{b}\n")
+    expect whole.ends_with("  ignoring  Footer\n  ignoring  the whole site's patterns, as above\n")
+    expect ask("report {b}").ends_with("  ignoring  Footer\n  ignoring  Visitors: * (whole site)\n")
+  })
 }
