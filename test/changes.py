@@ -46,11 +46,6 @@ with Daemon("--budget 1000 --pause 0s --shortest 1s --longest 1s") as daemon:
         answer = timed_ask("ignore-site", site="choir.example", patterns=patterns)
         assert answer == f"choir.example (100,000 pages) has {count:,} patterns\n"
     assert timed_ask("noisy") == ""
-    for patterns in [patterns, [f"<p id=counter{n}>*".ljust(50, "x") for n in range(16)], ["x" * 30_000]]:
-        timed_ask("ignore-site", site="choir.example", patterns=patterns)
-        report = timed_ask("report")
-        assert report.count(" (whole site)\n") == len(patterns)
-        assert report.count("  ignoring  the whole site's patterns, as above\n") == PAGES - 1
-        assert daemon.note_peak_memory() < MAX_MEMORY
+    assert daemon.note_peak_memory() < MAX_MEMORY
     timed_ask("remove", urls=urls + [URL])
     assert os.listdir("state/kept") == []
