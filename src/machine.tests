@@ -80,9 +80,10 @@ pub fn capture_now(url: Str, content: Str) {
   wait(1s)
 }
 
-// A long `wait` moves the simulated clock in about a hundred jumps, and the daemon only runs
-// between them, so its captures start and end late. A wait of an hour has a jump for each minute
-// that the daemon sleeps.
+// A `wait` of over ten minutes moves the simulated clock in about a hundred jumps, so whatever
+// comes more often than that misses turns. The daemon wakes at least once a minute, so over many
+// hours its captures would run late. Waiting an hour at a time leaves a jump for each of those
+// minutes.
 pub fn wait_exactly(length: Duration) {
   for _ in 0..length / 1h { wait(1h) }
   wait(length - 1h * (length / 1h))

@@ -6,7 +6,7 @@ import tasks
 import server/scenarios {
   HostProcess, kill, move_clock, power_loss, run_command, start_command, wait, write_file,
 }
-import ./machine { boot_id, set_date }
+import ./machine { boot_id }
 import ./main
 
 type Host = a | b | c
