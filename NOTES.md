@@ -18,7 +18,7 @@
 ## Other rules
 
 ### Pages and sites
-- Only http and https URLs are accepted, with a host in ASCII and no user name or password. The fragment is dropped.
+- Only http and https URLs are accepted, with a host in ASCII and no user name or password.
 - A site is a host name, whatever its case, scheme or port, and with or without `www.`. An IP address is one site however it's written. Two other names for one server count as two sites.
 - A site keeps its pause, its patterns and its closing when its pages are removed, and can be given them before it has any.
 - A site's own pause replaces `--pause`, even if it's shorter. A change to either also applies to a pause that's under way.
@@ -36,8 +36,8 @@
 - A page's patterns only count as changed if its own and its site's together make a different set, going by their exact spelling. A change clears the page's failures if the latest was `printed nothing but boilerplate`. If its last capture wasn't kept, the next has no comparison, even if the patterns have changed back. If the last is now all boilerplate, the next counts as a change.
 
 ### Closing sites
-- A site has its priority until `staying`, even past its date, since sites often linger. Announcing it again only changes the date.
-- Closing sites aren't held to the even pace, and can take the whole budget. Among their pages, those that are asked for go first, even ahead of a site that closes sooner. Next are those that haven't been tried since the announcement, or since their last day began, starting with the site that closes soonest. The rest follow, including retries on a last day.
+- Announcing a closing again only changes its date, and doesn't call for another round of captures.
+- Closing sites aren't held to the even pace. Among their pages, those that are asked for go first, even ahead of a site that closes sooner. Next are those that haven't been tried since the announcement, or since their last day began, starting with the site that closes soonest. The rest follow, including retries on a last day.
 - A page is only waiting for its last day's try while that day is under way, and if no capture of it has ended since the day began, even one from before the announcement. Its budget is reserved for a whole 24 hours ahead, though the day may end sooner. After that day it's like any closing site's page, so that a site that lingers can't take the budget of one on its last day.
 - Budget that's coming back only counts toward a closing site's capture if it's back by the moment that the site's pause would allow that capture, since the site may be gone later. None is reserved for a page that's being captured, unless it has been asked for again.
 - A page that's held back by reserved budget shows that reason in place of its site's pause, the even pace or `--jobs`. It may wait up to a minute longer if only the passing of time frees the budget.
